@@ -2,18 +2,29 @@
 import server/access_test { Customer }
 import server/request_search
 import server/scenarios
-import ./scenes { log_in, sign_up }
+import ./scenes { seat, sign_up, start_sheet }
 
 pub fn with_server(scene: fn()) { scenarios.run(main, scene) }
 
+// A customer is one class: a master, an apprentice, and another who is about to be dismissed.
 fn set_up_customer(name: Str) -> Customer {
-  (master, spare) = (sign_up(name), log_in(name))
-  Customer { people: [master], leavers: [(spare, spare.new_request("POST", "/logout", ""))] }
+  (master, apprentice, leaver) = (sign_up(name), sign_up("{name}-2"), sign_up("{name}-3"))
+  sheet = start_sheet(master, ["{name}-2"], title: name)
+  leaver_id = seat(master, sheet, "{name}-3").text_at("id")
+  Customer {
+    people: [master, apprentice],
+    leavers: [(leaver, master.new_request("DELETE", "{sheet}/apprentices/{leaver_id}", ""))],
+  }
 }
 
 test "each route keeps one class's sheets from another" with scenarios {
   set_time_limit(5m)
-  access_test.run(with_server, set_up_customer)
+
+  // An apprentice may study with several masters, so any master may name any member.
+  exceptions: List<access_test.Exception> = [
+    :shared_input("POST /sheets/:sheet/apprentices", "name"),
+  ]
+  access_test.run(with_server, set_up_customer, exceptions)
 }
 
 test "no sequence of requests breaks a rule" (seed: request_search.Seed) with scenarios {

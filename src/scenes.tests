@@ -1,10 +1,18 @@
 // Helpers for the tests that run the real server on a simulated network, disk and clock.
-import server/scenarios { TestClient, anonymous, as_user }
+import json
+import server/scenarios { Reply, TestClient, anonymous, as_user }
 
-pub fn sign_up(name: Str) -> TestClient { enter("/join", name) }
+pub fn sign_up(name: Str) -> TestClient {
+  as_user(name).with_login(anonymous().post("/join", "name={name}&password={name}+password", :form))
+}
 
-pub fn log_in(name: Str) -> TestClient { enter("/login", name) }
+// Returns the new sheet's path.
+pub fn start_sheet(master: TestClient, apprentices: [Text], title: Str = "Alif") -> Text {
+  id = master.post("/sheets", json.object().put("title", title).finish()).text_at("id")
+  for name in apprentices { expect seat(master, "/sheets/{id}", name).status() == 201 }
+  "/sheets/{id}"
+}
 
-fn enter(path: Str, name: Str) -> TestClient {
-  as_user(name).with_login(anonymous().post(path, "name={name}&password={name}+password", :form))
+pub fn seat(master: TestClient, sheet: Str, name: Str) -> Reply {
+  master.post("{sheet}/apprentices", json.object().put("name", name).finish())
 }

@@ -1,6 +1,6 @@
 import server/scenarios { anonymous }
 import ./main { with_server }
-import ./scenes { sign_up }
+import ./scenes { seat, sign_up, start_sheet }
 
 with scenarios
 
@@ -10,5 +10,50 @@ test "a member starts a sheet with a title" {
     expect hasan.post("/sheets", `{"title":"Sülüs"}`).text_at("title") == "Sülüs"
     expect hasan.post("/sheets", `{"title":""}`).status() == 400
     expect anonymous().post("/sheets", `{"title":"Sülüs"}`).status() == 401
+  })
+}
+
+test "a member lists the sheets that they're on, newest first" {
+  with_server(() => {
+    (hasan, ayse) = (sign_up("hasan"), sign_up("ayse"))
+    _ = start_sheet(hasan, ["ayse"], title: "Alif")
+    _ = start_sheet(hasan, [], title: "Private")
+    _ = start_sheet(ayse, [], title: "Ba")
+
+    first = ayse.get("/sheets?limit=1")
+    expect first.text_at("sheets.0.title") == "Ba" and first.text_at("sheets.0.role") == "master"
+    rest = ayse.get("/sheets?from={first.text_at("next")}")
+    expect rest.int_at("sheets.size") == 1 and rest.json_at("next") == "null"
+    expect rest.text_at("sheets.0.title") == "Alif"
+      and rest.text_at("sheets.0.role") == "apprentice"
+  })
+}
+
+test "only the master adds an apprentice" {
+  with_server(() => {
+    (hasan, ayse, omer) = (sign_up("hasan"), sign_up("ayse"), sign_up("omer"))
+    sheet = start_sheet(hasan, ["ayse"])
+    expect seat(ayse, sheet, "omer").status() == 403
+    expect seat(omer, sheet, "omer").status() == 404
+    expect seat(hasan, sheet, "nobody").status() == 404
+    expect seat(hasan, sheet, "ayse").text_at("error") == "already_on_sheet"
+    expect seat(hasan, sheet, "omer").text_at("role") == "apprentice"
+  })
+}
+
+test "an apprentice leaves or is dismissed, and the master stays" {
+  with_server(() => {
+    (hasan, ayse, omer) = (sign_up("hasan"), sign_up("ayse"), sign_up("omer"))
+    sheet = start_sheet(hasan, [])
+    ayse_seat = "{sheet}/apprentices/{seat(hasan, sheet, "ayse").text_at("id")}"
+    omer_seat = "{sheet}/apprentices/{seat(hasan, sheet, "omer").text_at("id")}"
+    hasan_id = anonymous().post("/login", "name=hasan&password=hasan+password", :form).text_at("id")
+
+    expect hasan.delete("{sheet}/apprentices/{hasan_id}").text_at("error") == "master_stays"
+    expect ayse.delete(omer_seat).status() == 403
+    expect ayse.delete(ayse_seat).status() == 204
+    expect hasan.delete(omer_seat).status() == 204
+    expect hasan.delete(omer_seat).status() == 404
+    expect omer.get("/sheets").int_at("sheets.size") == 0
   })
 }

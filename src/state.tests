@@ -4,6 +4,7 @@
 fn lesson() -> State {
   var state = State {}
   state.sheets.insert("sheet", Sheet { title: "Alif", master: "hasan" })
+  for name in ["hasan", "ayse", "omer"] { state.seats.insert(("sheet", name), Seat { name }) }
   state
 }
 
@@ -22,4 +23,13 @@ test "whoever starts a sheet stays its master" {
   expect not is_allowed("hasan", state => state.sheets.put("new", sheet))
   expect not is_allowed("ayse", state => state.sheets.put("sheet", sheet))
   expect not is_allowed("hasan", state => state.sheets.remove("sheet"))
+}
+
+test "only the master seats or dismisses others" {
+  seat = Seat { name: "guest" }
+  expect is_allowed("hasan", state => state.seats.put(("sheet", "guest"), seat))
+  expect not is_allowed("guest", state => state.seats.put(("sheet", "guest"), seat))
+  expect not is_allowed("ayse", state => state.seats.put(("sheet", "guest"), seat))
+  expect is_allowed("ayse", state => state.seats.remove(("sheet", "ayse")))
+  expect not is_allowed("ayse", state => state.seats.remove(("sheet", "omer")))
 }
