@@ -1,0 +1,57 @@
+// The line through a list of points, and the places along it.
+import ./ink { Position, Stretch }
+
+pub const max_points = 10_000
+
+// Tablets choose the unit. A fine one, such as a hundredth of a millimeter, suits whole numbers.
+pub type Coordinate = Int where -1_000_000 <= it <= 1_000_000
+pub type Point = (Coordinate, Coordinate)
+pub type Points = List<Point> where 1 <= it.size <= max_points
+
+pub data Vector { x: F64, y: F64 }
+pub Vector is vector
+
+pub fn Vector.of_point(point: Point) -> Vector { Vector { x: F64(point.0), y: F64(point.1) } }
+
+pub fn Vector.dot(self, other: Vector) -> F64 { @x * other.x + @y * other.y }
+
+pub fn Vector.length(self) -> F64 { @dot(self).sqrt() }
+
+pub data Polyline { points: Points }
+
+// A lone point, such as a letter's dot, counts as one segment with no length, so it has ink too.
+pub fn Polyline.segment_count(self) -> Int { max(@points.size - 1, 1) }
+
+pub fn Polyline.segment(self, index: Int) -> (Vector, Vector) {
+  (Vector.of_point(@points[index]), Vector.of_point(@points[min(index + 1, @points.size - 1)]))
+}
+
+pub fn Polyline.whole(self) -> Stretch { Stretch { from: 0, to: Position(@segment_count()) } }
+
+pub fn Polyline.place_at(self, at: Position) -> Vector {
+  require at <= @whole().to
+
+  index = min(at.to_int(:down), @segment_count() - 1)
+  (start, end) = @segment(index)
+  start + (end - start) * F64(at - Position(index))
+}
+
+// Returns the two ends of `part`, and every point between them.
+pub fn Polyline.places(self, part: Stretch) -> List<Vector> {
+  var places: List<Vector> = [@place_at(part.from)]
+  for index in part.from.to_int(:down) + 1..part.to.to_int(:up) {
+    places.push(Vector.of_point(@points[index]))
+  }
+
+  if @points.size > 1 { places.push(@place_at(part.to)) }
+  places
+}
+
+// The same as whole numbers. Only an end that was cut has to be rounded.
+pub fn Polyline.points_of(self, part: Stretch) -> List<Point> {
+  @places(part).map(place => (nearest(place.x), nearest(place.y)))
+}
+
+fn nearest(value: F64) -> Coordinate {
+  value.round().to_int(-1_000_000, 1_000_000) else panic("a place lies between two points")
+}
