@@ -1,7 +1,8 @@
 // Who is on a sheet, and as what.
 import error
 import json { Json }
-import ./state { MemberId, Sheet, SheetId, State }
+import ./drawing { Layer, MemberId }
+import ./state { Sheet, SheetId, State }
 
 pub type Role = master | apprentice
 pub Role is Json
@@ -35,6 +36,11 @@ pub fn Participant.check_is_master(self) {
   if @role is not :master {
     fail error.forbidden("only the master may do that", code: "master_only")
   }
+}
+
+// The layer that their letters go on.
+pub fn Participant.own_layer(self) -> Layer {
+  if @role is :master { :model } else { :practice }
 }
 
 // The key of a row on this sheet.

@@ -12,10 +12,14 @@ import server/saved_state
 import ./accounts
 import ./sheets
 import ./state { database }
+import ./uploads
+import ./views
 
 fn add_routes(edit router: http.Router<Text>) {
   accounts.add_routes(edit router)
   sheets.add_routes(edit router)
+  uploads.add_routes(edit router)
+  views.add_routes(edit router)
   router.health("/healthz", () => true)
 }
 

@@ -2,7 +2,7 @@
 import server/access_test { Customer }
 import server/request_search
 import server/scenarios
-import ./scenes { seat, sign_up, start_sheet }
+import ./scenes { Device, draw, seat, sign_up, start_sheet }
 
 pub fn with_server(scene: fn()) { scenarios.run(main, scene) }
 
@@ -10,6 +10,8 @@ pub fn with_server(scene: fn()) { scenarios.run(main, scene) }
 fn set_up_customer(name: Str) -> Customer {
   (master, apprentice, leaver) = (sign_up(name), sign_up("{name}-2"), sign_up("{name}-3"))
   sheet = start_sheet(master, ["{name}-2"], title: name)
+  var tablet = Device { client: apprentice, sheet }
+  tablet.send([draw("{name}-alif", [(0, 0), (0, 900)])])
   leaver_id = seat(master, sheet, "{name}-3").text_at("id")
   Customer {
     people: [master, apprentice],

@@ -1,6 +1,11 @@
 // Helpers for the tests that run the real server on a simulated network, disk and clock.
 import json
 import server/scenarios { Reply, TestClient, anonymous, as_user }
+import ./drawing { Id, Layer, Revision }
+import ./edits { Draw, Edit }
+import ./polyline { Point, Points }
+import ./uploads { Edits, Upload }
+import ./views { SheetView }
 
 pub fn sign_up(name: Str) -> TestClient {
   as_user(name).with_login(anonymous().post("/join", "name={name}&password={name}+password", :form))
@@ -15,4 +20,42 @@ pub fn start_sheet(master: TestClient, apprentices: [Text], title: Str = "Alif")
 
 pub fn seat(master: TestClient, sheet: Str, name: Str) -> Reply {
   master.post("{sheet}/apprentices", json.object().put("name", name).finish())
+}
+
+// A tablet. It's offline between its calls of `download`.
+pub data Device { client: TestClient, sheet: Text, name: Id = "tablet", seen: Revision = 0 }
+
+pub fn Device.download(edit self) -> SheetView {
+  view = json.decode<SheetView>(@client.get(@sheet).body)
+  @seen = view.revision
+  view
+}
+
+pub fn Device.try_send(edit self, changes: Edits) -> Reply {
+  @client.post("{@sheet}/uploads", json.encode(Upload {
+    tablet: @name,
+    seen: @seen,
+    edits: changes,
+  }))
+}
+
+pub fn Device.send(edit self, changes: Edits) { expect @try_send(changes).status() == 204 }
+
+// The points of each piece of ink on a layer, as the sheet is now. The tablet stays offline.
+pub fn Device.ink_on(self, layer: Layer) -> List<List<Point>> {
+  view = json.decode<SheetView>(@client.get(@sheet).body)
+  shown = view.layers.first_where(each => each.name == layer) else panic("every layer is sent")
+  shown.strokes.flat_map(stroke => stroke.pieces.map(piece => piece.points))
+}
+
+// The tablets of Hasan, who is the master of a new sheet, and of his apprentices Ayşe and Ömer.
+pub fn start_lesson() -> (Device, Device, Device) {
+  (hasan, ayse, omer) = (sign_up("hasan"), sign_up("ayse"), sign_up("omer"))
+  sheet = start_sheet(hasan, ["ayse", "omer"])
+  (Device { client: hasan, sheet }, Device { client: ayse, sheet }, Device { client: omer, sheet })
+}
+
+// A stroke with a pen that's 100 wide, in a letter of the same id unless another is given.
+pub fn draw(id: Id, points: Points, letter: Id? = none) -> Edit {
+  :draw(Draw { id, letter: letter else id, pen_width: 100, points })
 }

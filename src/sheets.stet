@@ -4,7 +4,8 @@ import json { Json }
 import server/http { Created, Reply, Request, Response, SignedIn }
 import server/verbs { Verbs }
 import ./access { Role }
-import ./state { database, MemberId, Seat, Sheet, SheetId, Title }
+import ./drawing { MemberId }
+import ./state { database, Seat, Sheet, SheetId, Title }
 
 const max_sheets_per_member = 10_000
 const max_people_per_sheet = 200
@@ -44,7 +45,7 @@ fn list_sheets(caller: SignedIn<Text>, request: Request, wanted: PageWanted) -> 
   database.read(request, state => {
     seats = state.seats.all_with_key(it => it.member, caller.id).reversed()
     page = seats.page(wanted.from, wanted.limit, ((id, member), _) => {
-      sheet = state.sheets.get(id) else panic("a seat's sheet is never removed")
+      sheet = state.sheet_of(id)
       SheetSummary { id, title: sheet.title, role: access.role_on(sheet, member) }
     })
 

@@ -1,12 +1,12 @@
 // The stored data, and the rules that every change to it has to pass.
 import server/saved_state { Tx }
 import server/store
+import ./drawing { Layer, Letter, MemberId, Revision, Stroke }
 
 pub type SheetId = Text
-pub type MemberId = Text
 pub type Title = Text where 1 <= it.char_count() <= 200
 
-pub data Sheet { title: Title, master: MemberId }
+pub data Sheet { title: Title, master: MemberId, revision: Revision = 0 }
 
 pub data SheetIndexes { master: store.Index<MemberId> }
 
@@ -26,6 +26,8 @@ pub SeatIndexes is store.Indexes<(SheetId, MemberId), Seat> {
 pub data State {
   sheets: store.Table<SheetId, Sheet, store.InMemory, SheetIndexes> = store.Table(),
   seats: store.Table<(SheetId, MemberId), Seat, store.InMemory, SeatIndexes> = store.Table(),
+  letters: store.Table<(SheetId, Text), Letter> = store.Table(),
+  strokes: store.Table<(SheetId, Text), Stroke> = store.Table(),
 }
 
 pub State is store.Tables
@@ -37,7 +39,7 @@ pub State is saved_state.Stored {
 
   fn rules(before: State, after: State, edit tx: Tx) {
     // A new table won't compile until it's listed here.
-    State { sheets, seats } = after
+    State { sheets, seats, letters, strokes } = after
     user = tx.user_id
 
     master_stays =
@@ -52,8 +54,30 @@ pub State is saved_state.Stored {
 
     kept_master_seats = tx.keeps_rule("only the master seats or dismisses others", master_seats)
     proved require kept_master_seats
+
+    by_participant = letters.all_changes(
+      before.letters,
+      ((sheet, _), _, _) => seats.has((sheet, user)),
+    ) and strokes.all_changes(before.strokes, ((sheet, _), _, _) => seats.has((sheet, user)))
+
+    kept_by_participant = tx.keeps_rule("only those on a sheet change it", by_participant)
+    proved require kept_by_participant
+
+    masters_ink = strokes.all_changes(before.strokes, ((sheet, _), was, now) => {
+      after.has_master(sheet, user) or (is_practice(was?.layer) and is_practice(now?.layer))
+    })
+
+    kept_masters_ink = tx.keeps_rule("only the master changes the master's ink", masters_ink)
+    proved require kept_masters_ink
   }
 }
+
+pub fn State.sheet_of(self, id: Str) -> Sheet {
+  @sheets.get(id) else panic("a sheet is never removed")
+}
+
+// A row that doesn't exist yet has no layer.
+fn is_practice(layer: Layer?) -> Bool { layer is none or layer is some(:practice) }
 
 fn State.has_master(self, sheet: Str, member: Str) -> Bool {
   @sheets.get(sheet) is some(found) and found.master == member

@@ -1,10 +1,27 @@
 // These tests break each rule in `State.rules` on purpose. The routes never do, so nothing else
 // would notice if a rule were weakened or removed.
 
+import ./drawing { Stamp, Tablet }
+import ./ink { Ink }
+import ./polyline { Polyline }
+
+const stamp = Stamp { tablet: Tablet { member: "someone", name: "tablet" }, revision: 1 }
+
+fn stroke_on(layer: Layer) -> Stroke {
+  line = Polyline { points: [(0, 0), (0, 900)] }
+  Stroke { made: stamp, layer, letter: layer.name, pen_width: 100, ink: Ink(line.whole()), line }
+}
+
+// Each layer has a letter and a stroke that are named after it.
 fn lesson() -> State {
   var state = State {}
   state.sheets.insert("sheet", Sheet { title: "Alif", master: "hasan" })
   for name in ["hasan", "ayse", "omer"] { state.seats.insert(("sheet", name), Seat { name }) }
+  for layer in Layer.all {
+    state.letters.insert(("sheet", layer.name), Letter { made: stamp, layer })
+    state.strokes.insert(("sheet", layer.name), stroke_on(layer))
+  }
+
   state
 }
 
@@ -32,4 +49,26 @@ test "only the master seats or dismisses others" {
   expect not is_allowed("ayse", state => state.seats.put(("sheet", "guest"), seat))
   expect is_allowed("ayse", state => state.seats.remove(("sheet", "ayse")))
   expect not is_allowed("ayse", state => state.seats.remove(("sheet", "omer")))
+}
+
+fn rub_out(edit state: State, layer: Layer) {
+  _ = state.strokes.update(("sheet", layer.name), stroke => {
+    stroke.ink = stroke.ink.without(stroke.line.whole())
+  })
+}
+
+test "only those on a sheet change it" {
+  letter = Letter { made: stamp, layer: :practice }
+  expect is_allowed("omer", state => state.letters.put(("sheet", "new"), letter))
+  expect not is_allowed("guest", state => state.letters.put(("sheet", "new"), letter))
+  expect is_allowed("omer", state => rub_out(edit state, :practice))
+  expect not is_allowed("guest", state => rub_out(edit state, :practice))
+}
+
+test "only the master changes the master's ink" {
+  layer = each(Layer.all)
+  expect is_allowed("hasan", state => rub_out(edit state, layer))
+  expect is_allowed("ayse", state => rub_out(edit state, layer)) == (layer is :practice)
+  expect is_allowed("ayse", state => state.strokes.put(("sheet", "new"), stroke_on(layer)))
+    == (layer is :practice)
 }

@@ -1,0 +1,52 @@
+// Taking a tablet's edits.
+import error
+import json { Json }
+import server/http { Request, Response, SignedIn }
+import server/verbs { Verbs }
+import ./access { Participant }
+import ./drawing { Id, Revision, Sight, Stamp, Tablet }
+import ./edits { Edit, Editor }
+import ./state { database, State }
+
+pub fn add_routes(edit router: http.Router<Text>) {
+  router.with(http.Options { max_body: 1 << 20, cpu: 1s }, group => {
+    group.write("POST /sheets/:sheet/uploads", post_upload)
+  })
+}
+
+pub type Edits = List<Edit> where 1 <= it.size <= 1_000
+
+// `seen` is the revision of the sheet that the tablet had downloaded when it made these edits.
+pub data Upload { tablet: Id, seen: Revision, edits: Edits }
+pub Upload is Json
+
+// The reply has no revision, since a tablet that took it for `seen` would claim to have seen other
+// people's work that it never downloaded.
+fn post_upload(caller: SignedIn<Text>, request: Request, sheet: Str, upload: Upload) -> Response {
+  database.write(request, caller, (state, tx) => {
+    accept(edit state, access.admit(state, sheet, tx.user_id), upload)
+    http.empty(204)
+  })
+}
+
+// If this fails, the caller has to discard `state`, as the store does.
+pub fn accept(edit state: State, who: Participant, upload: Upload) {
+  var sheet = state.sheet_of(who.sheet)
+  if upload.seen > sheet.revision {
+    fail error.conflict("the sheet has no such revision yet", code: "unknown_revision")
+  }
+
+  sheet.revision += 1
+  tablet = Tablet { member: who.member, name: upload.tablet }
+  editor = Editor {
+    who,
+    sight: Sight { tablet, seen: upload.seen },
+    stamp: Stamp { tablet, revision: sheet.revision },
+  }
+
+  for index, change in upload.edits {
+    edits.apply(edit state, editor, change) catch e { fail error.with_field(e, "edits[{index}]") }
+  }
+
+  state.sheets.put(who.sheet, sheet)
+}
