@@ -11,7 +11,9 @@ fn set_up_customer(name: Str) -> Customer {
   (master, apprentice, leaver) = (sign_up(name), sign_up("{name}-2"), sign_up("{name}-3"))
   sheet = start_sheet(master, ["{name}-2"], title: name)
   var tablet = Device { client: apprentice, sheet }
-  tablet.send([draw("{name}-alif", [(0, 0), (0, 900)])])
+
+  // A tablet's ids only mean something on one sheet, so both classes use the same ones.
+  tablet.send([draw("alif", [(0, 0), (0, 900)])])
   leaver_id = seat(master, sheet, "{name}-3").text_at("id")
   Customer {
     people: [master, apprentice],

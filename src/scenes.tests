@@ -7,8 +7,12 @@ import ./polyline { Point, Points }
 import ./uploads { Edits, Upload }
 import ./views { SheetView }
 
-pub fn sign_up(name: Str) -> TestClient {
-  as_user(name).with_login(anonymous().post("/join", "name={name}&password={name}+password", :form))
+pub fn sign_up(name: Str) -> TestClient { enter("/join", name) }
+
+pub fn log_in(name: Str) -> TestClient { enter("/login", name) }
+
+fn enter(path: Str, name: Str) -> TestClient {
+  as_user(name).with_login(anonymous().post(path, "name={name}&password={name}+password", :form))
 }
 
 // Returns the new sheet's path.
@@ -23,7 +27,13 @@ pub fn seat(master: TestClient, sheet: Str, name: Str) -> Reply {
 }
 
 // A tablet. It's offline between its calls of `download`.
-pub data Device { client: TestClient, sheet: Text, name: Id = "tablet", seen: Revision = 0 }
+pub data Device {
+  client: TestClient,
+  sheet: Text,
+  name: Id = "tablet",
+  seen: Revision = 0,
+  sent: Size = 0,
+}
 
 pub fn Device.download(edit self) -> SheetView {
   view = json.decode<SheetView>(@client.get(@sheet).body)
@@ -31,12 +41,18 @@ pub fn Device.download(edit self) -> SheetView {
   view
 }
 
+pub fn Device.next_upload(self, changes: Edits) -> Upload {
+  Upload { tablet: @name, number: @sent + 1, seen: @seen, edits: changes }
+}
+
+pub fn Device.post(self, upload: Upload) -> Reply {
+  @client.post("{@sheet}/uploads", json.encode(upload))
+}
+
 pub fn Device.try_send(edit self, changes: Edits) -> Reply {
-  @client.post("{@sheet}/uploads", json.encode(Upload {
-    tablet: @name,
-    seen: @seen,
-    edits: changes,
-  }))
+  reply = @post(@next_upload(changes))
+  if reply.status() == 204 { @sent += 1 }
+  reply
 }
 
 pub fn Device.send(edit self, changes: Edits) { expect @try_send(changes).status() == 204 }

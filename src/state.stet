@@ -23,11 +23,16 @@ pub SeatIndexes is store.Indexes<(SheetId, MemberId), Seat> {
   fn add_keys(edit self, key: (SheetId, MemberId), _seat: Seat) { @member.add(key.1) }
 }
 
+// An upload that was taken, which is kept for good so that it's known however late it's sent again.
+pub data Receipt { digest: [u8; 32] }
+
 pub data State {
   sheets: store.Table<SheetId, Sheet, store.InMemory, SheetIndexes> = store.Table(),
   seats: store.Table<(SheetId, MemberId), Seat, store.InMemory, SeatIndexes> = store.Table(),
   letters: store.Table<(SheetId, Text), Letter> = store.Table(),
   strokes: store.Table<(SheetId, Text), Stroke> = store.Table(),
+  // by sheet, member, tablet and the tablet's number for the upload
+  receipts: store.Table<(SheetId, MemberId, Text, Int), Receipt> = store.Table(),
 }
 
 pub State is store.Tables
@@ -39,7 +44,7 @@ pub State is saved_state.Stored {
 
   fn rules(before: State, after: State, edit tx: Tx) {
     // A new table won't compile until it's listed here.
-    State { sheets, seats, letters, strokes } = after
+    State { sheets, seats, letters, strokes, receipts } = after
     user = tx.user_id
 
     master_stays =
@@ -69,6 +74,10 @@ pub State is saved_state.Stored {
 
     kept_masters_ink = tx.keeps_rule("only the master changes the master's ink", masters_ink)
     proved require kept_masters_ink
+
+    receipts_stay = receipts.all_old_rows(before.receipts, _ => false)
+    kept_receipts_stay = tx.keeps_rule("an upload is never forgotten", receipts_stay)
+    proved require kept_receipts_stay
   }
 }
 

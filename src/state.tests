@@ -22,6 +22,7 @@ fn lesson() -> State {
     state.strokes.insert(("sheet", layer.name), stroke_on(layer))
   }
 
+  state.receipts.insert(("sheet", "ayse", "tablet", 1), Receipt { digest: [0; 32] })
   state
 }
 
@@ -71,4 +72,14 @@ test "only the master changes the master's ink" {
   expect is_allowed("ayse", state => rub_out(edit state, layer)) == (layer is :practice)
   expect is_allowed("ayse", state => state.strokes.put(("sheet", "new"), stroke_on(layer)))
     == (layer is :practice)
+}
+
+test "an upload is never forgotten" {
+  receipt = Receipt { digest: [1; 32] }
+  expect is_allowed("ayse", state => state.receipts.put(("sheet", "ayse", "tablet", 2), receipt))
+  expect not is_allowed(
+    "ayse",
+    state => state.receipts.put(("sheet", "ayse", "tablet", 1), receipt),
+  )
+  expect not is_allowed("ayse", state => state.receipts.remove(("sheet", "ayse", "tablet", 1)))
 }

@@ -1,12 +1,13 @@
 // Taking a tablet's edits.
 import error
 import json { Json }
+import sha256
 import server/http { Request, Response, SignedIn }
 import server/verbs { Verbs }
 import ./access { Participant }
 import ./drawing { Id, Revision, Sight, Stamp, Tablet }
 import ./edits { Edit, Editor }
-import ./state { database, State }
+import ./state { database, Receipt, State }
 
 pub fn add_routes(edit router: http.Router<Text>) {
   router.with(http.Options { max_body: 1 << 20, cpu: 1s }, group => {
@@ -16,8 +17,11 @@ pub fn add_routes(edit router: http.Router<Text>) {
 
 pub type Edits = List<Edit> where 1 <= it.size <= 1_000
 
-// `seen` is the revision of the sheet that the tablet had downloaded when it made these edits.
-pub data Upload { tablet: Id, seen: Revision, edits: Edits }
+pub type UploadNumber = Int where 1 <= it
+
+// Each tablet numbers its uploads to a sheet from 1. `seen` is the revision of the sheet that it
+// had downloaded when it made these edits.
+pub data Upload { tablet: Id, number: UploadNumber, seen: Revision, edits: Edits }
 pub Upload is Json
 
 // The reply has no revision, since a tablet that took it for `seen` would claim to have seen other
@@ -31,6 +35,28 @@ fn post_upload(caller: SignedIn<Text>, request: Request, sheet: Str, upload: Upl
 
 // If this fails, the caller has to discard `state`, as the store does.
 pub fn accept(edit state: State, who: Participant, upload: Upload) {
+  spec receipt_key = (who.sheet, who.member, upload.tablet, upload.number)
+  claim if succeeds { state.receipts.has(receipt_key) }
+  claim if (old state).receipts.has(receipt_key) { identical(state, old state) }
+
+  key = (who.sheet, who.member, upload.tablet, upload.number)
+  receipt = Receipt { digest: sha256.sha256(json.encode(upload)) }
+  if state.receipts.get(key) is some(first) {
+    if first == receipt { return }
+    fail error.conflict("this tablet sent other edits under that number", code: "number_reused")
+  }
+
+  // An edit may build on any that its tablet made before, so none can be skipped.
+  next = state.receipts.count_under((who.sheet, who.member, upload.tablet)) + 1
+  if upload.number != next {
+    fail error.conflict("this tablet's next upload is number {next}", code: "out_of_order")
+  }
+
+  apply_edits(edit state, who, upload)
+  state.receipts.insert(key, receipt)
+}
+
+fn apply_edits(edit state: State, who: Participant, upload: Upload) {
   var sheet = state.sheet_of(who.sheet)
   if upload.seen > sheet.revision {
     fail error.conflict("the sheet has no such revision yet", code: "unknown_revision")

@@ -1,4 +1,5 @@
-import server/scenarios
+import tasks
+import server/scenarios { day, kill, start, wait }
 import ./main { with_server }
 import ./scenes { draw, start_lesson }
 
@@ -32,7 +33,52 @@ test "a stroke that's out of range is refused" {
       (`"id":"alif"`, `"id":"a.b"`),
     )
 
-    body = json.encode(Upload { tablet: "tablet", seen: 0, edits: [draw("alif", [(0, 0)])] })
+    body = json.encode(ayse.next_upload([draw("alif", [(0, 0)])]))
     expect ayse.client.post("{ayse.sheet}/uploads", body.replace(good, bad)).status() == 400
+  })
+}
+
+test "an upload that's sent again a month later counts once" {
+  with_server(() => {
+    var (_, ayse, _) = start_lesson()
+    upload = ayse.next_upload([draw("alif", [(0, 0)])])
+    expect ayse.post(upload).status() == 204
+
+    kill()
+    wait(day * 30)
+    start([])
+    ayse.client = scenes.log_in("ayse")
+    expect ayse.post(upload).status() == 204
+    expect ayse.download().revision == 1
+  })
+}
+
+test "a tablet can't skip a number, or use one for other edits" {
+  with_server(() => {
+    var (_, ayse, _) = start_lesson()
+    ayse.send([draw("alif", [(0, 0)])])
+    upload = ayse.next_upload([draw("ba", [(0, 0)])])
+    expect ayse.post(Upload { ..upload, number: 1 }).text_at("error") == "number_reused"
+    expect ayse.post(Upload { ..upload, number: 3 }).text_at("error") == "out_of_order"
+    expect ayse.post(Upload { ..upload, tablet: "spare", number: 1 }).status() == 204
+  })
+}
+
+test "whatever fails while tablets upload at once, each upload is saved whole and once" {
+  with_server(() => {
+    var (_, ayse, omer) = start_lesson()
+    first = ayse.next_upload([draw("a1", [(1, 1)]), draw("a2", [(1, 2)])])
+    second = omer.next_upload([draw("o1", [(2, 1)]), draw("o2", [(2, 2)])])
+    sends = [(ayse, first, 1), (ayse, first, 1), (omer, second, 2)]
+    replies = simulate(() => tasks.map(sends, ((tablet, upload, _)) => tablet.post(upload)))
+
+    saved = ayse.ink_on(:practice)
+    for index, (_, _, x) in sends {
+      count = saved.count(piece => piece[0].0 == x)
+      expect count == 2 or (count == 0 and replies[index].end is not :status(204))
+    }
+
+    for (tablet, upload, _) in sends { expect tablet.post(upload).status() == 204 }
+    expect ayse.ink_on(:practice).size == 4 and ayse.download().revision == 2
   })
 }
