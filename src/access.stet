@@ -43,5 +43,8 @@ pub fn Participant.own_layer(self) -> Layer {
   if @role is :master { :model } else { :practice }
 }
 
+// Whether they may move or erase what's on this layer.
+pub fn Participant.may_change(self, layer: Layer) -> Bool { @role is :master or layer is :practice }
+
 // The key of a row on this sheet.
 pub fn Participant.key(self, id: Str) -> (SheetId, Text) { (@sheet, id) }

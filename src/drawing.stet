@@ -1,7 +1,7 @@
 // What's on a sheet, and who could see it when.
 import json { Json }
 import ./ink { Ink }
-import ./polyline { Polyline }
+import ./polyline { Coordinate, Polyline }
 
 pub type MemberId = Text
 
@@ -31,16 +31,45 @@ pub fn Sight.includes(self, stamp: Stamp) -> Bool {
 pub type Layer = practice | model
 pub Layer is Json
 
-// Strokes that belong together.
-pub data Letter { made: Stamp, layer: Layer }
+// How far a letter is from where it was begun.
+pub type Offset = (Coordinate, Coordinate)
+
+pub data Placement { made: Stamp, offset: Offset }
+
+// Strokes that move together. Every placement is kept, oldest first, because an edit that arrives
+// late has to be read against where its tablet showed the letter.
+pub data Letter { made: Stamp, layer: Layer, placements: List<Placement> = [] }
+
+pub fn Letter.offset(self) -> Offset { @placements.last()?.offset else (0, 0) }
+
+pub fn Letter.offset_in(self, sight: Sight) -> Offset {
+  // It's where the latest move that the tablet knew of left it.
+  claim every i, placement in @placements {
+    if sight.includes(placement.made)
+        and not @placements[i + 1..].any(later => sight.includes(later.made)) {
+      result == placement.offset
+    }
+  }
+
+  claim if not @placements.any(placement => sight.includes(placement.made)) { result == (0, 0) }
+
+  @placements.last_where(placement => sight.includes(placement.made))?.offset else (0, 0)
+}
 
 pub type PenWidth = Int where 1 <= it <= 100_000
 
+// `line` is as it was drawn, which was while its letter was at `drawn_at`.
 pub data Stroke {
   made: Stamp,
   layer: Layer,
   letter: Id,
   pen_width: PenWidth,
   line: Polyline,
+  drawn_at: Offset,
   ink: Ink,
+}
+
+// What to add to the stroke's points while its letter is at `offset`.
+pub fn Stroke.shift(self, offset: Offset) -> (Int, Int) {
+  (offset.0 - @drawn_at.0, offset.1 - @drawn_at.1)
 }

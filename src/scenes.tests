@@ -1,9 +1,9 @@
 // Helpers for the tests that run the real server on a simulated network, disk and clock.
 import json
 import server/scenarios { Reply, TestClient, anonymous, as_user }
-import ./drawing { Id, Layer, Revision }
-import ./edits { Draw, Edit }
-import ./polyline { Point, Points }
+import ./drawing { Id, Layer, Offset, Revision }
+import ./edits { Draw, Edit, Move }
+import ./polyline { Points }
 import ./uploads { Edits, Upload }
 import ./views { SheetView }
 
@@ -58,7 +58,7 @@ pub fn Device.try_send(edit self, changes: Edits) -> Reply {
 pub fn Device.send(edit self, changes: Edits) { expect @try_send(changes).status() == 204 }
 
 // The points of each piece of ink on a layer, as the sheet is now. The tablet stays offline.
-pub fn Device.ink_on(self, layer: Layer) -> List<List<Point>> {
+pub fn Device.ink_on(self, layer: Layer) -> List<List<(Int, Int)>> {
   view = json.decode<SheetView>(@client.get(@sheet).body)
   shown = view.layers.first_where(each => each.name == layer) else panic("every layer is sent")
   shown.strokes.flat_map(stroke => stroke.pieces.map(piece => piece.points))
@@ -75,3 +75,5 @@ pub fn start_lesson() -> (Device, Device, Device) {
 pub fn draw(id: Id, points: Points, letter: Id? = none) -> Edit {
   :draw(Draw { id, letter: letter else id, pen_width: 100, points })
 }
+
+pub fn move(letter: Id, offset: Offset) -> Edit { :move(Move { letter, offset }) }

@@ -75,6 +75,13 @@ pub State is saved_state.Stored {
     kept_masters_ink = tx.keeps_rule("only the master changes the master's ink", masters_ink)
     proved require kept_masters_ink
 
+    masters_letters = letters.all_changes(before.letters, ((sheet, _), was, now) => {
+      after.has_master(sheet, user) or (is_practice(was?.layer) and is_practice(now?.layer))
+    })
+
+    kept_masters_letters = tx.keeps_rule("only the master moves a model letter", masters_letters)
+    proved require kept_masters_letters
+
     receipts_stay = receipts.all_old_rows(before.receipts, _ => false)
     kept_receipts_stay = tx.keeps_rule("an upload is never forgotten", receipts_stay)
     proved require kept_receipts_stay
@@ -83,6 +90,10 @@ pub State is saved_state.Stored {
 
 pub fn State.sheet_of(self, id: Str) -> Sheet {
   @sheets.get(id) else panic("a sheet is never removed")
+}
+
+pub fn State.letter_of(self, sheet: Str, id: Str) -> Letter {
+  @letters.get((sheet, id)) else panic("a letter is never removed")
 }
 
 // A row that doesn't exist yet has no layer.

@@ -1,7 +1,7 @@
 // These tests break each rule in `State.rules` on purpose. The routes never do, so nothing else
 // would notice if a rule were weakened or removed.
 
-import ./drawing { Stamp, Tablet }
+import ./drawing { Placement, Stamp, Tablet }
 import ./ink { Ink }
 import ./polyline { Polyline }
 
@@ -9,7 +9,15 @@ const stamp = Stamp { tablet: Tablet { member: "someone", name: "tablet" }, revi
 
 fn stroke_on(layer: Layer) -> Stroke {
   line = Polyline { points: [(0, 0), (0, 900)] }
-  Stroke { made: stamp, layer, letter: layer.name, pen_width: 100, ink: Ink(line.whole()), line }
+  Stroke {
+    made: stamp,
+    layer,
+    letter: layer.name,
+    pen_width: 100,
+    drawn_at: (0, 0),
+    ink: Ink(line.whole()),
+    line,
+  }
 }
 
 // Each layer has a letter and a stroke that are named after it.
@@ -72,6 +80,17 @@ test "only the master changes the master's ink" {
   expect is_allowed("ayse", state => rub_out(edit state, layer)) == (layer is :practice)
   expect is_allowed("ayse", state => state.strokes.put(("sheet", "new"), stroke_on(layer)))
     == (layer is :practice)
+}
+
+fn nudge(edit state: State, layer: Layer) {
+  placement = Placement { made: stamp, offset: (1, 1) }
+  _ = state.letters.update(("sheet", layer.name), letter => letter.placements.push(placement))
+}
+
+test "only the master moves a model letter" {
+  expect is_allowed("hasan", state => nudge(edit state, :model))
+  expect is_allowed("ayse", state => nudge(edit state, :practice))
+  expect not is_allowed("ayse", state => nudge(edit state, :model))
 }
 
 test "an upload is never forgotten" {
