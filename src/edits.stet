@@ -38,7 +38,7 @@ fn draw_stroke(edit state: State, editor: Editor, new: Draw) {
 
   key = editor.who.key(new.id)
   if state.strokes.has(key) { fail id_taken() }
-  line = Polyline { points: new.points }
+  line = Polyline(new.points)
   state.strokes.insert(key, Stroke {
     made: editor.stamp,
     layer,

@@ -1,4 +1,5 @@
 // The line through a list of points, and the places along it.
+import server/store
 import ./ink { Position, Stretch }
 
 pub const max_points = 10_000
@@ -15,9 +16,50 @@ pub fn Vector.of_point(point: Point) -> Vector { Vector { x: F64(point.0), y: F6
 
 pub fn Vector.dot(self, other: Vector) -> F64 { @x * other.x + @y * other.y }
 
+pub fn Vector.cross(self, other: Vector) -> F64 { @x * other.y - @y * other.x }
+
 pub fn Vector.length(self) -> F64 { @dot(self).sqrt() }
 
-pub data Polyline { points: Points }
+// An upright box.
+pub data Bounds { low: Vector, high: Vector }
+
+pub fn Bounds.around(one: Vector, other: Vector) -> Bounds {
+  Bounds { low: one, high: one }.including(other)
+}
+
+fn Bounds.including(self, place: Vector) -> Bounds {
+  Bounds {
+    low: Vector { x: min(@low.x, place.x), y: min(@low.y, place.y) },
+    high: Vector { x: max(@high.x, place.x), y: max(@high.y, place.y) },
+  }
+}
+
+pub fn Bounds.moved(self, shift: Vector) -> Bounds {
+  Bounds { low: @low + shift, high: @high + shift }
+}
+
+pub fn Bounds.widened(self, margin: F64) -> Bounds {
+  corner = Vector { x: margin, y: margin }
+  Bounds { low: @low - corner, high: @high + corner }
+}
+
+pub fn Bounds.meets(self, other: Bounds) -> Bool {
+  @low.x <= other.high.x
+    and other.low.x <= @high.x
+    and @low.y <= other.high.y
+    and other.low.y <= @high.y
+}
+
+pub type Polyline { pub readonly points: Points, pub readonly bounds: Bounds }
+pub Polyline is store.Row
+pub Polyline is Equal
+
+pub fn Polyline.new(take points: Points) -> Polyline {
+  first = Vector.of_point(points[0])
+  var bounds = Bounds.around(first, first)
+  for point in points { bounds = bounds.including(Vector.of_point(point)) }
+  Polyline { points, bounds }
+}
 
 // A lone point, such as a letter's dot, counts as one segment with no length, so it has ink too.
 pub fn Polyline.segment_count(self) -> Int { max(@points.size - 1, 1) }

@@ -8,7 +8,7 @@ import ./polyline { Polyline }
 const stamp = Stamp { tablet: Tablet { member: "someone", name: "tablet" }, revision: 1 }
 
 fn stroke_on(layer: Layer) -> Stroke {
-  line = Polyline { points: [(0, 0), (0, 900)] }
+  line = Polyline([(0, 0), (0, 900)])
   Stroke {
     made: stamp,
     layer,

@@ -1,0 +1,122 @@
+// Where an eraser crosses a line. An eraser is a disc that's dragged along a line of its own, and
+// it takes the places where the middle of a stroke passes under it.
+import ./ink { Position, Stretch }
+import ./polyline { Bounds, Polyline, Vector }
+
+pub type Radius = Int where 1 <= it <= 100_000
+
+pub data Eraser { line: Polyline, radius: Radius }
+
+// One straight movement of the eraser, and a box around all that it covers.
+data Sweep { from: Vector, to: Vector, radius: F64, reach: Bounds }
+
+// Returns the stretches of `line` that are under the eraser when the line is shown `shift` away
+// from its points. They may overlap.
+pub fn Eraser.gaps_in(self, line: Polyline, shift: (Int, Int)) -> List<Stretch> {
+  sweeps = @sweeps_near(line, Vector { x: F64(shift.0), y: F64(shift.1) })
+  var gaps = List<Stretch>()
+  if sweeps.is_empty() { return gaps }
+  for index in 0..line.segment_count() {
+    (start, end) = line.segment(index)
+    bounds = Bounds.around(start, end)
+    for sweep in sweeps {
+      if not sweep.reach.meets(bounds) { continue }
+      share = sweep.share_of(start, end) else continue
+      gap = ink.between(position(index, share.low), position(index, share.high)) else continue
+      add_gap(edit gaps, gap)
+    }
+  }
+
+  gaps
+}
+
+// The eraser is moved and not the line, so that most lines' points are never read.
+fn Eraser.sweeps_near(self, line: Polyline, shift: Vector) -> List<Sweep> {
+  radius = F64(@radius)
+  var sweeps = List<Sweep>()
+  shown = line.bounds.moved(shift)
+  if not @line.bounds.widened(radius).meets(shown) { return sweeps }
+  for index in 0..@line.segment_count() {
+    (from, to) = @line.segment(index)
+    reach = Bounds.around(from, to).widened(radius)
+    if reach.meets(shown) {
+      sweeps.push(Sweep { from: from - shift, to: to - shift, radius, reach: reach.moved(-shift) })
+    }
+  }
+
+  sweeps
+}
+
+// Most gaps touch the one before, and joining them keeps the list short.
+fn add_gap(edit gaps: List<Stretch>, gap: Stretch) {
+  if gaps.last() is some(last) and last.from <= gap.to and gap.from <= last.to {
+    gaps[gaps.size - 1] = Stretch { from: min(last.from, gap.from), to: max(last.to, gap.to) }
+  } else {
+    gaps.push(gap)
+  }
+}
+
+fn position(segment: Int, fraction: F64) -> Position {
+  millionths = (fraction * 1e6).round().to_int(0, 1_000_000) else panic("a share is within 0 to 1")
+  Position.units(segment * 1_000_000 + millionths)
+}
+
+// A part of a segment, which runs from 0 to 1.
+data Share { low: F64, high: F64 }
+
+const whole_segment = Share { low: 0.0, high: 1.0 }
+
+fn Share.within(self, low: F64, high: F64) -> Share? {
+  if low > @high or high < @low {
+    none
+  } else {
+    Share { low: max(low, @low), high: min(high, @high) }
+  }
+}
+
+// A sweep covers a disc at each end and a band between them. That shape is convex, so a segment
+// crosses it just once, from the first place where it's in any of the three to the last.
+fn Sweep.share_of(self, start: Vector, end: Vector) -> Share? {
+  step = end - start
+  discs = hull(in_disc(start - @from, step, @radius), in_disc(start - @to, step, @radius))
+  hull(discs, in_band(start - @from, step, @to - @from, @radius))
+}
+
+fn hull(first: Share?, second: Share?) -> Share? {
+  one = first else return second
+  other = second else return first
+  Share { low: min(one.low, other.low), high: max(one.high, other.high) }
+}
+
+// `start` is measured from the disc's center.
+fn in_disc(start: Vector, step: Vector, radius: F64) -> Share? {
+  step_squared = step.dot(step)
+  if step_squared == 0.0 {
+    return if start.length() <= radius { whole_segment } else { none }
+  }
+
+  off_line = step.cross(start)
+  room = radius * radius * step_squared - off_line * off_line
+  if room < 0.0 { return none }
+  (nearest, half) = (-start.dot(step) / step_squared, room.sqrt() / step_squared)
+  whole_segment.within(nearest - half, nearest + half)
+}
+
+// `start` is measured from where the band's `axis` begins.
+fn in_band(start: Vector, step: Vector, axis: Vector, radius: F64) -> Share? {
+  if axis.dot(axis) == 0.0 { return none }
+  alongside = try whole_segment.keeping(axis.dot(start), axis.dot(step), 0.0, axis.dot(axis))
+  width = radius * axis.length()
+  alongside.keeping(axis.cross(start), axis.cross(step), -width, width)
+}
+
+// Returns the part in which a value that begins at `first`, and grows by `growth` over the whole
+// segment, is from `least` to `most`.
+fn Share.keeping(self, first: F64, growth: F64, least: F64, most: F64) -> Share? {
+  if growth == 0.0 {
+    return if least <= first <= most { self } else { none }
+  }
+
+  (one, other) = ((least - first) / growth, (most - first) / growth)
+  @within(min(one, other), max(one, other))
+}
