@@ -3,16 +3,21 @@
 import error
 import json { Json }
 import ./access { Participant }
-import ./drawing { Id, Letter, Offset, PenWidth, Placement, Sight, Stamp, Stroke }
+import ./drawing { Id, Layer, Letter, Offset, PenWidth, Placement, Sight, Stamp, Stroke }
+import ./eraser { Eraser, Radius }
 import ./ink { Ink }
 import ./polyline { Points, Polyline }
-import ./state { State }
+import ./state { SheetId, State }
 
-pub type Edit = draw(Draw) | move(Move)
+pub type Edit = draw(Draw) | move(Move) | erase(Erase)
 pub Edit is Json { tag = :member("type") }
 
 pub data Draw { id: Id, letter: Id, pen_width: PenWidth, points: Points }
 pub data Move { letter: Id, offset: Offset }
+
+// `layers` are those that the tablet was showing. It has no default, so that leaving it out can't
+// erase a layer that was hidden.
+pub data Erase { points: Points, radius: Radius, layers: List<Layer> }
 
 // Who made an upload's edits, what they could see, and the stamp that their work gets.
 pub data Editor { who: read Participant, sight: Sight, stamp: Stamp }
@@ -21,6 +26,7 @@ pub fn apply(edit state: State, editor: Editor, change: Edit) {
   match change {
     :draw(stroke) => draw_stroke(edit state, editor, stroke)
     :move(moved) => move_letter(edit state, editor, moved)
+    :erase(erasure) => erase_ink(edit state, editor, erasure)
   }
 }
 
@@ -58,6 +64,29 @@ fn move_letter(edit state: State, editor: Editor, moved: Move) {
   if not editor.who.may_change(letter.layer) { fail wrong_layer() }
   letter.placements.push(Placement { made: editor.stamp, offset: moved.offset })
   state.letters.put(key, letter)
+}
+
+// An eraser passes over what it may not take, so that rubbing out a stroke under the master's marks
+// works and leaves them whole.
+fn erase_ink(edit state: State, editor: Editor, erasure: Erase) {
+  claim every key: (SheetId, Text) {
+    if not identical(state.strokes.row(key), (old state).strokes.row(key)) {
+      key.0 == editor.who.sheet
+        and (old state).strokes.row(key) is some(was)
+        and (was.made.revision <= editor.sight.seen or was.made.tablet == editor.sight.tablet)
+        and erasure.layers.has(was.layer)
+    }
+  }
+
+  eraser = Eraser { line: Polyline(erasure.points), radius: erasure.radius }
+  layers = Layer.all.filter(layer => erasure.layers.has(layer) and editor.who.may_change(layer))
+  for key in state.strokes.all().under(editor.who.sheet).keys() {
+    stroke = state.strokes.get(key) else panic("the key was just listed")
+    if not layers.has(stroke.layer) or not editor.sight.includes(stroke.made) { continue }
+    offset = state.letter_of(editor.who.sheet, stroke.letter).offset_in(editor.sight)
+    left = stroke.ink.without_all(eraser.gaps_in(stroke.line, stroke.shift(offset)))
+    if left != stroke.ink { state.strokes.put(key, Stroke { ..stroke, ink: left }) }
+  }
 }
 
 fn wrong_layer() -> error.Error {

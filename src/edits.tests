@@ -1,6 +1,6 @@
 import server/scenarios
 import ./main { with_server }
-import ./scenes { draw, move, start_lesson }
+import ./scenes { Device, draw, erase, move, start_lesson }
 
 with scenarios
 
@@ -62,5 +62,56 @@ test "nobody moves a letter that they haven't seen, and only the master moves a 
     _ = ayse.download()
     expect ayse.try_send([move("model", (1, 1))]).status() == 403
     expect ayse.ink_on(:model) == [[(5, 5)]]
+  })
+}
+
+test "an eraser cuts a stroke in two, and then takes the rest" {
+  with_server(() => {
+    var (_, ayse, _) = start_lesson()
+    ayse.send([draw("alif", [(0, 0), (0, 1000)]), erase([(-500, 500), (500, 500)])])
+    expect ayse.ink_on(:practice) == [[(0, 0), (0, 400)], [(0, 600), (0, 1000)]]
+    ayse.send([erase([(0, 0), (0, 1000)])])
+    expect ayse.download().layers[0].strokes.is_empty()
+  })
+}
+
+test "an eraser spares ink that its tablet hadn't downloaded" {
+  with_server(() => {
+    var (_, ayse, omer) = start_lesson()
+    var spare = Device { ..ayse, name: "spare" }
+    omer.send([draw("seen", [(0, 0)])])
+    _ = ayse.download()
+    omer.send([draw("later", [(1, 1)])])
+    spare.send([draw("hers", [(2, 2)])])
+    ayse.send([draw("before", [(3, 3)])])
+    ayse.send([erase([(0, 0)]), draw("after", [(4, 4)])])
+    expect ayse.ink_on(:practice) == [[(4, 4)], [(2, 2)], [(1, 1)]]
+  })
+}
+
+test "an eraser cuts a letter where its tablet showed it, and spares one that was moved under it" {
+  with_server(() => {
+    var (_, ayse, omer) = start_lesson()
+    ayse.send([draw("alif", [(0, 0), (0, 1000)]), draw("lam", [(5000, 0), (5000, 1000)])])
+    _ = omer.download()
+    ayse.send([move("alif", (2000, 0)), move("lam", (-5000, 0))])
+    omer.send([erase([(0, 0)])])
+    expect omer.ink_on(:practice) == [[(2000, 100), (2000, 1000)], [(0, 0), (0, 1000)]]
+  })
+}
+
+test "an eraser spares a hidden layer, and an apprentice's spares the master's" {
+  with_server(() => {
+    var (hasan, ayse, _) = start_lesson()
+    hasan.send([draw("model", [(0, 0)])])
+    ayse.send([draw("first", [(0, 0)]), draw("second", [(900, 0)])])
+    _ = (hasan.download(), ayse.download())
+
+    ayse.send([erase([(0, 0)])])
+    expect ayse.ink_on(:model) == [[(0, 0)]] and ayse.ink_on(:practice) == [[(900, 0)]]
+    hasan.send([erase([(0, 0), (900, 0)], layers: [:model])])
+    expect ayse.ink_on(:model) == [] and ayse.ink_on(:practice) == [[(900, 0)]]
+    hasan.send([erase([(900, 0)])])
+    expect ayse.ink_on(:practice) == []
   })
 }

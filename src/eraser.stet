@@ -13,7 +13,7 @@ data Sweep { from: Vector, to: Vector, radius: F64, reach: Bounds }
 // Returns the stretches of `line` that are under the eraser when the line is shown `shift` away
 // from its points. They may overlap.
 pub fn Eraser.gaps_in(self, line: Polyline, shift: (Int, Int)) -> List<Stretch> {
-  sweeps = @sweeps_near(line, Vector { x: F64(shift.0), y: F64(shift.1) })
+  sweeps = @sweeps_near(line, shift.0, shift.1)
   var gaps = List<Stretch>()
   if sweeps.is_empty() { return gaps }
   for index in 0..line.segment_count() {
@@ -21,7 +21,7 @@ pub fn Eraser.gaps_in(self, line: Polyline, shift: (Int, Int)) -> List<Stretch> 
     bounds = Bounds.around(start, end)
     for sweep in sweeps {
       if not sweep.reach.meets(bounds) { continue }
-      share = sweep.share_of(start, end) else continue
+      share = sweep.share_of(Vector.of_point(start), Vector.of_point(end)) else continue
       gap = ink.between(position(index, share.low), position(index, share.high)) else continue
       add_gap(edit gaps, gap)
     }
@@ -31,17 +31,21 @@ pub fn Eraser.gaps_in(self, line: Polyline, shift: (Int, Int)) -> List<Stretch> 
 }
 
 // The eraser is moved and not the line, so that most lines' points are never read.
-fn Eraser.sweeps_near(self, line: Polyline, shift: Vector) -> List<Sweep> {
-  radius = F64(@radius)
+fn Eraser.sweeps_near(self, line: Polyline, dx: Int, dy: Int) -> List<Sweep> {
   var sweeps = List<Sweep>()
-  shown = line.bounds.moved(shift)
-  if not @line.bounds.widened(radius).meets(shown) { return sweeps }
+  shown = line.bounds.moved(dx, dy)
+  if not @line.bounds.widened(@radius).meets(shown) { return sweeps }
+  shift = Vector { x: F64(dx), y: F64(dy) }
   for index in 0..@line.segment_count() {
     (from, to) = @line.segment(index)
-    reach = Bounds.around(from, to).widened(radius)
-    if reach.meets(shown) {
-      sweeps.push(Sweep { from: from - shift, to: to - shift, radius, reach: reach.moved(-shift) })
-    }
+    reach = Bounds.around(from, to).widened(@radius)
+    if not reach.meets(shown) { continue }
+    sweeps.push(Sweep {
+      from: Vector.of_point(from) - shift,
+      to: Vector.of_point(to) - shift,
+      radius: F64(@radius),
+      reach: reach.moved(-dx, -dy),
+    })
   }
 
   sweeps

@@ -50,6 +50,23 @@ pub fn Ink.without(self, gap: Stretch) -> Ink {
   Ink { pieces }
 }
 
+pub fn Ink.without_all(self, gaps: [Stretch]) -> Ink {
+  claim every at: Position {
+    covers(result.pieces, at) == (covers(@pieces, at) and not covers(gaps, at))
+  }
+
+  var left = copy self
+  for done, gap in gaps {
+    invariant every at: Position {
+      covers(left.pieces, at) == (covers(@pieces, at) and not covers(gaps[..done], at))
+    }
+
+    left = left.without(gap)
+  }
+
+  left
+}
+
 // Returns the ink that lies inside `part`.
 pub fn Ink.within(self, part: Stretch) -> Ink {
   claim every at: Position {

@@ -2,7 +2,7 @@
 import server/access_test { Customer }
 import server/request_search
 import server/scenarios
-import ./scenes { Device, draw, move, seat, sign_up, start_sheet }
+import ./scenes { Device, draw, erase, move, seat, sign_up, start_sheet }
 
 pub fn with_server(scene: fn()) { scenarios.run(main, scene) }
 
@@ -13,7 +13,9 @@ fn set_up_customer(name: Str) -> Customer {
   var tablet = Device { client: apprentice, sheet }
 
   // A tablet's ids only mean something on one sheet, so both classes use the same ones.
-  tablet.send([draw("alif", [(0, 0), (0, 900)]), move("alif", (50, 0))])
+  tablet.send([draw("alif", [(0, 0), (0, 900)])])
+  tablet.send([move("alif", (50, 0))])
+  tablet.send([erase([(50, 0)])])
   leaver_id = seat(master, sheet, "{name}-3").text_at("id")
   Customer {
     people: [master, apprentice],

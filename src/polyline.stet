@@ -20,34 +20,27 @@ pub fn Vector.cross(self, other: Vector) -> F64 { @x * other.y - @y * other.x }
 
 pub fn Vector.length(self) -> F64 { @dot(self).sqrt() }
 
-// An upright box.
-pub data Bounds { low: Vector, high: Vector }
+pub data Bounds { left: Int, top: Int, right: Int, bottom: Int }
 
-pub fn Bounds.around(one: Vector, other: Vector) -> Bounds {
-  Bounds { low: one, high: one }.including(other)
+pub fn Bounds.around(one: Point, other: Point) -> Bounds {
+  Bounds { left: one.0, top: one.1, right: one.0, bottom: one.1 }.including(other)
 }
 
-fn Bounds.including(self, place: Vector) -> Bounds {
-  Bounds {
-    low: Vector { x: min(@low.x, place.x), y: min(@low.y, place.y) },
-    high: Vector { x: max(@high.x, place.x), y: max(@high.y, place.y) },
-  }
+fn Bounds.including(self, point: Point) -> Bounds {
+  (x, y) = point
+  Bounds { left: min(@left, x), top: min(@top, y), right: max(@right, x), bottom: max(@bottom, y) }
 }
 
-pub fn Bounds.moved(self, shift: Vector) -> Bounds {
-  Bounds { low: @low + shift, high: @high + shift }
+pub fn Bounds.moved(self, dx: Int, dy: Int) -> Bounds {
+  Bounds { left: @left + dx, top: @top + dy, right: @right + dx, bottom: @bottom + dy }
 }
 
-pub fn Bounds.widened(self, margin: F64) -> Bounds {
-  corner = Vector { x: margin, y: margin }
-  Bounds { low: @low - corner, high: @high + corner }
+pub fn Bounds.widened(self, by: Int) -> Bounds {
+  Bounds { left: @left - by, top: @top - by, right: @right + by, bottom: @bottom + by }
 }
 
 pub fn Bounds.meets(self, other: Bounds) -> Bool {
-  @low.x <= other.high.x
-    and other.low.x <= @high.x
-    and @low.y <= other.high.y
-    and other.low.y <= @high.y
+  @left <= other.right and other.left <= @right and @top <= other.bottom and other.top <= @bottom
 }
 
 pub type Polyline { pub readonly points: Points, pub readonly bounds: Bounds }
@@ -55,17 +48,16 @@ pub Polyline is store.Row
 pub Polyline is Equal
 
 pub fn Polyline.new(take points: Points) -> Polyline {
-  first = Vector.of_point(points[0])
-  var bounds = Bounds.around(first, first)
-  for point in points { bounds = bounds.including(Vector.of_point(point)) }
+  var bounds = Bounds.around(points[0], points[0])
+  for point in points { bounds = bounds.including(point) }
   Polyline { points, bounds }
 }
 
 // A lone point, such as a letter's dot, counts as one segment with no length, so it has ink too.
 pub fn Polyline.segment_count(self) -> Int { max(@points.size - 1, 1) }
 
-pub fn Polyline.segment(self, index: Int) -> (Vector, Vector) {
-  (Vector.of_point(@points[index]), Vector.of_point(@points[min(index + 1, @points.size - 1)]))
+pub fn Polyline.segment(self, index: Int) -> (Point, Point) {
+  (@points[index], @points[min(index + 1, @points.size - 1)])
 }
 
 pub fn Polyline.whole(self) -> Stretch { Stretch { from: 0, to: Position(@segment_count()) } }
@@ -74,7 +66,8 @@ pub fn Polyline.place_at(self, at: Position) -> Vector {
   require at <= @whole().to
 
   index = min(at.to_int(:down), @segment_count() - 1)
-  (start, end) = @segment(index)
+  (first, second) = @segment(index)
+  (start, end) = (Vector.of_point(first), Vector.of_point(second))
   start + (end - start) * F64(at - Position(index))
 }
 

@@ -2,7 +2,7 @@
 import json
 import server/scenarios { Reply, TestClient, anonymous, as_user }
 import ./drawing { Id, Layer, Offset, Revision }
-import ./edits { Draw, Edit, Move }
+import ./edits { Draw, Edit, Erase, Move }
 import ./polyline { Points }
 import ./uploads { Edits, Upload }
 import ./views { SheetView }
@@ -77,3 +77,8 @@ pub fn draw(id: Id, points: Points, letter: Id? = none) -> Edit {
 }
 
 pub fn move(letter: Id, offset: Offset) -> Edit { :move(Move { letter, offset }) }
+
+// An eraser with a radius of 100.
+pub fn erase(points: Points, layers: [Layer] = Layer.all) -> Edit {
+  :erase(Erase { points, radius: 100, layers: copy layers })
+}

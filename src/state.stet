@@ -82,6 +82,14 @@ pub State is saved_state.Stored {
     kept_masters_letters = tx.keeps_rule("only the master moves a model letter", masters_letters)
     proved require kept_masters_letters
 
+    originals_stay = strokes.all_changes(before.strokes, (_, was, now) => {
+      first = was else return true
+      now is some(stroke) and stroke == Stroke { ..first, ink: stroke.ink }
+    })
+
+    kept_originals_stay = tx.keeps_rule("a stroke is kept as it was drawn", originals_stay)
+    proved require kept_originals_stay
+
     receipts_stay = receipts.all_old_rows(before.receipts, _ => false)
     kept_receipts_stay = tx.keeps_rule("an upload is never forgotten", receipts_stay)
     proved require kept_receipts_stay

@@ -93,6 +93,12 @@ test "only the master moves a model letter" {
   expect not is_allowed("ayse", state => nudge(edit state, :model))
 }
 
+test "a stroke is kept as it was drawn" {
+  redrawn = Stroke { ..stroke_on(:practice), line: Polyline([(0, 0), (0, 1)]) }
+  expect not is_allowed("hasan", state => state.strokes.put(("sheet", "practice"), redrawn))
+  expect not is_allowed("hasan", state => state.strokes.remove(("sheet", "practice")))
+}
+
 test "an upload is never forgotten" {
   receipt = Receipt { digest: [1; 32] }
   expect is_allowed("ayse", state => state.receipts.put(("sheet", "ayse", "tablet", 2), receipt))

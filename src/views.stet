@@ -52,6 +52,7 @@ pub fn show_sheet(state: State, who: Participant) -> SheetView {
   var layers = Layer.all.map(name => LayerView { name, strokes: [] })
   for row in state.strokes.all().under(who.sheet) {
     stroke = row.value()
+    if stroke.ink.pieces.is_empty() { continue }
     offset = state.letter_of(who.sheet, stroke.letter).offset()
     layers[Int(stroke.layer)].strokes.push(show_stroke(row.key().1, stroke, offset))
   }
