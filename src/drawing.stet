@@ -1,7 +1,7 @@
 // What's on a sheet, and who could see it when.
 import json { Json }
-import ./ink { Ink }
-import ./polyline { Coordinate, Polyline }
+import ./ink { Ink, Stretch }
+import ./polyline { Coordinate, Point, Polyline }
 
 pub type MemberId = Text
 
@@ -28,7 +28,8 @@ pub fn Sight.includes(self, stamp: Stamp) -> Bool {
 }
 
 // The apprentices write on `practice`, and the master writes letters to copy on `model`.
-pub type Layer = practice | model
+// The marks that the master draws over a letter are on `corrections`.
+pub type Layer = practice | model | corrections
 pub Layer is Json
 
 // How far a letter is from where it was begun.
@@ -67,9 +68,21 @@ pub data Stroke {
   line: Polyline,
   drawn_at: Offset,
   ink: Ink,
+  correction: Id? = none,  // the one that this is a mark of
 }
 
 // What to add to the stroke's points while its letter is at `offset`.
 pub fn Stroke.shift(self, offset: Offset) -> (Int, Int) {
   (offset.0 - @drawn_at.0, offset.1 - @drawn_at.1)
 }
+
+pub fn Stroke.placed(self, points: [Point], offset: Offset) -> List<(Int, Int)> {
+  (dx, dy) = @shift(offset)
+  points.map(((x, y)) => (x + dx, y + dy))
+}
+
+pub type Note = Text where it.char_count() <= 2_000
+
+// The master's word on a part of a stroke. It has no place of its own on the sheet, so it follows
+// the stroke through every move and cut.
+pub data Correction { made: Stamp, stroke: Id, part: Stretch, note: Note }

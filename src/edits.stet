@@ -3,13 +3,15 @@
 import error
 import json { Json }
 import ./access { Participant }
-import ./drawing { Id, Layer, Letter, Offset, PenWidth, Placement, Sight, Stamp, Stroke }
+import ./drawing {
+  Correction, Id, Layer, Letter, Note, Offset, PenWidth, Placement, Sight, Stamp, Stroke,
+}
 import ./eraser { Eraser, Radius }
-import ./ink { Ink }
+import ./ink { Ink, Stretch }
 import ./polyline { Points, Polyline }
 import ./state { SheetId, State }
 
-pub type Edit = draw(Draw) | move(Move) | erase(Erase)
+pub type Edit = draw(Draw) | move(Move) | erase(Erase) | correct(Correct)
 pub Edit is Json { tag = :member("type") }
 
 pub data Draw { id: Id, letter: Id, pen_width: PenWidth, points: Points }
@@ -19,6 +21,12 @@ pub data Move { letter: Id, offset: Offset }
 // erase a layer that was hidden.
 pub data Erase { points: Points, radius: Radius, layers: List<Layer> }
 
+pub data Mark { pen_width: PenWidth, points: Points }
+pub type Marks = List<Mark> where it.size <= 100
+
+// Without a `part`, it's about the whole stroke.
+pub data Correct { id: Id, stroke: Id, part: Stretch? = none, note: Note = "", marks: Marks = [] }
+
 // Who made an upload's edits, what they could see, and the stamp that their work gets.
 pub data Editor { who: read Participant, sight: Sight, stamp: Stamp }
 
@@ -27,6 +35,7 @@ pub fn apply(edit state: State, editor: Editor, change: Edit) {
     :draw(stroke) => draw_stroke(edit state, editor, stroke)
     :move(moved) => move_letter(edit state, editor, moved)
     :erase(erasure) => erase_ink(edit state, editor, erasure)
+    :correct(correction) => add_correction(edit state, editor, correction)
   }
 }
 
@@ -87,6 +96,47 @@ fn erase_ink(edit state: State, editor: Editor, erasure: Erase) {
     left = stroke.ink.without_all(eraser.gaps_in(stroke.line, stroke.shift(offset)))
     if left != stroke.ink { state.strokes.put(key, Stroke { ..stroke, ink: left }) }
   }
+}
+
+// The stroke may have been erased while the master was offline. The correction still counts, and is
+// shown with the original.
+fn add_correction(edit state: State, editor: Editor, new: Correct) {
+  editor.who.check_is_master()
+  stroke = state.strokes.get(editor.who.key(new.stroke)) else fail unknown_id()
+  if not editor.sight.includes(stroke.made) { fail unknown_id() }
+  part = new.part else stroke.line.whole()
+  check_is_on(stroke, part)
+
+  key = editor.who.key(new.id)
+  if state.corrections.has(key) { fail id_taken() }
+  state.corrections.insert(key, Correction {
+    made: editor.stamp,
+    stroke: new.stroke,
+    part,
+    note: new.note,
+  })
+
+  drawn_at = state.letter_of(editor.who.sheet, stroke.letter).offset_in(editor.sight)
+  for index, mark in new.marks {
+    line = Polyline(mark.points)
+
+    // An Id has no dot, so no tablet can have taken this one.
+    state.strokes.insert(editor.who.key("{new.id}.{index}"), Stroke {
+      made: editor.stamp,
+      layer: :corrections,
+      letter: stroke.letter,
+      pen_width: mark.pen_width,
+      drawn_at,
+      ink: Ink(line.whole()),
+      line,
+      correction: new.id,
+    })
+  }
+}
+
+fn check_is_on(stroke: Stroke, part: Stretch) {
+  end = stroke.line.segment_count()
+  error.check(part.to <= stroke.line.whole().to, "the stroke ends at {end}", code: "off_stroke")
 }
 
 fn wrong_layer() -> error.Error {

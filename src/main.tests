@@ -2,7 +2,7 @@
 import server/access_test { Customer }
 import server/request_search
 import server/scenarios
-import ./scenes { Device, draw, erase, move, seat, sign_up, start_sheet }
+import ./scenes { Device, correct, draw, erase, move, seat, sign_up, start_sheet }
 
 pub fn with_server(scene: fn()) { scenarios.run(main, scene) }
 
@@ -16,6 +16,9 @@ fn set_up_customer(name: Str) -> Customer {
   tablet.send([draw("alif", [(0, 0), (0, 900)])])
   tablet.send([move("alif", (50, 0))])
   tablet.send([erase([(50, 0)])])
+  var masters_tablet = Device { client: master, sheet }
+  _ = masters_tablet.download()
+  masters_tablet.send([correct("long", "alif", [(0, 700)])])
   leaver_id = seat(master, sheet, "{name}-3").text_at("id")
   Customer {
     people: [master, apprentice],

@@ -2,10 +2,10 @@
 import json
 import server/scenarios { Reply, TestClient, anonymous, as_user }
 import ./drawing { Id, Layer, Offset, Revision }
-import ./edits { Draw, Edit, Erase, Move }
+import ./edits { Correct, Draw, Edit, Erase, Mark, Move }
 import ./polyline { Points }
 import ./uploads { Edits, Upload }
-import ./views { SheetView }
+import ./views { CorrectionView, SheetView }
 
 pub fn sign_up(name: Str) -> TestClient { enter("/join", name) }
 
@@ -35,8 +35,13 @@ pub data Device {
   sent: Size = 0,
 }
 
+// The sheet as it is now. The tablet stays offline.
+pub fn Device.peek(self) -> SheetView {
+  json.try_decode<SheetView>(@client.get(@sheet).body) else panic("the reply isn't a sheet")
+}
+
 pub fn Device.download(edit self) -> SheetView {
-  view = json.decode<SheetView>(@client.get(@sheet).body)
+  view = @peek()
   @seen = view.revision
   view
 }
@@ -57,11 +62,14 @@ pub fn Device.try_send(edit self, changes: Edits) -> Reply {
 
 pub fn Device.send(edit self, changes: Edits) { expect @try_send(changes).status() == 204 }
 
-// The points of each piece of ink on a layer, as the sheet is now. The tablet stays offline.
+// The points of each piece of ink on a layer.
 pub fn Device.ink_on(self, layer: Layer) -> List<List<(Int, Int)>> {
-  view = json.decode<SheetView>(@client.get(@sheet).body)
-  shown = view.layers.first_where(each => each.name == layer) else panic("every layer is sent")
+  shown = @peek().layers.first_where(each => each.name == layer) else panic("every layer is sent")
   shown.strokes.flat_map(stroke => stroke.pieces.map(piece => piece.points))
+}
+
+pub fn Device.correction(self, id: Str) -> CorrectionView {
+  json.decode<CorrectionView>(@client.get("{@sheet}/corrections/{id}").body)
 }
 
 // The tablets of Hasan, who is the master of a new sheet, and of his apprentices Ayşe and Ömer.
@@ -81,4 +89,9 @@ pub fn move(letter: Id, offset: Offset) -> Edit { :move(Move { letter, offset })
 // An eraser with a radius of 100.
 pub fn erase(points: Points, layers: [Layer] = Layer.all) -> Edit {
   :erase(Erase { points, radius: 100, layers: copy layers })
+}
+
+// A correction of a whole stroke, with one mark.
+pub fn correct(id: Id, stroke: Id, mark: Points) -> Edit {
+  :correct(Correct { id, stroke, note: "Too long", marks: [Mark { pen_width: 30, points: mark }] })
 }

@@ -1,7 +1,7 @@
 // The stored data, and the rules that every change to it has to pass.
 import server/saved_state { Tx }
 import server/store
-import ./drawing { Layer, Letter, MemberId, Revision, Stroke }
+import ./drawing { Correction, Layer, Letter, MemberId, Revision, Stroke }
 
 pub type SheetId = Text
 pub type Title = Text where 1 <= it.char_count() <= 200
@@ -23,6 +23,14 @@ pub SeatIndexes is store.Indexes<(SheetId, MemberId), Seat> {
   fn add_keys(edit self, key: (SheetId, MemberId), _seat: Seat) { @member.add(key.1) }
 }
 
+pub data StrokeIndexes { correction: store.Index<(SheetId, Text)> }
+
+pub StrokeIndexes is store.Indexes<(SheetId, Text), Stroke> {
+  fn add_keys(edit self, key: (SheetId, Text), stroke: Stroke) {
+    if stroke.correction is some(id) { @correction.add((key.0, id)) }
+  }
+}
+
 // An upload that was taken, which is kept for good so that it's known however late it's sent again.
 pub data Receipt { digest: [u8; 32] }
 
@@ -30,7 +38,8 @@ pub data State {
   sheets: store.Table<SheetId, Sheet, store.InMemory, SheetIndexes> = store.Table(),
   seats: store.Table<(SheetId, MemberId), Seat, store.InMemory, SeatIndexes> = store.Table(),
   letters: store.Table<(SheetId, Text), Letter> = store.Table(),
-  strokes: store.Table<(SheetId, Text), Stroke> = store.Table(),
+  strokes: store.Table<(SheetId, Text), Stroke, store.InMemory, StrokeIndexes> = store.Table(),
+  corrections: store.Table<(SheetId, Text), Correction> = store.Table(),
   // by sheet, member, tablet and the tablet's number for the upload
   receipts: store.Table<(SheetId, MemberId, Text, Int), Receipt> = store.Table(),
 }
@@ -44,7 +53,7 @@ pub State is saved_state.Stored {
 
   fn rules(before: State, after: State, edit tx: Tx) {
     // A new table won't compile until it's listed here.
-    State { sheets, seats, letters, strokes, receipts } = after
+    State { sheets, seats, letters, strokes, corrections, receipts } = after
     user = tx.user_id
 
     master_stays =
@@ -90,6 +99,20 @@ pub State is saved_state.Stored {
     kept_originals_stay = tx.keeps_rule("a stroke is kept as it was drawn", originals_stay)
     proved require kept_originals_stay
 
+    master_corrects = corrections.all_changes(before.corrections, ((sheet, _), _, _) => {
+      after.has_master(sheet, user)
+    })
+
+    kept_master_corrects = tx.keeps_rule("only the master changes a correction", master_corrects)
+    proved require kept_master_corrects
+
+    corrections_stay = corrections.all_changes(before.corrections, ((sheet, _), was, now) => {
+      now is some(correction) and was is none and strokes.has((sheet, correction.stroke))
+    })
+
+    kept_corrections_stay = tx.keeps_rule("a correction is kept with its stroke", corrections_stay)
+    proved require kept_corrections_stay
+
     receipts_stay = receipts.all_old_rows(before.receipts, _ => false)
     kept_receipts_stay = tx.keeps_rule("an upload is never forgotten", receipts_stay)
     proved require kept_receipts_stay
@@ -102,6 +125,10 @@ pub fn State.sheet_of(self, id: Str) -> Sheet {
 
 pub fn State.letter_of(self, sheet: Str, id: Str) -> Letter {
   @letters.get((sheet, id)) else panic("a letter is never removed")
+}
+
+pub fn State.stroke_of(self, sheet: Str, id: Str) -> Stroke {
+  @strokes.get((sheet, id)) else panic("a stroke is never removed")
 }
 
 // A row that doesn't exist yet has no layer.

@@ -2,7 +2,7 @@
 // would notice if a rule were weakened or removed.
 
 import ./drawing { Placement, Stamp, Tablet }
-import ./ink { Ink }
+import ./ink { Ink, Stretch }
 import ./polyline { Polyline }
 
 const stamp = Stamp { tablet: Tablet { member: "someone", name: "tablet" }, revision: 1 }
@@ -20,6 +20,13 @@ fn stroke_on(layer: Layer) -> Stroke {
   }
 }
 
+const correction = Correction {
+  made: stamp,
+  stroke: "practice",
+  part: Stretch { from: 0, to: 1 },
+  note: "Too long",
+}
+
 // Each layer has a letter and a stroke that are named after it.
 fn lesson() -> State {
   var state = State {}
@@ -30,6 +37,7 @@ fn lesson() -> State {
     state.strokes.insert(("sheet", layer.name), stroke_on(layer))
   }
 
+  state.corrections.insert(("sheet", "long"), correction)
   state.receipts.insert(("sheet", "ayse", "tablet", 1), Receipt { digest: [0; 32] })
   state
 }
@@ -97,6 +105,19 @@ test "a stroke is kept as it was drawn" {
   redrawn = Stroke { ..stroke_on(:practice), line: Polyline([(0, 0), (0, 1)]) }
   expect not is_allowed("hasan", state => state.strokes.put(("sheet", "practice"), redrawn))
   expect not is_allowed("hasan", state => state.strokes.remove(("sheet", "practice")))
+}
+
+test "only the master changes a correction" {
+  expect is_allowed("hasan", state => state.corrections.put(("sheet", "new"), correction))
+  expect not is_allowed("ayse", state => state.corrections.put(("sheet", "new"), correction))
+}
+
+test "a correction is kept with its stroke" {
+  (reworded, adrift) =
+    (Correction { ..correction, note: "" }, Correction { ..correction, stroke: "no" })
+  expect not is_allowed("hasan", state => state.corrections.remove(("sheet", "long")))
+  expect not is_allowed("hasan", state => state.corrections.put(("sheet", "long"), reworded))
+  expect not is_allowed("hasan", state => state.corrections.put(("sheet", "new"), adrift))
 }
 
 test "an upload is never forgotten" {

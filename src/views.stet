@@ -1,17 +1,28 @@
 // The layered sheet, as tablets download it.
+import error
 import json { Json }
 import server/http { Request, SignedIn }
 import server/verbs { Verbs }
 import ./access { Participant }
-import ./drawing { Layer, MemberId, Offset, Stroke }
+import ./drawing { Correction, Layer, MemberId, Offset, Stroke }
 import ./ink { Position, Stretch }
 import ./sheets { Person }
 import ./state { database, SheetId, State }
 
-pub fn add_routes(edit router: http.Router<Text>) { router.read("GET /sheets/:sheet", get_sheet) }
+pub fn add_routes(edit router: http.Router<Text>) {
+  router.read("GET /sheets/:sheet", get_sheet)
+  router.read("GET /sheets/:sheet/corrections/:id", get_correction)
+}
 
 fn get_sheet(caller: SignedIn<Text>, request: Request, sheet: Str) -> SheetView {
   database.read(request, state => show_sheet(state, access.admit(state, sheet, caller.id)))
+}
+
+fn get_correction(caller: SignedIn<Text>, request: Request, sheet: Str, id: Str) -> CorrectionView {
+  database.read(request, state => {
+    who = access.admit(state, sheet, caller.id)
+    show_correction(state, who, id, error.found(state.corrections.get(who.key(id))))
+  })
 }
 
 pub data SheetView {
@@ -21,6 +32,7 @@ pub data SheetView {
   people: List<Person>,
   letters: List<LetterView>,
   layers: List<LayerView>,  // from the bottom up
+  awaiting: List<CorrectionView>,
 }
 
 pub SheetView is Json
@@ -33,11 +45,30 @@ pub data StrokeView {
   letter: Text,
   author: MemberId,
   pen_width: Int,
+  correction: Text?,
   pieces: List<Piece>,
 }
 
 // Its points are where they are on the sheet now.
 pub data Piece { from: Position, to: Position, points: List<(Int, Int)> }
+
+// How much is left of the part that a correction is about.
+pub type InkLeft = whole | cut | erased
+
+pub data CorrectionView {
+  id: Text,
+  stroke: Text,
+  letter: Text,
+  pen_width: Int,  // the stroke's
+  note: Text,
+  part: Stretch,
+  ink: InkLeft,
+  pieces: List<Piece>,         // what's left of `part`
+  original: List<(Int, Int)>,  // the whole stroke as it was drawn, placed where its letter is now
+  marks: List<StrokeView>,
+}
+
+pub CorrectionView is Json
 
 pub fn show_sheet(state: State, who: Participant) -> SheetView {
   sheet = state.sheet_of(who.sheet)
@@ -57,7 +88,48 @@ pub fn show_sheet(state: State, who: Participant) -> SheetView {
     layers[Int(stroke.layer)].strokes.push(show_stroke(row.key().1, stroke, offset))
   }
 
-  SheetView { id: who.sheet, title: sheet.title, revision: sheet.revision, people, letters, layers }
+  awaiting = state.corrections.all()
+    .under(who.sheet)
+    .map(row => { show_correction(state, who, row.key().1, row.value()) })
+
+  SheetView {
+    id: who.sheet,
+    title: sheet.title,
+    revision: sheet.revision,
+    people,
+    letters,
+    layers,
+    awaiting,
+  }
+}
+
+fn show_correction(
+  state: State,
+  who: Participant,
+  id: Str,
+  correction: Correction,
+) -> CorrectionView {
+  stroke = state.stroke_of(who.sheet, correction.stroke)
+  offset = state.letter_of(who.sheet, stroke.letter).offset()
+  left = stroke.ink.within(correction.part).pieces
+  marks = state.strokes
+    .all_with_key(it => it.correction, who.key(id))
+    .to_list()
+    .filter(((_, mark)) => not mark.ink.pieces.is_empty())
+    .map((((_, mark_id), mark)) => show_stroke(mark_id, mark, offset))
+
+  CorrectionView {
+    id,
+    stroke: correction.stroke,
+    letter: stroke.letter,
+    pen_width: stroke.pen_width,
+    note: correction.note,
+    part: correction.part,
+    ink: if left.is_empty() { :erased } else if left == [correction.part] { :whole } else { :cut },
+    pieces: left.map(part => show_piece(stroke, part, offset)),
+    original: stroke.placed(stroke.line.points, offset),
+    marks,
+  }
 }
 
 fn show_stroke(id: Str, stroke: Stroke, offset: Offset) -> StrokeView {
@@ -66,12 +138,12 @@ fn show_stroke(id: Str, stroke: Stroke, offset: Offset) -> StrokeView {
     letter: stroke.letter,
     author: stroke.made.tablet.member,
     pen_width: stroke.pen_width,
+    correction: stroke.correction,
     pieces: stroke.ink.pieces.map(part => show_piece(stroke, part, offset)),
   }
 }
 
 fn show_piece(stroke: Stroke, part: Stretch, offset: Offset) -> Piece {
-  (dx, dy) = stroke.shift(offset)
-  points = stroke.line.points_of(part).map(((x, y)) => (x + dx, y + dy))
+  points = stroke.placed(stroke.line.points_of(part), offset)
   Piece { from: part.from, to: part.to, points }
 }
