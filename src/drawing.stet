@@ -1,5 +1,6 @@
 // What's on a sheet, and who could see it when.
 import json { Json }
+import ./dots { Dots, PenWidth }
 import ./ink { Ink, Stretch }
 import ./polyline { Coordinate, Point, Polyline }
 
@@ -57,8 +58,6 @@ pub fn Letter.offset_in(self, sight: Sight) -> Offset {
   @placements.last_where(placement => sight.includes(placement.made))?.offset else (0, 0)
 }
 
-pub type PenWidth = Int where 1 <= it <= 100_000
-
 // `line` is as it was drawn, which was while its letter was at `drawn_at`.
 pub data Stroke {
   made: Stamp,
@@ -83,6 +82,12 @@ pub fn Stroke.placed(self, points: [Point], offset: Offset) -> List<(Int, Int)> 
 
 pub type Note = Text where it.char_count() <= 2_000
 
+pub type Target = Dots where 0 <= it <= 1_000_000
+
+// A part of a stroke whose proportion the master has marked, and how many dots it ought to be.
+pub data Span { part: Stretch, target: Target }
+pub type Spans = List<Span> where it.size <= 20
+
 // The master's word on a part of a stroke. It has no place of its own on the sheet, so it follows
 // the stroke through every move and cut.
-pub data Correction { made: Stamp, stroke: Id, part: Stretch, note: Note }
+pub data Correction { made: Stamp, stroke: Id, part: Stretch, note: Note, spans: Spans }

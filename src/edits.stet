@@ -3,8 +3,9 @@
 import error
 import json { Json }
 import ./access { Participant }
+import ./dots { PenWidth }
 import ./drawing {
-  Correction, Id, Layer, Letter, Note, Offset, PenWidth, Placement, Sight, Stamp, Stroke,
+  Correction, Id, Layer, Letter, Note, Offset, Placement, Sight, Spans, Stamp, Stroke,
 }
 import ./eraser { Eraser, Radius }
 import ./ink { Ink, Stretch }
@@ -25,7 +26,14 @@ pub data Mark { pen_width: PenWidth, points: Points }
 pub type Marks = List<Mark> where it.size <= 100
 
 // Without a `part`, it's about the whole stroke.
-pub data Correct { id: Id, stroke: Id, part: Stretch? = none, note: Note = "", marks: Marks = [] }
+pub data Correct {
+  id: Id,
+  stroke: Id,
+  part: Stretch? = none,
+  note: Note = "",
+  marks: Marks = [],
+  spans: Spans = [],
+}
 
 // Who made an upload's edits, what they could see, and the stamp that their work gets.
 pub data Editor { who: read Participant, sight: Sight, stamp: Stamp }
@@ -67,6 +75,8 @@ fn draw_stroke(edit state: State, editor: Editor, new: Draw) {
 
 // If two tablets move a letter, it ends up where the later upload put it.
 fn move_letter(edit state: State, editor: Editor, moved: Move) {
+  claim identical(state, State { ..old state, letters: state.letters })
+
   key = editor.who.key(moved.letter)
   var letter = state.letters.get(key) else fail unknown_id()
   if not editor.sight.includes(letter.made) { fail unknown_id() }
@@ -106,6 +116,7 @@ fn add_correction(edit state: State, editor: Editor, new: Correct) {
   if not editor.sight.includes(stroke.made) { fail unknown_id() }
   part = new.part else stroke.line.whole()
   check_is_on(stroke, part)
+  for span in new.spans { check_is_on(stroke, span.part) }
 
   key = editor.who.key(new.id)
   if state.corrections.has(key) { fail id_taken() }
@@ -114,6 +125,7 @@ fn add_correction(edit state: State, editor: Editor, new: Correct) {
     stroke: new.stroke,
     part,
     note: new.note,
+    spans: new.spans,
   })
 
   drawn_at = state.letter_of(editor.who.sheet, stroke.letter).offset_in(editor.sight)

@@ -72,7 +72,7 @@ pub fn Polyline.place_at(self, at: Position) -> Vector {
 }
 
 // Returns the two ends of `part`, and every point between them.
-pub fn Polyline.places(self, part: Stretch) -> List<Vector> {
+fn Polyline.places(self, part: Stretch) -> List<Vector> {
   var places: List<Vector> = [@place_at(part.from)]
   for index in part.from.to_int(:down) + 1..part.to.to_int(:up) {
     places.push(Vector.of_point(@points[index]))
@@ -82,7 +82,14 @@ pub fn Polyline.places(self, part: Stretch) -> List<Vector> {
   places
 }
 
-// The same as whole numbers. Only an end that was cut has to be rounded.
+pub fn Polyline.length_of(self, part: Stretch) -> F64 {
+  places = @places(part)
+  var length = 0.0
+  for index in 1..places.size { length += (places[index] - places[index - 1]).length() }
+  length
+}
+
+// Returns `places` as whole numbers. Only an end that was cut has to be rounded.
 pub fn Polyline.points_of(self, part: Stretch) -> List<Point> {
   @places(part).map(place => (nearest(place.x), nearest(place.y)))
 }

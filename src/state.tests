@@ -25,6 +25,7 @@ const correction = Correction {
   stroke: "practice",
   part: Stretch { from: 0, to: 1 },
   note: "Too long",
+  spans: [],
 }
 
 // Each layer has a letter and a stroke that are named after it.

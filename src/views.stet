@@ -4,8 +4,9 @@ import json { Json }
 import server/http { Request, SignedIn }
 import server/verbs { Verbs }
 import ./access { Participant }
-import ./drawing { Correction, Layer, MemberId, Offset, Stroke }
-import ./ink { Position, Stretch }
+import ./dots { Dots, Measure }
+import ./drawing { Correction, Layer, MemberId, Offset, Span, Stroke }
+import ./ink { Ink, Position, Stretch }
 import ./sheets { Person }
 import ./state { database, SheetId, State }
 
@@ -66,9 +67,14 @@ pub data CorrectionView {
   pieces: List<Piece>,         // what's left of `part`
   original: List<(Int, Int)>,  // the whole stroke as it was drawn, placed where its letter is now
   marks: List<StrokeView>,
+  spans: List<SpanView>,
 }
 
 pub CorrectionView is Json
+
+// `drawn` measures the part as it was first drawn, and `now` measures what's left of it, if any is.
+pub data SpanView { part: Stretch, target: Dots, drawn: Measure, now: Measure? }
+pub SpanView is Json { writes_null = true }
 
 pub fn show_sheet(state: State, who: Participant) -> SheetView {
   sheet = state.sheet_of(who.sheet)
@@ -109,6 +115,18 @@ fn show_correction(
   id: Str,
   correction: Correction,
 ) -> CorrectionView {
+  spec corrected = state.stroke_of(who.sheet, correction.stroke)
+  spec shift = corrected.shift(state.letter_of(who.sheet, corrected.letter).offset())
+
+  // The measurements come from the stroke and the correction alone, which a move doesn't change.
+  claim result.spans == show_spans(corrected, correction.spans)
+
+  // The original is all there, however much has been erased.
+  claim result.original.size == corrected.line.points.size
+  claim every i, point in corrected.line.points {
+    result.original[i] == (point.0 + shift.0, point.1 + shift.1)
+  }
+
   stroke = state.stroke_of(who.sheet, correction.stroke)
   offset = state.letter_of(who.sheet, stroke.letter).offset()
   left = stroke.ink.within(correction.part).pieces
@@ -129,6 +147,21 @@ fn show_correction(
     pieces: left.map(part => show_piece(stroke, part, offset)),
     original: stroke.placed(stroke.line.points, offset),
     marks,
+    spans: show_spans(stroke, correction.spans),
+  }
+}
+
+fn show_spans(stroke: Stroke, spans: [Span]) -> List<SpanView> {
+  spans.map(span => show_span(stroke, span))
+}
+
+fn show_span(stroke: Stroke, span: Span) -> SpanView {
+  SpanView {
+    part: span.part,
+    target: span.target,
+    drawn: dots.measure(stroke.line, Ink(span.part), stroke.pen_width)
+      else panic("a span isn't empty"),
+    now: dots.measure(stroke.line, stroke.ink.within(span.part), stroke.pen_width),
   }
 }
 

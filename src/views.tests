@@ -78,3 +78,42 @@ test "only the master corrects, and only a part of a stroke that they have seen"
     expect hasan.client.get("{hasan.sheet}/corrections/long").status() == 404
   })
 }
+
+test "a span is measured again after each erasure, and a move doesn't change it" {
+  with_server(() => {
+    var (hasan, ayse, _) = lesson_with_alif()
+    span = Span { part: Stretch { from: 0.1, to: 1 }, target: 7 }
+    hasan.send([:correct(Correct { id: "long", stroke: "alif", spans: [span] })])
+    drawn = Measure { straight: 9, along: 9 }
+    expect ayse.correction("long").spans
+      == [SpanView { part: span.part, target: 7, drawn, now: drawn }]
+
+    ayse.send([erase([(0, 900)]), erase([(0, 400)])])
+    cut = ayse.correction("long").spans
+    expect cut[0].drawn == drawn and cut[0].now == Measure { straight: 7, along: 5 }
+
+    ayse.send([move("alif", (-999_999, 333_333))])
+    expect ayse.correction("long").spans == cut
+
+    ayse.send([move("alif", (0, 0)), erase([(0, 150), (0, 1000)])])
+    expect ayse.correction("long").ink is :cut and ayse.correction("long").spans[0].now is none
+  })
+}
+
+test "a span has to run forward, and lie on its stroke" {
+  with_server(() => {
+    (hasan, _, _) = lesson_with_alif()
+    (part, status) = each(
+      (`{"from":0,"to":1}`, 204),
+      (`{"from":0,"to":2}`, 400),
+      (`{"from":1,"to":0}`, 400),
+      (`{"from":1,"to":1}`, 400),
+      (`{"from":-1,"to":1}`, 400),
+    )
+
+    body = `{"tablet":"t","number":1,"seen":1,"edits":[{"type":"correct","id":"c","stroke":"alif",`
+      + `"spans":[{"target":7,"part":PART}]}]}`
+
+    expect hasan.client.post("{hasan.sheet}/uploads", body.replace("PART", part)).status() == status
+  })
+}
