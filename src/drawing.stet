@@ -67,7 +67,7 @@ pub data Stroke {
   line: Polyline,
   drawn_at: Offset,
   ink: Ink,
-  correction: Id? = none,  // the one that this is a mark of
+  correction: Id? = none,  // the one that this is a mark of, or an attempt at
 }
 
 // What to add to the stroke's points while its letter is at `offset`.
@@ -90,4 +90,11 @@ pub type Spans = List<Span> where it.size <= 20
 
 // The master's word on a part of a stroke. It has no place of its own on the sheet, so it follows
 // the stroke through every move and cut.
-pub data Correction { made: Stamp, stroke: Id, part: Stretch, note: Note, spans: Spans }
+pub data Correction {
+  made: Stamp,
+  stroke: Id,
+  part: Stretch,
+  note: Note,
+  spans: Spans,
+  closed_at: Moment? = none,
+}

@@ -15,7 +15,9 @@ import ./state { SheetId, State }
 pub type Edit = draw(Draw) | move(Move) | erase(Erase) | correct(Correct)
 pub Edit is Json { tag = :member("type") }
 
-pub data Draw { id: Id, letter: Id, pen_width: PenWidth, points: Points }
+// `attempt_at` is the correction that the stroke answers.
+pub data Draw { id: Id, letter: Id, pen_width: PenWidth, points: Points, attempt_at: Id? = none }
+
 pub data Move { letter: Id, offset: Offset }
 
 // `layers` are those that the tablet was showing. It has no default, so that leaving it out can't
@@ -49,6 +51,7 @@ pub fn apply(edit state: State, editor: Editor, change: Edit) {
 
 // The first stroke that names a letter starts it.
 fn draw_stroke(edit state: State, editor: Editor, new: Draw) {
+  if new.attempt_at is some(id) { check_attempt(state, editor, id) }
   layer = editor.who.own_layer()
   letter_key = editor.who.key(new.letter)
   if not state.letters.has(letter_key) {
@@ -70,7 +73,18 @@ fn draw_stroke(edit state: State, editor: Editor, new: Draw) {
     drawn_at: letter.offset_in(editor.sight),
     ink: Ink(line.whole()),
     line,
+    correction: new.attempt_at,
   })
+}
+
+// The correction may have been closed while the apprentice was offline. The attempt still counts.
+fn check_attempt(state: State, editor: Editor, id: Str) {
+  if editor.who.role is :master {
+    fail error.forbidden("only an apprentice makes an attempt", code: "apprentice_only")
+  }
+
+  correction = state.corrections.get(editor.who.key(id)) else fail unknown_id()
+  if not editor.sight.includes(correction.made) { fail unknown_id() }
 }
 
 // If two tablets move a letter, it ends up where the later upload put it.

@@ -1,7 +1,8 @@
 // Tests that find every route by themselves. Each feature's own scenes are beside its module.
 import server/access_test { Customer }
 import server/request_search
-import server/scenarios
+import server/scenarios { anonymous }
+import server/two_worlds
 import ./scenes { Device, correct, draw, erase, move, seat, sign_up, start_sheet }
 
 pub fn with_server(scene: fn()) { scenarios.run(main, scene) }
@@ -18,10 +19,15 @@ fn set_up_customer(name: Str) -> Customer {
   tablet.send([erase([(50, 0)])])
   var masters_tablet = Device { client: master, sheet }
   _ = masters_tablet.download()
-  masters_tablet.send([correct("long", "alif", [(0, 700)])])
+  masters_tablet.send([correct("long", "alif", [(0, 700)]), correct("thin", "alif", [(0, 300)])])
+  _ = masters_tablet.close("thin")
   leaver_id = seat(master, sheet, "{name}-3").text_at("id")
   Customer {
     people: [master, apprentice],
+    refused: [
+      (apprentice, "POST /sheets/:sheet/corrections/*"),
+      (apprentice, "POST /sheets/:sheet/apprentices"),
+    ],
     leavers: [(leaver, master.new_request("DELETE", "{sheet}/apprentices/{leaver_id}", ""))],
   }
 }
@@ -38,4 +44,15 @@ test "each route keeps one class's sheets from another" with scenarios {
 
 test "no sequence of requests breaks a rule" (seed: request_search.Seed) with scenarios {
   request_search.run(with_server, seed, set_up_customer)
+}
+
+test "nobody can tell that a sheet exists unless they're on it" with scenarios {
+  two_worlds.run(with_server, worlds => {
+    (ann, bo) = (set_up_customer("ann").people[0], set_up_customer("bo").people[0])
+    _ = worlds.secretly(
+      owner: ann,
+      outsiders: [bo, anonymous()],
+      () => ann.post("/sheets", `{"title":"Vav"}`),
+    )
+  })
 }

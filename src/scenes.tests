@@ -72,6 +72,8 @@ pub fn Device.correction(self, id: Str) -> CorrectionView {
   json.decode<CorrectionView>(@client.get("{@sheet}/corrections/{id}").body)
 }
 
+pub fn Device.close(self, id: Str) -> Reply { @client.post("{@sheet}/corrections/{id}/close", "") }
+
 // The tablets of Hasan, who is the master of a new sheet, and of his apprentices Ayşe and Ömer.
 pub fn start_lesson() -> (Device, Device, Device) {
   (hasan, ayse, omer) = (sign_up("hasan"), sign_up("ayse"), sign_up("omer"))

@@ -107,7 +107,9 @@ pub State is saved_state.Stored {
     proved require kept_master_corrects
 
     corrections_stay = corrections.all_changes(before.corrections, ((sheet, _), was, now) => {
-      now is some(correction) and was is none and strokes.has((sheet, correction.stroke))
+      correction = now else return false
+      first = was else return strokes.has((sheet, correction.stroke))
+      correction == Correction { ..first, closed_at: correction.closed_at }
     })
 
     kept_corrections_stay = tx.keeps_rule("a correction is kept with its stroke", corrections_stay)

@@ -111,6 +111,10 @@ test "a stroke is kept as it was drawn" {
 test "only the master changes a correction" {
   expect is_allowed("hasan", state => state.corrections.put(("sheet", "new"), correction))
   expect not is_allowed("ayse", state => state.corrections.put(("sheet", "new"), correction))
+
+  closed = Correction { ..correction, closed_at: Moment.epoch() }
+  expect is_allowed("hasan", state => state.corrections.put(("sheet", "long"), closed))
+  expect not is_allowed("ayse", state => state.corrections.put(("sheet", "long"), closed))
 }
 
 test "a correction is kept with its stroke" {

@@ -1,5 +1,4 @@
 // The layered sheet, as tablets download it.
-import error
 import json { Json }
 import server/http { Request, SignedIn }
 import server/verbs { Verbs }
@@ -10,20 +9,10 @@ import ./ink { Ink, Position, Stretch }
 import ./sheets { Person }
 import ./state { database, SheetId, State }
 
-pub fn add_routes(edit router: http.Router<Text>) {
-  router.read("GET /sheets/:sheet", get_sheet)
-  router.read("GET /sheets/:sheet/corrections/:id", get_correction)
-}
+pub fn add_routes(edit router: http.Router<Text>) { router.read("GET /sheets/:sheet", get_sheet) }
 
 fn get_sheet(caller: SignedIn<Text>, request: Request, sheet: Str) -> SheetView {
   database.read(request, state => show_sheet(state, access.admit(state, sheet, caller.id)))
-}
-
-fn get_correction(caller: SignedIn<Text>, request: Request, sheet: Str, id: Str) -> CorrectionView {
-  database.read(request, state => {
-    who = access.admit(state, sheet, caller.id)
-    show_correction(state, who, id, error.found(state.corrections.get(who.key(id))))
-  })
 }
 
 pub data SheetView {
@@ -32,8 +21,8 @@ pub data SheetView {
   revision: Int,
   people: List<Person>,
   letters: List<LetterView>,
-  layers: List<LayerView>,  // from the bottom up
-  awaiting: List<CorrectionView>,
+  layers: List<LayerView>,         // from the bottom up
+  awaiting: List<CorrectionView>,  // the corrections that the master hasn't closed
 }
 
 pub SheetView is Json
@@ -68,6 +57,8 @@ pub data CorrectionView {
   original: List<(Int, Int)>,  // the whole stroke as it was drawn, placed where its letter is now
   marks: List<StrokeView>,
   spans: List<SpanView>,
+  attempts: List<Text>,  // the ids of the strokes that were drawn in answer
+  closed_at: Moment?,
 }
 
 pub CorrectionView is Json
@@ -94,9 +85,13 @@ pub fn show_sheet(state: State, who: Participant) -> SheetView {
     layers[Int(stroke.layer)].strokes.push(show_stroke(row.key().1, stroke, offset))
   }
 
-  awaiting = state.corrections.all()
-    .under(who.sheet)
-    .map(row => { show_correction(state, who, row.key().1, row.value()) })
+  var awaiting = List<CorrectionView>()
+  for row in state.corrections.all().under(who.sheet) {
+    correction = row.value()
+    if correction.closed_at is none {
+      awaiting.push(show_correction(state, who, row.key().1, correction))
+    }
+  }
 
   SheetView {
     id: who.sheet,
@@ -109,7 +104,7 @@ pub fn show_sheet(state: State, who: Participant) -> SheetView {
   }
 }
 
-fn show_correction(
+pub fn show_correction(
   state: State,
   who: Participant,
   id: Str,
@@ -130,11 +125,16 @@ fn show_correction(
   stroke = state.stroke_of(who.sheet, correction.stroke)
   offset = state.letter_of(who.sheet, stroke.letter).offset()
   left = stroke.ink.within(correction.part).pieces
-  marks = state.strokes
-    .all_with_key(it => it.correction, who.key(id))
-    .to_list()
-    .filter(((_, mark)) => not mark.ink.pieces.is_empty())
-    .map((((_, mark_id), mark)) => show_stroke(mark_id, mark, offset))
+  var marks = List<StrokeView>(), attempts = List<Text>()
+  for row in state.strokes.all_with_key(it => it.correction, who.key(id)) {
+    (linked_id, linked) = (row.key().1, row.value())
+    if linked.ink.pieces.is_empty() { continue }
+    if linked.layer is :corrections {
+      marks.push(show_stroke(linked_id, linked, offset))
+    } else {
+      attempts.push(linked_id)
+    }
+  }
 
   CorrectionView {
     id,
@@ -148,6 +148,8 @@ fn show_correction(
     original: stroke.placed(stroke.line.points, offset),
     marks,
     spans: show_spans(stroke, correction.spans),
+    attempts,
+    closed_at: correction.closed_at,
   }
 }
 

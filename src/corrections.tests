@@ -1,0 +1,68 @@
+import server/scenarios { wait }
+import ./edits { Draw, Edit }
+import ./main { with_server }
+import ./scenes { Device, correct, draw, erase, start_lesson }
+import ./drawing
+import ./polyline
+
+with scenarios
+
+// Hasan has corrected Ayşe's alif. She hasn't seen that yet.
+fn corrected_lesson() -> (Device, Device) {
+  var (hasan, ayse, _) = start_lesson()
+  ayse.send([draw("alif", [(0, 0), (0, 1000)])])
+  _ = hasan.download()
+  hasan.send([correct("long", "alif", [(0, 700)]), correct("thin", "alif", [(0, 300)])])
+  (hasan, ayse)
+}
+
+fn attempt(id: drawing.Id, x: polyline.Coordinate) -> Edit {
+  :draw(Draw { id, letter: id, pen_width: 100, points: [(x, 0), (x, 700)], attempt_at: "long" })
+}
+
+test "a correction awaits another attempt until the master closes it" {
+  with_server(() => {
+    var (hasan, ayse) = corrected_lesson()
+    _ = ayse.download()
+    ayse.send([attempt("second", 2000), attempt("third", 3000), erase([(2000, 0), (2000, 700)])])
+    expect ayse.peek().awaiting.map(each => each.id) == ["long", "thin"]
+    expect ayse.correction("long").attempts == ["third"] and ayse.correction("long").marks.size == 1
+
+    expect ayse.close("long").text_at("error") == "master_only"
+    expect hasan.close("nothing").status() == 404
+    expect hasan.close("long").status() == 204
+    expect ayse.peek().awaiting.map(each => each.id) == ["thin"]
+  })
+}
+
+test "a closed correction can still be seen, and closing it again changes nothing" {
+  with_server(() => {
+    (hasan, ayse) = corrected_lesson()
+    expect hasan.close("long").status() == 204
+    closed = ayse.correction("long")
+    expect closed.closed_at is not none and ayse.ink_on(:corrections).size == 2
+
+    wait(1h)
+    expect hasan.close("long").status() == 204
+    expect ayse.correction("long") == closed
+
+    first = ayse.client.get("{ayse.sheet}/corrections?limit=1")
+    rest = ayse.client.get("{ayse.sheet}/corrections?from={first.text_at("next")}")
+    expect first.text_at("corrections.0.id") == "long"
+      and rest.text_at("corrections.0.id") == "thin"
+  })
+}
+
+test "an attempt needs a correction that its tablet showed, even if that has since been closed" {
+  with_server(() => {
+    var (hasan, ayse) = corrected_lesson()
+    expect ayse.try_send([attempt("second", 2000)]).text_at("error") == "unknown_id"
+    expect hasan.try_send([attempt("second", 2000)]).text_at("error") == "apprentice_only"
+
+    _ = ayse.download()
+    expect hasan.close("long").status() == 204
+    ayse.send([attempt("second", 2000)])
+    expect ayse.correction("long").attempts == ["second"]
+    expect ayse.correction("long").closed_at is not none
+  })
+}
