@@ -10,6 +10,7 @@ import ./drawing {
 import ./eraser { Eraser, Radius }
 import ./ink { Ink, Stretch }
 import ./polyline { Points, Polyline }
+import ./room
 import ./state { SheetId, State }
 
 pub type Edit = draw(Draw) | move(Move) | erase(Erase) | correct(Correct)
@@ -40,12 +41,25 @@ pub data Correct {
 // Who made an upload's edits, what they could see, and the stamp that their work gets.
 pub data Editor { who: read Participant, sight: Sight, stamp: Stamp }
 
-pub fn apply(edit state: State, editor: Editor, change: Edit) {
+// Returns how much of the sheet's room the edit took.
+pub fn apply(edit state: State, editor: Editor, change: Edit) -> Int {
   match change {
-    :draw(stroke) => draw_stroke(edit state, editor, stroke)
-    :move(moved) => move_letter(edit state, editor, moved)
-    :erase(erasure) => erase_ink(edit state, editor, erasure)
-    :correct(correction) => add_correction(edit state, editor, correction)
+    :draw(stroke) => {
+      draw_stroke(edit state, editor, stroke)
+      room.per_item + stroke.points.size
+    }
+    :move(moved) => {
+      move_letter(edit state, editor, moved)
+      room.per_item
+    }
+    :erase(erasure) => room.per_item + room.per_piece * erase_ink(edit state, editor, erasure)
+    :correct(correction) => {
+      add_correction(edit state, editor, correction)
+
+      // A correction is shown with a copy of its stroke.
+      original = state.stroke_of(editor.who.sheet, correction.stroke).line.points
+      room.per_item + original.size + correction.marks.sum(mark => room.per_item + mark.points.size)
+    }
   }
 }
 
@@ -100,8 +114,8 @@ fn move_letter(edit state: State, editor: Editor, moved: Move) {
 }
 
 // An eraser passes over what it may not take, so that rubbing out a stroke under the master's marks
-// works and leaves them whole.
-fn erase_ink(edit state: State, editor: Editor, erasure: Erase) {
+// works and leaves them whole. Returns how many pieces it added.
+fn erase_ink(edit state: State, editor: Editor, erasure: Erase) -> Int {
   claim every key: (SheetId, Text) {
     if not identical(state.strokes.row(key), (old state).strokes.row(key)) {
       key.0 == editor.who.sheet
@@ -113,13 +127,22 @@ fn erase_ink(edit state: State, editor: Editor, erasure: Erase) {
 
   eraser = Eraser { line: Polyline(erasure.points), radius: erasure.radius }
   layers = Layer.all.filter(layer => erasure.layers.has(layer) and editor.who.may_change(layer))
+  var added = 0
   for key in state.strokes.all().under(editor.who.sheet).keys() {
     stroke = state.strokes.get(key) else panic("the key was just listed")
     if not layers.has(stroke.layer) or not editor.sight.includes(stroke.made) { continue }
     offset = state.letter_of(editor.who.sheet, stroke.letter).offset_in(editor.sight)
     left = stroke.ink.without_all(eraser.gaps_in(stroke.line, stroke.shift(offset)))
-    if left != stroke.ink { state.strokes.put(key, Stroke { ..stroke, ink: left }) }
+    if left == stroke.ink { continue }
+    if left.pieces.size > room.max_pieces_per_stroke {
+      fail error.conflict("that cuts a stroke into too many pieces", code: "too_many_pieces")
+    }
+
+    added += max(left.pieces.size - stroke.ink.pieces.size, 0)
+    state.strokes.put(key, Stroke { ..stroke, ink: left })
   }
+
+  added
 }
 
 // The stroke may have been erased while the master was offline. The correction still counts, and is
@@ -134,6 +157,10 @@ fn add_correction(edit state: State, editor: Editor, new: Correct) {
 
   key = editor.who.key(new.id)
   if state.corrections.has(key) { fail id_taken() }
+  if state.corrections.count_under(editor.who.sheet) >= room.max_corrections {
+    fail error.conflict("this sheet has too many corrections", code: "too_many_corrections")
+  }
+
   state.corrections.insert(key, Correction {
     made: editor.stamp,
     stroke: new.stroke,

@@ -6,7 +6,13 @@ import ./drawing { Correction, Layer, Letter, MemberId, Revision, Stroke }
 pub type SheetId = Text
 pub type Title = Text where 1 <= it.char_count() <= 200
 
-pub data Sheet { title: Title, master: MemberId, revision: Revision = 0 }
+pub data Sheet {
+  title: Title,
+  master: MemberId,
+  revision: Revision = 0,
+  used_by_master: Int = 0,
+  used_by_apprentices: Int = 0,
+}
 
 pub data SheetIndexes { master: store.Index<MemberId> }
 

@@ -7,6 +7,7 @@ import server/verbs { Verbs }
 import ./access { Participant }
 import ./drawing { Id, Revision, Sight, Stamp, Tablet }
 import ./edits { Edit, Editor }
+import ./room
 import ./state { database, Receipt, State }
 
 pub fn add_routes(edit router: http.Router<Text>) {
@@ -62,6 +63,7 @@ fn apply_edits(edit state: State, who: Participant, upload: Upload) {
     fail error.conflict("the sheet has no such revision yet", code: "unknown_revision")
   }
 
+  room.use_up(edit sheet, who.role, room.per_item)
   sheet.revision += 1
   tablet = Tablet { member: who.member, name: upload.tablet }
   editor = Editor {
@@ -71,7 +73,9 @@ fn apply_edits(edit state: State, who: Participant, upload: Upload) {
   }
 
   for index, change in upload.edits {
-    edits.apply(edit state, editor, change) catch e { fail error.with_field(e, "edits[{index}]") }
+    room.use_up(edit sheet, who.role, edits.apply(edit state, editor, change)) catch e {
+      fail error.with_field(e, "edits[{index}]")
+    }
   }
 
   state.sheets.put(who.sheet, sheet)
