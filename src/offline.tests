@@ -1,0 +1,225 @@
+// Compares the service with a plain model of tablets that go offline. The model has no revisions
+// and no geometry. Each tablet has its own picture of the sheet, works out there what an edit does,
+// and later does just that to the shared picture.
+//
+// Every stroke runs down three cells of a grid, and an eraser rubs out cells of one row.
+import ./access
+import ./dots { Measure }
+import ./drawing { Id, Layer, Span }
+import ./edits { Correct, Draw, Edit, Erase, Mark, Move }
+import ./ink { Stretch }
+import ./polyline { Points }
+import ./state { Seat, Sheet, State }
+import ./uploads { Upload }
+import ./views
+
+table Who     | member: Str {
+  master      | "hasan"
+  ayse        | "ayse"
+  ayses_spare | "ayse"
+  omer        | "omer"
+}
+
+type Small = Int where 0 <= it <= 2
+
+// A `pick` chooses among the strokes in the tablet's picture.
+type Action =
+  | begin_letter(column: Small, row: Small)
+  | add_to_letter(pick: u8, column: Small, row: Small)
+  | correct(pick: u8, column: Small, row: Small)
+  | move(pick: u8, column: Small, row: Small)
+  | erase(row: Small, first_column: Small, hidden: Layer?)
+  | upload
+  | download
+
+// Its column and row are counted from its letter's.
+data Bar { id: Id, letter: Id, layer: Layer, column: Int, row: Int, has_ink: [Bool; 3] = [true; 3] }
+
+data Picture {
+  letters: Map<Text, (Int, Int)> = Map(),
+  bars: Map<Text, Bar> = Map(),
+  corrected: Map<Text, Text> = Map(),  // each correction's bar
+}
+
+type Effect =
+  | added(Text, Bar)
+  | corrected(Text, Text, Bar)
+  | moved(Text, (Int, Int))
+  | rubbed(List<(Text, Int)>)
+
+fn Picture.apply(edit self, effect: Effect) {
+  match effect {
+    :added(id, bar) => {
+      if not @letters.has(bar.letter) { @letters[bar.letter] = (0, 0) }
+      @bars[id] = bar
+    }
+    :corrected(id, target, mark) => {
+      @corrected[id] = target
+      @bars["{id}.0"] = mark
+    }
+    :moved(letter, place) => @letters[letter] = place
+    :rubbed(cells) => for (id, cell) in cells { @bars[id].has_ink[cell] = false }
+  }
+}
+
+fn Picture.place_of(self, bar: Bar) -> (Int, Int) {
+  (column, row) = @letters[bar.letter]
+  (bar.column + column, bar.row + row)
+}
+
+fn Picture.new_bar(self, id: Id, letter: Id, layer: Layer, column: Int, row: Int) -> Bar {
+  (letter_column, letter_row) = @letters.get(letter) else (0, 0)
+  Bar { id, letter, layer, column: column - letter_column, row: row - letter_row }
+}
+
+fn Picture.pick(self, pick: u8, layers: [Layer]) -> Bar? {
+  bars = @bars.values().filter(bar => layers.has(bar.layer))
+  if bars.is_empty() { none } else { bars[Int(pick) % bars.size] }
+}
+
+fn down_from(column: Small, row: Small) -> Points {
+  [(column * 100, row * 100), (column * 100, row * 100 + 300)]
+}
+
+// Returns what a tablet sends for an action, and what the action does to its picture.
+fn Picture.act(self, is_master: Bool, action: Action, id: Id) -> (Edit, Effect)? {
+  own: Layer = if is_master { :model } else { :practice }
+  match action {
+    :begin_letter(column, row) => (
+      :draw(Draw { id, letter: id, pen_width: 100, points: down_from(column, row) }),
+      :added(id, @new_bar(id, id, own, column, row)),
+    )
+    :add_to_letter(pick, column, row) => {
+      letter = (try @pick(pick, [own])).letter
+      sent = Draw { id, letter, pen_width: 100, points: down_from(column, row) }
+      (:draw(sent), :added(id, @new_bar(id, letter, own, column, row)))
+    }
+    :correct(pick, column, row) => {
+      if not is_master { return none }
+      target = try @pick(pick, [:practice, :model])
+      marks: List<Mark> = [Mark { pen_width: 30, points: down_from(column, row) }]
+      spans: List<Span> = [Span { part: Stretch { from: 0, to: 1 }, target: 2 }]
+      mark = @new_bar(id, target.letter, :corrections, column, row)
+      (:correct(Correct { id, stroke: target.id, marks, spans }), :corrected(id, target.id, mark))
+    }
+    :move(pick, column, row) => {
+      letter = (try @pick(pick, [own, :practice])).letter
+      (:move(Move { letter, offset: (column * 100, row * -100) }), :moved(letter, (column, -row)))
+    }
+    :erase(row, first_column, hidden) => {
+      layers = Layer.all.filter(layer => hidden != layer)
+      var cells = List<(Text, Int)>()
+      for bar_id, bar in @bars {
+        (column, top) = @place_of(bar)
+        may_erase = layers.has(bar.layer) and (is_master or bar.layer is :practice)
+        if may_erase and first_column <= column <= 2 and top <= row < top + 3 {
+          cells.push((bar_id, row - top))
+        }
+      }
+
+      points: Points = [(first_column * 100, row * 100 + 50), (200, row * 100 + 50)]
+      (:erase(Erase { points, radius: 50, layers }), :rubbed(cells))
+    }
+    :upload | :download => none
+  }
+}
+
+data Queued { seen: Int, change: Edit, effect: Effect }
+
+data ModelTablet {
+  picture: Picture = Picture {},
+  seen: Int = 0,
+  sent: Int = 0,
+  queue: List<Queued> = [],
+}
+
+fn ModelTablet.upload(edit self, who: Who, edit state: State, edit shared: Picture) {
+  for batch in (copy @queue).chunks_by(queued => queued.seen) {
+    @sent += 1
+    changes = batch.map(queued => queued.change)
+    upload = Upload { tablet: who.name, number: @sent, seen: batch[0].seen, edits: changes }
+    uploads.accept(edit state, access.admit(state, "sheet", who.member), upload)
+    for queued in batch { shared.apply(queued.effect) }
+  }
+
+  @queue.clear()
+}
+
+fn expect_same(state: State, picture: Picture) {
+  view = views.show_sheet(state, access.admit(state, "sheet", "hasan"))
+  var shown = Set<(Text, Text, Int, Int)>(), expected = Set<(Text, Text, Int, Int)>()
+  for layer in view.layers {
+    for stroke in layer.strokes {
+      for piece in stroke.pieces {
+        [(x, top), (_, bottom)] = piece.points else panic("a bar has two points")
+        for y in top..bottom by 100 { shown.add((layer.name.name, stroke.id, x, y)) }
+      }
+    }
+  }
+
+  for id, bar in picture.bars {
+    (column, row) = picture.place_of(bar)
+    for cell in 0..3 {
+      if bar.has_ink[cell] {
+        expected.add((bar.layer.name, id, column * 100, (row + cell) * 100))
+      }
+    }
+  }
+
+  expect shown == expected
+  expect view.awaiting.size == picture.corrected.size
+  for correction in view.awaiting {
+    bar = picture.bars[picture.corrected[correction.id]]
+    (column, row) = picture.place_of(bar)
+    expect correction.original == [(column * 100, row * 100), (column * 100, row * 100 + 300)]
+    expect correction.spans[0].now == expected_measure(bar)
+  }
+}
+
+fn expected_measure(bar: Bar) -> Measure? {
+  first = try bar.has_ink.find(true)
+  last = try bar.has_ink.find_last_where(cell => cell)
+  Measure {
+    straight: dots.Dots(last + 1 - first),
+    along: dots.Dots(bar.has_ink.count(cell => cell)),
+  }
+}
+
+type Steps = List<(Who, Action)> where 20 <= it.size <= 80
+
+// Everyone starts with a letter in common, so that their edits soon meet.
+const opening: List<(Who, Action)> = [
+  (:ayse, :begin_letter(1, 0)),
+  (:ayse, :upload),
+  (:master, :download),
+  (:ayses_spare, :download),
+  (:omer, :download),
+]
+
+test "however tablets go offline, the sheet is what their edits made of their own pictures" (
+  steps: Steps,
+) {
+  var state = State {}, shared = Picture {}, tablets = Who.all.map(_ => ModelTablet {})
+  state.sheets.insert("sheet", Sheet { title: "Alif", master: "hasan" })
+  for who in Who.all {
+    state.seats.put(("sheet", who.member), Seat { name: who.member })
+  }
+
+  for number, (who, action) in opening + steps {
+    edit tablet = tablets[Int(who)]
+    if action is :upload {
+      tablet.upload(who, edit state, edit shared)
+      expect_same(state, shared)
+    } else if action is :download {
+      tablet.picture = shared
+      tablet.seen = state.sheet_of("sheet").revision
+      for queued in tablet.queue { tablet.picture.apply(queued.effect) }
+    } else if tablet.picture.act(who is :master, action, "e{number}") is some((change, effect)) {
+      tablet.picture.apply(effect)
+      tablet.queue.push(Queued { seen: tablet.seen, change, effect })
+    }
+  }
+
+  for who in Who.all { tablets[Int(who)].upload(who, edit state, edit shared) }
+  expect_same(state, shared)
+}
