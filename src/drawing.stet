@@ -38,9 +38,15 @@ pub type Offset = (Coordinate, Coordinate)
 
 pub data Placement { made: Stamp, offset: Offset }
 
-// Strokes that move together. Every placement is kept, oldest first, because an edit that arrives
-// late has to be read against where its tablet showed the letter.
+// Strokes that move together. Earlier placements are kept, oldest first, because an edit that
+// arrives late has to be read against where its tablet showed the letter.
 pub data Letter { made: Stamp, layer: Layer, placements: List<Placement> = [] }
+
+// No tablet sees half of an upload, so only its last move is kept.
+pub fn Letter.place(edit self, take placement: Placement) {
+  if @placements.last()?.made == placement.made { _ = @placements.pop() }
+  @placements.push(placement)
+}
 
 pub fn Letter.offset(self) -> Offset { @placements.last()?.offset else (0, 0) }
 

@@ -11,6 +11,7 @@ import ./eraser { Eraser, Radius }
 import ./ink { Ink, Stretch }
 import ./polyline { Points, Polyline }
 import ./room
+import ./screen { Screen }
 import ./state { SheetId, State }
 
 pub type Edit = draw(Draw) | move(Move) | erase(Erase) | correct(Correct)
@@ -41,20 +42,35 @@ pub data Correct {
 // Who made an upload's edits, what they could see, and the stamp that their work gets.
 pub data Editor { who: read Participant, sight: Sight, stamp: Stamp }
 
+// No stroke is dropped and no correction is changed, and a new correction has its stroke.
+pub spec fn keeps_corrections(before: State, after: State) -> Bool {
+  every key: (SheetId, Text) {
+    (before.strokes.row(key) is none or after.strokes.row(key) is not none)
+      and match (before.corrections.row(key), after.corrections.row(key)) {
+        (none, some(added)) => after.strokes.row((key.0, added.stroke)) is not none
+        (was, now) => identical(was, now)
+      }
+  }
+}
+
 // Returns how much of the sheet's room the edit took.
-pub fn apply(edit state: State, editor: Editor, change: Edit) -> Int {
+pub fn apply(edit state: State, edit shown: Screen, editor: Editor, change: Edit) -> Int {
+  claim if succeeds { keeps_corrections(old state, state) }
+
   match change {
     :draw(stroke) => {
-      draw_stroke(edit state, editor, stroke)
+      draw_stroke(edit state, edit shown, editor, stroke)
       room.per_item + stroke.points.size
     }
     :move(moved) => {
       move_letter(edit state, editor, moved)
+      shown.place(moved.letter, moved.offset)
       room.per_item
     }
-    :erase(erasure) => room.per_item + room.per_piece * erase_ink(edit state, editor, erasure)
+    :erase(erasure) =>
+      room.per_item + room.per_piece * erase_ink(edit state, shown, editor, erasure)
     :correct(correction) => {
-      add_correction(edit state, editor, correction)
+      add_correction(edit state, edit shown, editor, correction)
 
       // A correction is shown with a copy of its stroke.
       original = state.stroke_of(editor.who.sheet, correction.stroke).line.points
@@ -64,7 +80,7 @@ pub fn apply(edit state: State, editor: Editor, change: Edit) -> Int {
 }
 
 // The first stroke that names a letter starts it.
-fn draw_stroke(edit state: State, editor: Editor, new: Draw) {
+fn draw_stroke(edit state: State, edit shown: Screen, editor: Editor, new: Draw) {
   if new.attempt_at is some(id) { check_attempt(state, editor, id) }
   layer = editor.who.own_layer()
   letter_key = editor.who.key(new.letter)
@@ -79,7 +95,7 @@ fn draw_stroke(edit state: State, editor: Editor, new: Draw) {
   key = editor.who.key(new.id)
   if state.strokes.has(key) { fail id_taken() }
   line = Polyline(new.points)
-  state.strokes.insert(key, Stroke {
+  stroke = Stroke {
     made: editor.stamp,
     layer,
     letter: new.letter,
@@ -88,7 +104,10 @@ fn draw_stroke(edit state: State, editor: Editor, new: Draw) {
     ink: Ink(line.whole()),
     line,
     correction: new.attempt_at,
-  })
+  }
+
+  shown.add(new.id, stroke)
+  state.strokes.insert(key, stroke)
 }
 
 // The correction may have been closed while the apprentice was offline. The attempt still counts.
@@ -109,13 +128,13 @@ fn move_letter(edit state: State, editor: Editor, moved: Move) {
   var letter = state.letters.get(key) else fail unknown_id()
   if not editor.sight.includes(letter.made) { fail unknown_id() }
   if not editor.who.may_change(letter.layer) { fail wrong_layer() }
-  letter.placements.push(Placement { made: editor.stamp, offset: moved.offset })
+  letter.place(Placement { made: editor.stamp, offset: moved.offset })
   state.letters.put(key, letter)
 }
 
 // An eraser passes over what it may not take, so that rubbing out a stroke under the master's marks
 // works and leaves them whole. Returns how many pieces it added.
-fn erase_ink(edit state: State, editor: Editor, erasure: Erase) -> Int {
+fn erase_ink(edit state: State, shown: Screen, editor: Editor, erasure: Erase) -> Int {
   claim every key: (SheetId, Text) {
     if not identical(state.strokes.row(key), (old state).strokes.row(key)) {
       key.0 == editor.who.sheet
@@ -128,8 +147,8 @@ fn erase_ink(edit state: State, editor: Editor, erasure: Erase) -> Int {
   eraser = Eraser { line: Polyline(erasure.points), radius: erasure.radius }
   layers = Layer.all.filter(layer => erasure.layers.has(layer) and editor.who.may_change(layer))
   var added = 0
-  for key in state.strokes.all().under(editor.who.sheet).keys() {
-    stroke = state.strokes.get(key) else panic("the key was just listed")
+  for id in shown.strokes_near(eraser.reach()) {
+    stroke = state.stroke_of(editor.who.sheet, id)
     if not layers.has(stroke.layer) or not editor.sight.includes(stroke.made) { continue }
     offset = state.letter_of(editor.who.sheet, stroke.letter).offset_in(editor.sight)
     left = stroke.ink.without_all(eraser.gaps_in(stroke.line, stroke.shift(offset)))
@@ -139,7 +158,7 @@ fn erase_ink(edit state: State, editor: Editor, erasure: Erase) -> Int {
     }
 
     added += max(left.pieces.size - stroke.ink.pieces.size, 0)
-    state.strokes.put(key, Stroke { ..stroke, ink: left })
+    state.strokes.put(editor.who.key(id), Stroke { ..stroke, ink: left })
   }
 
   added
@@ -147,7 +166,7 @@ fn erase_ink(edit state: State, editor: Editor, erasure: Erase) -> Int {
 
 // The stroke may have been erased while the master was offline. The correction still counts, and is
 // shown with the original.
-fn add_correction(edit state: State, editor: Editor, new: Correct) {
+fn add_correction(edit state: State, edit shown: Screen, editor: Editor, new: Correct) {
   editor.who.check_is_master()
   stroke = state.strokes.get(editor.who.key(new.stroke)) else fail unknown_id()
   if not editor.sight.includes(stroke.made) { fail unknown_id() }
@@ -161,6 +180,7 @@ fn add_correction(edit state: State, editor: Editor, new: Correct) {
     fail error.conflict("this sheet has too many corrections", code: "too_many_corrections")
   }
 
+  add_marks(edit state, edit shown, editor, new, stroke.letter)
   state.corrections.insert(key, Correction {
     made: editor.stamp,
     stroke: new.stroke,
@@ -168,22 +188,26 @@ fn add_correction(edit state: State, editor: Editor, new: Correct) {
     note: new.note,
     spans: new.spans,
   })
+}
 
-  drawn_at = state.letter_of(editor.who.sheet, stroke.letter).offset_in(editor.sight)
+fn add_marks(edit state: State, edit shown: Screen, editor: Editor, new: Correct, letter: Id) {
+  drawn_at = state.letter_of(editor.who.sheet, letter).offset_in(editor.sight)
   for index, mark in new.marks {
     line = Polyline(mark.points)
-
-    // An Id has no dot, so no tablet can have taken this one.
-    state.strokes.insert(editor.who.key("{new.id}.{index}"), Stroke {
+    drawn = Stroke {
       made: editor.stamp,
       layer: :corrections,
-      letter: stroke.letter,
+      letter,
       pen_width: mark.pen_width,
       drawn_at,
       ink: Ink(line.whole()),
       line,
       correction: new.id,
-    })
+    }
+
+    id = "{new.id}.{index}"  // An Id has no dot, so no tablet can have taken this one.
+    shown.add(id, drawn)
+    state.strokes.insert(editor.who.key(id), drawn)
   }
 }
 

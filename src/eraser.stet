@@ -7,6 +7,8 @@ pub type Radius = Int where 1 <= it <= 100_000
 
 pub data Eraser { line: Polyline, radius: Radius }
 
+pub fn Eraser.reach(self) -> Bounds { @line.bounds.widened(@radius) }
+
 // One straight movement of the eraser, and a box around all that it covers.
 data Sweep { from: Vector, to: Vector, radius: F64, reach: Bounds }
 
@@ -24,6 +26,7 @@ pub fn Eraser.gaps_in(self, line: Polyline, shift: (Int, Int)) -> List<Stretch> 
       share = sweep.share_of(Vector.of_point(start), Vector.of_point(end)) else continue
       gap = ink.between(position(index, share.low), position(index, share.high)) else continue
       add_gap(edit gaps, gap)
+      if share == whole_segment { break }
     }
   }
 
@@ -34,7 +37,6 @@ pub fn Eraser.gaps_in(self, line: Polyline, shift: (Int, Int)) -> List<Stretch> 
 fn Eraser.sweeps_near(self, line: Polyline, dx: Int, dy: Int) -> List<Sweep> {
   var sweeps = List<Sweep>()
   shown = line.bounds.moved(dx, dy)
-  if not @line.bounds.widened(@radius).meets(shown) { return sweeps }
   shift = Vector { x: F64(dx), y: F64(dy) }
   for index in 0..@line.segment_count() {
     (from, to) = @line.segment(index)

@@ -1,7 +1,7 @@
 // The stored data, and the rules that every change to it has to pass.
 import server/saved_state { Tx }
 import server/store
-import ./drawing { Correction, Layer, Letter, MemberId, Revision, Stroke }
+import ./drawing { Correction, Layer, Letter, MemberId, Offset, Revision, Stroke }
 
 pub type SheetId = Text
 pub type Title = Text where 1 <= it.char_count() <= 200
@@ -133,6 +133,11 @@ pub fn State.sheet_of(self, id: Str) -> Sheet {
 
 pub fn State.letter_of(self, sheet: Str, id: Str) -> Letter {
   @letters.get((sheet, id)) else panic("a letter is never removed")
+}
+
+// Reads the row in place, since a sheet's view asks for each stroke and a letter's row may be long.
+pub fn State.offset_of(self, sheet: Str, id: Str) -> Offset {
+  @letters.read((sheet, id), letter => letter.offset()) else panic("a letter is never removed")
 }
 
 pub fn State.stroke_of(self, sheet: Str, id: Str) -> Stroke {

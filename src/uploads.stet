@@ -8,6 +8,7 @@ import ./access { Participant }
 import ./drawing { Id, Revision, Sight, Stamp, Tablet }
 import ./edits { Edit, Editor }
 import ./room
+import ./screen { Screen }
 import ./state { database, Receipt, State }
 
 pub fn add_routes(edit router: http.Router<Text>) {
@@ -72,8 +73,12 @@ fn apply_edits(edit state: State, who: Participant, upload: Upload) {
     stamp: Stamp { tablet, revision: sheet.revision },
   }
 
+  has_erasure = upload.edits.any(change => change is :erase(_))
+  var shown = if has_erasure { Screen(state, who.sheet, editor.sight) } else { Screen.empty() }
   for index, change in upload.edits {
-    room.use_up(edit sheet, who.role, edits.apply(edit state, editor, change)) catch e {
+    invariant edits.keeps_corrections(old state, state)
+
+    room.use_up(edit sheet, who.role, edits.apply(edit state, edit shown, editor, change)) catch e {
       fail error.with_field(e, "edits[{index}]")
     }
   }

@@ -81,7 +81,7 @@ pub fn show_sheet(state: State, who: Participant) -> SheetView {
   for row in state.strokes.all().under(who.sheet) {
     stroke = row.value()
     if stroke.ink.pieces.is_empty() { continue }
-    offset = state.letter_of(who.sheet, stroke.letter).offset()
+    offset = state.offset_of(who.sheet, stroke.letter)
     layers[Int(stroke.layer)].strokes.push(show_stroke(row.key().1, stroke, offset))
   }
 
@@ -111,7 +111,7 @@ pub fn show_correction(
   correction: Correction,
 ) -> CorrectionView {
   spec corrected = state.stroke_of(who.sheet, correction.stroke)
-  spec shift = corrected.shift(state.letter_of(who.sheet, corrected.letter).offset())
+  spec shift = corrected.shift(state.offset_of(who.sheet, corrected.letter))
 
   // The measurements come from the stroke and the correction alone, which a move doesn't change.
   claim result.spans == show_spans(corrected, correction.spans)
@@ -123,7 +123,7 @@ pub fn show_correction(
   }
 
   stroke = state.stroke_of(who.sheet, correction.stroke)
-  offset = state.letter_of(who.sheet, stroke.letter).offset()
+  offset = state.offset_of(who.sheet, stroke.letter)
   left = stroke.ink.within(correction.part).pieces
   var marks = List<StrokeView>(), attempts = List<Text>()
   for row in state.strokes.all_with_key(it => it.correction, who.key(id)) {
