@@ -1,9 +1,6 @@
 import server/scenarios { wait }
-import ./edits { Draw, Edit }
 import ./main { with_server }
-import ./scenes { Device, correct, draw, erase, start_lesson }
-import ./drawing
-import ./polyline
+import ./scenes { Device, attempt, correct, draw, erase, start_lesson }
 
 with scenarios
 
@@ -16,15 +13,15 @@ fn corrected_lesson() -> (Device, Device) {
   (hasan, ayse)
 }
 
-fn attempt(id: drawing.Id, x: polyline.Coordinate) -> Edit {
-  :draw(Draw { id, letter: id, pen_width: 100, points: [(x, 0), (x, 700)], attempt_at: "long" })
-}
-
 test "a correction awaits another attempt until the master closes it" {
   with_server(() => {
     var (hasan, ayse) = corrected_lesson()
     _ = ayse.download()
-    ayse.send([attempt("second", 2000), attempt("third", 3000), erase([(2000, 0), (2000, 700)])])
+    ayse.send([
+      attempt("second", at: "long", points: [(2000, 0)]),
+      attempt("third", at: "long", points: [(3000, 0)]),
+      erase([(2000, 0)]),
+    ])
     expect ayse.peek().awaiting.map(each => each.id) == ["long", "thin"]
     expect ayse.correction("long").attempts == ["third"] and ayse.correction("long").marks.size == 1
 
@@ -56,12 +53,14 @@ test "a closed correction can still be seen, and closing it again changes nothin
 test "an attempt needs a correction that its tablet showed, even if that has since been closed" {
   with_server(() => {
     var (hasan, ayse) = corrected_lesson()
-    expect ayse.try_send([attempt("second", 2000)]).text_at("error") == "unknown_id"
-    expect hasan.try_send([attempt("second", 2000)]).text_at("error") == "apprentice_only"
+    expect ayse.try_send([attempt("second", at: "long", points: [(2000, 0)])]).text_at("error")
+      == "unknown_id"
+    expect hasan.try_send([attempt("second", at: "long", points: [(2000, 0)])]).text_at("error")
+      == "apprentice_only"
 
     _ = ayse.download()
     expect hasan.close("long").status() == 204
-    ayse.send([attempt("second", 2000)])
+    ayse.send([attempt("second", at: "long", points: [(2000, 0)])])
     expect ayse.correction("long").attempts == ["second"]
     expect ayse.correction("long").closed_at is not none
   })

@@ -8,7 +8,7 @@ import ./drawing {
   Correction, Id, Layer, Letter, Note, Offset, Placement, Sight, Spans, Stamp, Stroke,
 }
 import ./eraser { Eraser, Radius }
-import ./ink { Ink, Stretch }
+import ./ink { Ink, Position, Stretch }
 import ./polyline { Points, Polyline }
 import ./room
 import ./screen { Screen }
@@ -135,12 +135,22 @@ fn move_letter(edit state: State, editor: Editor, moved: Move) {
 // An eraser passes over what it may not take, so that rubbing out a stroke under the master's marks
 // works and leaves them whole. Returns how many pieces it added.
 fn erase_ink(edit state: State, shown: Screen, editor: Editor, erasure: Erase) -> Int {
+  // It changes only strokes that its tablet had, on a layer that was showing.
   claim every key: (SheetId, Text) {
     if not identical(state.strokes.row(key), (old state).strokes.row(key)) {
       key.0 == editor.who.sheet
         and (old state).strokes.row(key) is some(was)
         and (was.made.revision <= editor.sight.seen or was.made.tablet == editor.sight.tablet)
         and erasure.layers.has(was.layer)
+    }
+  }
+
+  // Ink that's gone never comes back.
+  claim every key: (SheetId, Text) {
+    if state.strokes.row(key) is some(now) {
+      (old state).strokes.row(key) is some(was) and every at: Position {
+        if ink.covers(now.ink.pieces, at) { ink.covers(was.ink.pieces, at) }
+      }
     }
   }
 

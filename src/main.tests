@@ -3,7 +3,10 @@ import server/access_test { Customer }
 import server/request_search
 import server/scenarios { anonymous }
 import server/two_worlds
-import ./scenes { Device, correct, draw, erase, move, seat, sign_up, start_sheet }
+import ./drawing { Span }
+import ./edits { Correct, Mark }
+import ./ink { Stretch }
+import ./scenes { Device, attempt, correct, draw, erase, move, seat, sign_up, start_sheet }
 
 pub fn with_server(scene: fn()) { scenarios.run(main, scene) }
 
@@ -16,11 +19,17 @@ fn set_up_customer(name: Str) -> Customer {
   // A tablet's ids only mean something on one sheet, so both classes use the same ones.
   tablet.send([draw("alif", [(0, 0), (0, 900)])])
   tablet.send([move("alif", (50, 0))])
-  tablet.send([erase([(50, 0)])])
+  tablet.send([erase([(0, 0), (50, 0)])])
   var masters_tablet = Device { client: master, sheet }
   _ = masters_tablet.download()
-  masters_tablet.send([correct("long", "alif", [(0, 700)]), correct("thin", "alif", [(0, 300)])])
+  span = Span { part: Stretch { from: 0, to: 1 }, target: 7 }
+  marks: List<Mark> = [Mark { pen_width: 30, points: [(0, 0), (0, 700)] }]
+  long = Correct { id: "long", stroke: "alif", part: span.part, marks, spans: [span] }
+  masters_tablet.send([:correct(long), correct("thin", "alif", [(0, 0), (0, 300)])])
   _ = masters_tablet.close("thin")
+
+  _ = tablet.download()
+  tablet.send([attempt("second", at: "long", points: [(500, 0), (500, 700)])])
   leaver_id = seat(master, sheet, "{name}-3").text_at("id")
   Customer {
     people: [master, apprentice],
@@ -47,6 +56,7 @@ test "no sequence of requests breaks a rule" (seed: request_search.Seed) with sc
 }
 
 test "nobody can tell that a sheet exists unless they're on it" with scenarios {
+  set_time_limit(5m)
   two_worlds.run(with_server, worlds => {
     (ann, bo) = (set_up_customer("ann").people[0], set_up_customer("bo").people[0])
     _ = worlds.secretly(

@@ -97,3 +97,7 @@ pub fn erase(points: Points, layers: [Layer] = Layer.all) -> Edit {
 pub fn correct(id: Id, stroke: Id, mark: Points) -> Edit {
   :correct(Correct { id, stroke, note: "Too long", marks: [Mark { pen_width: 30, points: mark }] })
 }
+
+pub fn attempt(id: Id, at: Id, points: Points) -> Edit {
+  :draw(Draw { id, letter: id, pen_width: 100, points, attempt_at: at })
+}

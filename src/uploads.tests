@@ -1,7 +1,7 @@
 import tasks
 import server/scenarios { day, kill, start, wait }
 import ./main { with_server }
-import ./scenes { draw, start_lesson }
+import ./scenes { Device, attempt, correct, draw, erase, move, start_lesson }
 
 with scenarios
 
@@ -80,5 +80,35 @@ test "whatever fails while tablets upload at once, each upload is saved whole an
 
     for (tablet, upload, _) in sends { expect tablet.post(upload).status() == 204 }
     expect ayse.ink_on(:practice).size == 4 and ayse.download().revision == 2
+  })
+}
+
+// The access test can't vary an upload, since its number works only once.
+test "a stranger or a dismissed apprentice can't read the sheet or send any kind of edit" {
+  with_server(() => {
+    var (hasan, ayse, _) = start_lesson()
+    ayse.send([draw("alif", [(0, 0)])])
+    _ = hasan.download()
+    hasan.send([correct("long", "alif", [(0, 0)])])
+    ayse_id = (ayse.download().people.first_where(it => it.name == "ayse") else panic("no Ayşe")).id
+    expect hasan.client.delete("{hasan.sheet}/apprentices/{ayse_id}").status() == 204
+    before = hasan.peek()
+
+    changes = [
+      draw("ba", [(0, 0)]),
+      attempt("second", at: "long", points: [(0, 0)]),
+      move("alif", (1, 1)),
+      erase([(0, 0)]),
+      correct("thin", "alif", [(0, 0)]),
+    ]
+
+    for outsider in [ayse, Device { ..ayse, client: scenes.sign_up("stranger"), sent: 0 }] {
+      expect outsider.client.get(outsider.sheet).status() == 404
+      for change in changes {
+        expect outsider.post(outsider.next_upload([change])).status() == 404
+      }
+    }
+
+    expect hasan.peek() == before
   })
 }
