@@ -1,4 +1,5 @@
-// Runs the built server on real sockets and files.
+// Runs the built server on real sockets and files. It fills a sheet with the longest strokes, sends
+// the longest upload and the longest erasure, and expects the same sheet after a kill.
 import exec
 import json { Json }
 import settings
@@ -9,6 +10,10 @@ data Login is Json { name: Text, password: Text }
 data Joined is Json { token: Text }
 data Started is Json { id: Text }
 
+const max_points = 10_000
+const max_edits = 1_000
+const stroke_count = 40
+
 // Starts the server, and waits until it says that it's ready.
 fn start() -> exec.Child {
   program = settings.program("PROGRAM") else panic("PROGRAM isn't set")
@@ -18,14 +23,80 @@ fn start() -> exec.Child {
   server
 }
 
-fn main() {
+fn join(name: Str) -> web.Client {
   url = settings.url("URL") else panic("URL isn't set")
-  server = start()
   var api = web.Client { site: web.site(url) }
-  login = Login { name: "ann", password: "a long password" }
-  token = api.post_json<Joined>("/join", json.encode(login)).token
-  api.auth = web.bearer_from_secret(copy token, url)
-  _ = api.post_json<Started>("/sheets", `{"title":"Alif"}`)
+  login = Login { name, password: "a long password" }
+  api.auth = web.bearer_from_secret(api.post_json<Joined>("/join", json.encode(login)).token, url)
+  api
+}
+
+fn upload(api: web.Client, sheet: Str, number: Int, seen: Int, edits: [Text]) {
+  body = "\{\"tablet\":\"t\",\"number\":{number},\"seen\":{seen},\"edits\":[{edits.join(",")}]\}"
+  _ = api.post("/sheets/{sheet}/uploads", :bytes("application/json", body.bytes))
+}
+
+// A line that's 999.9 dots long.
+fn row_of_points(row: Int) -> List<(Int, Int)> {
+  List.filled_by(max_points, i => (i * 10, row * 1000))
+}
+
+fn draw(row: Int) -> Text {
+  json.object()
+    .put("type", "draw")
+    .put("id", "s{row}")
+    .put("letter", "s{row}")
+    .put("pen_width", 100)
+    .put("points", row_of_points(row))
+    .finish()
+}
+
+fn erase(points: List<(Int, Int)>) -> Text {
+  layers: List<Text> = ["practice", "model", "corrections"]
+  json.object()
+    .put("type", "erase")
+    .put("points", points)
+    .put("radius", 50)
+    .put("layers", layers)
+    .finish()
+}
+
+fn correct(row: Int) -> Text {
+  span = `{"part":{"from":0,"to":9999},"target":7}`
+  spans = List.filled(20, span).join(",")
+  "\{\"type\":\"correct\",\"id\":\"c{row}\",\"stroke\":\"s{row}\",\"spans\":[{spans}]\}"
+}
+
+fn main() {
+  var server = start()
+  (hasan, ayse) = (join("hasan"), join("ayse"))
+  sheet = hasan.post_json<Started>("/sheets", `{"title":"Alif"}`).id
+  _ = hasan.post_json<Started>("/sheets/{sheet}/apprentices", `{"name":"ayse"}`)
+  for row in 0..stroke_count { upload(ayse, sheet, row + 1, 0, [draw(row)]) }
+  upload(hasan, sheet, 1, stroke_count, List.filled_by(stroke_count, row => correct(row)))
+
+  // Each stroke gets 25 gaps of a dot each, and then the first is rubbed out.
+  cuts = List.filled_by(max_edits, i => erase([
+    ((i / stroke_count + 1) * 1000, i % stroke_count * 1000),
+  ]))
+  upload(ayse, sheet, stroke_count + 1, 0, cuts)
+  upload(ayse, sheet, stroke_count + 2, 0, [erase(row_of_points(0))])
+
+  download = web.Request { max_body: 64 << 20 }
+  before = ayse.request("/sheets/{sheet}", download).body
+  shown = json.parse(before)
+  erased = shown.at("awaiting").item(0)
+  if erased.at("ink").text() != "erased" { panic("the first stroke wasn't erased") }
+  if erased.at("original").item(max_points - 1).item(0).int() != 99_990 {
+    panic("its original is lost")
+  }
+
+  measured = shown.at("awaiting").item(1).at("spans").item(0).at("now")
+  if measured.at("along").float() != 974.9 { panic("the second stroke is measured wrongly") }
+
+  _ = exec.stop(server, :kill, 0s)
+  server = start()
+  if ayse.request("/sheets/{sheet}", download).body != before { panic("the sheet has changed") }
 
   // On Windows, :term is a kill.
   stopped = exec.stop(server, :term, 10s)
