@@ -14,3 +14,17 @@
 5. Only the master makes or closes a correction.
 6. What my tablet uploads is saved whole and once, however late or often it's sent.
 7. Nobody sees or changes a sheet that they aren't on.
+
+## Other rules
+- An eraser takes the places where the middle of a stroke is within its radius. Grazing a stroke's edge doesn't cut it, and a lone point goes whole or not at all.
+- An apprentice's eraser passes over the master's ink without an error. The master may erase or move anything.
+- If two tablets move a letter, the upload that arrives later wins.
+- A stroke joins only a letter on its author's own layer. The master draws over an apprentice's letter by correcting it, and may correct a model letter too.
+- A correction of a stroke that was erased meanwhile is accepted, and so is an attempt at a correction that was closed meanwhile.
+- Nothing but the master's closing takes a correction off the awaiting list: not an attempt, a span that meets its target, or erasing its stroke or its marks. It can't be reopened or reworded, and its marks stay on the sheet.
+- A stroke that's wholly erased is left out of the layers, and out of a correction's marks and attempts. The ends of a cut are shown rounded to whole units, and measures are rounded to hundredths of a dot.
+- A master adds any member by name, without asking them. An apprentice who leaves loses all access, and their ink stays. The master can't leave, and sheets and accounts can't be deleted.
+- Coordinates and offsets are within ±1,000,000, so ink that's moved beyond that has to be moved back to be erased. A pen's width or an eraser's radius is 1 to 100,000. An id is 1 to 64 letters, digits, `-` or `_`.
+- An upload has at most 1 MiB and 1,000 edits. One that needs over a second of CPU time gets 422, and has to be split. A line has at most 10,000 points, and a stroke can be cut into 200 pieces. A correction has at most 100 marks, 20 spans and a note of 2,000 characters.
+- A member starts at most 10,000 sheets. A sheet has at most 200 people and 1,000 corrections.
+- A sheet has room for 500,000 points from its apprentices together, and as many from its master. An upload, an edit or a mark counts as 20 more, a new piece as 5, and a correction counts its stroke's points again. Erasing frees nothing. A full sheet refuses uploads, but its corrections can still be closed.
