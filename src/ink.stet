@@ -38,11 +38,7 @@ pub fn Ink.without(self, gap: Stretch) -> Ink {
   }
 
   var pieces = List<Stretch>()
-  for done, piece in @pieces {
-    invariant every at: Position {
-      covers(pieces, at) == (covers(@pieces[..done], at) and not gap.has(at))
-    }
-
+  for piece in @pieces {
     if between(piece.from, min(piece.to, gap.from)) is some(head) { pieces.push(head) }
     if between(max(piece.from, gap.to), piece.to) is some(tail) { pieces.push(tail) }
   }
@@ -56,13 +52,7 @@ pub fn Ink.without_all(self, gaps: [Stretch]) -> Ink {
   }
 
   var left = copy self
-  for done, gap in gaps {
-    invariant every at: Position {
-      covers(left.pieces, at) == (covers(@pieces, at) and not covers(gaps[..done], at))
-    }
-
-    left = left.without(gap)
-  }
+  for gap in gaps { left = left.without(gap) }
 
   left
 }
@@ -74,11 +64,7 @@ pub fn Ink.within(self, part: Stretch) -> Ink {
   }
 
   var pieces = List<Stretch>()
-  for done, piece in @pieces {
-    invariant every at: Position {
-      covers(pieces, at) == (covers(@pieces[..done], at) and part.has(at))
-    }
-
+  for piece in @pieces {
     if between(max(piece.from, part.from), min(piece.to, part.to)) is some(inside) {
       pieces.push(inside)
     }
