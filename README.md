@@ -47,7 +47,7 @@ call $hasan $sheet/corrections/c1/close '{}'
 | `POST /sheets/:sheet/apprentices` | The master adds a member by `name` |
 | `DELETE /sheets/:sheet/apprentices/:member` | The master dismisses an apprentice, or they leave |
 | `POST /sheets/:sheet/uploads` | Takes a tablet's edits, and replies 204 |
-| `GET /sheets/:sheet` | The `revision`, `people`, `letters`, `layers`, and the corrections `awaiting` an attempt |
+| `GET /sheets/:sheet` | The `revision`, the caller's `last_uploads`, `people`, `letters`, `layers`, and the corrections `awaiting` an attempt |
 | `GET /sheets/:sheet/corrections`, `…/corrections/:id` | Corrections, including closed ones |
 | `POST /sheets/:sheet/corrections/:id/close` | The master closes one |
 
@@ -67,6 +67,16 @@ A list takes `?limit=` and `?from=`, which is the last page's `next`. A refusal 
 - Points are `[x, y]` in whole numbers, where the tablet showed them. Choose a fine unit, such as a hundredth of a millimeter.
 - The tablet chooses ids, which have to be unique on the sheet. UUIDs will do.
 - A part runs `from` one position `to` another along the stroke's original points: 0 is the first point, and 2.5 is halfway between the third and the fourth.
+
+### Showing a download
+
+A download's `last_uploads`, such as `{"ipad": 2}`, gives the number of the last upload that it holds from each of the caller's tablets. A tablet that isn't listed has none in it. For its next edits to land where its user sees them, a tablet has to:
+
+1. Keep each upload until a download holds it, even after its 204.
+2. Start from the download, and lay over it, in order, just its uploads with a higher number and then its unsent edits. Lay an erasure over as the parts of strokes that it took when it was made, and don't run the eraser again.
+3. Ignore a download whose `revision` is lower than the one that it shows.
+
+Don't go by which uploads were answered. One whose reply was lost may be in the download, with someone else's move after it, and one that was answered while the download was on its way may not be.
 
 ### Corrections
 

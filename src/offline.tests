@@ -1,6 +1,7 @@
 // Compares the service with a plain model of tablets that go offline. The model has no revisions
 // and no geometry. Each tablet has its own picture of the sheet, works out there what an edit does,
-// and later does just that to the shared picture.
+// and later does just that to the shared picture. Uploads and their replies get lost, and downloads
+// arrive late. The tablets cope with that as README.md tells them to.
 //
 // Every stroke runs down three cells of a grid, and an eraser rubs out cells of one row.
 import ./access
@@ -30,7 +31,11 @@ type Action =
   | move(pick: u8, column: Small, row: Small)
   | erase(row: Small, first_column: Small, hidden: Layer?)
   | upload
+  | upload_losing(Loss)
   | download
+  | slow_download
+
+type Loss = request | reply
 
 // Its column and row are counted from its letter's.
 data Bar { id: Id, letter: Id, layer: Layer, column: Int, row: Int, has_ink: [Bool; 3] = [true; 3] }
@@ -120,29 +125,75 @@ fn Picture.act(self, is_master: Bool, action: Action, id: Id) -> (Edit, Effect)?
       points: Points = [(first_column * 100, row * 100 + 50), (200, row * 100 + 50)]
       (:erase(Erase { points, radius: 50, layers }), :rubbed(cells))
     }
-    :upload | :download => none
+    :upload | :upload_losing(_) | :download | :slow_download => none
   }
 }
 
 data Queued { seen: Int, change: Edit, effect: Effect }
 
+// The tablet doesn't know `is_taken`, which keeps a repeat from changing the shared picture.
+data Sent { upload: Upload, effects: List<Effect>, is_taken: Bool = false }
+
+data Download { picture: Picture, revision: Int, last_upload: Int }
+
 data ModelTablet {
   picture: Picture = Picture {},
   seen: Int = 0,
-  sent: Int = 0,
   queue: List<Queued> = [],
+  sent: List<Sent> = [],
+  answered: Int = 0,
+  on_its_way: Download? = none,
 }
 
-fn ModelTablet.upload(edit self, who: Who, edit state: State, edit shared: Picture) {
+fn ModelTablet.number_queue(edit self, who: Who) {
   for batch in (copy @queue).chunks_by(queued => queued.seen) {
-    @sent += 1
     changes = batch.map(queued => queued.change)
-    upload = Upload { tablet: who.name, number: @sent, seen: batch[0].seen, edits: changes }
-    uploads.accept(edit state, access.admit(state, "sheet", who.member), upload)
-    for queued in batch { shared.apply(queued.effect) }
+    upload = Upload {
+      tablet: who.name,
+      number: @sent.size + 1,
+      seen: batch[0].seen,
+      edits: changes,
+    }
+
+    @sent.push(Sent { upload, effects: batch.map(queued => queued.effect) })
   }
 
   @queue.clear()
+}
+
+// Sends each upload that has had no reply, and stops at a loss.
+fn ModelTablet.upload(edit self, who: Who, edit state: State, edit shared: Picture, loss: Loss?) {
+  @number_queue(who)
+  while @answered < @sent.size and loss is not some(:request) {
+    edit sent = @sent[@answered]
+    uploads.accept(edit state, access.admit(state, "sheet", who.member), sent.upload)
+    if not sent.is_taken {
+      for effect in sent.effects { shared.apply(effect) }
+    }
+
+    sent.is_taken = true
+    if loss is some(:reply) { break }
+    @answered += 1
+  }
+
+  expect_same(state, shared)
+}
+
+fn fetch(who: Who, state: State, shared: Picture) -> Download {
+  view = views.show_sheet(state, access.admit(state, "sheet", who.member))
+  last_upload = view.last_uploads.get(who.name) else 0
+  Download { picture: shared, revision: view.revision, last_upload }
+}
+
+// Lays over the download all of the tablet's work that isn't in it.
+fn ModelTablet.show(edit self, download: Download) {
+  @picture = download.picture
+  @seen = download.revision
+  for sent in @sent[download.last_upload..] {
+    for effect in sent.effects { @picture.apply(effect) }
+  }
+
+  for queued in @queue { @picture.apply(queued.effect) }
 }
 
 fn expect_same(state: State, picture: Picture) {
@@ -196,9 +247,8 @@ const opening: List<(Who, Action)> = [
   (:omer, :download),
 ]
 
-test "however tablets go offline, the sheet is what their edits made of their own pictures" (
-  steps: Steps,
-) {
+// Compares the two after each upload, and returns the picture that they end with.
+fn play(steps: [(Who, Action)]) -> Picture {
   var state = State {}, shared = Picture {}, tablets = Who.all.map(_ => ModelTablet {})
   state.sheets.insert("sheet", Sheet { title: "Alif", master: "hasan" })
   for who in Who.all {
@@ -207,19 +257,48 @@ test "however tablets go offline, the sheet is what their edits made of their ow
 
   for number, (who, action) in opening + steps {
     edit tablet = tablets[Int(who)]
-    if action is :upload {
-      tablet.upload(who, edit state, edit shared)
-      expect_same(state, shared)
-    } else if action is :download {
-      tablet.picture = shared
-      tablet.seen = state.sheet_of("sheet").revision
-      for queued in tablet.queue { tablet.picture.apply(queued.effect) }
-    } else if tablet.picture.act(who is :master, action, "e{number}") is some((change, effect)) {
-      tablet.picture.apply(effect)
-      tablet.queue.push(Queued { seen: tablet.seen, change, effect })
+    match action {
+      :upload => tablet.upload(who, edit state, edit shared, none)
+      :upload_losing(loss) => tablet.upload(who, edit state, edit shared, loss)
+      :download => tablet.show(fetch(who, state, shared))
+
+      // The tablet gets the one that it asked for last time, and asks for another.
+      :slow_download => {
+        if tablet.on_its_way.take() is some(late) { tablet.show(late) }
+        tablet.on_its_way = fetch(who, state, shared)
+      }
+      else => {
+        (change, effect) = tablet.picture.act(who is :master, action, "e{number}") else continue
+        tablet.picture.apply(effect)
+        tablet.queue.push(Queued { seen: tablet.seen, change, effect })
+      }
     }
   }
 
-  for who in Who.all { tablets[Int(who)].upload(who, edit state, edit shared) }
-  expect_same(state, shared)
+  for who in Who.all { tablets[Int(who)].upload(who, edit state, edit shared, none) }
+  shared
+}
+
+test "however tablets go offline, the sheet is what their edits made of their own pictures" (
+  steps: Steps,
+) {
+  _ = play(steps)
+}
+
+// Generated steps seldom line up like this.
+test "whatever became of a tablet's move, its eraser cuts where it then shows the letter" {
+  fate = each(Action.upload, :upload_losing(:request), :upload_losing(:reply))
+  download = each(Action.download, :slow_download)
+  shared = play([
+    (:ayse, :slow_download),
+    (:ayse, :move(0, 1, 0)),
+    (:ayse, fate),
+    (:omer, :move(0, 0, 1)),
+    (:omer, :upload),
+    (:ayse, download),
+    (:ayse, :erase(0, 0, none)),
+  ])
+
+  saw_omers_move = fate is not :upload_losing(:request) and download is :download
+  expect shared.bars["e0"].has_ink == [saw_omers_move, not saw_omers_move, true]
 }

@@ -53,6 +53,44 @@ test "an upload that's sent again a month later counts once" {
   })
 }
 
+test "a download tells a tablet that its unanswered move was taken, and since overruled" {
+  with_server(() => {
+    var (_, ayse, omer) = start_lesson()
+    ayse.send([draw("alif", [(0, 0), (0, 900)])])
+    unanswered = ayse.next_upload([move("alif", (500, 0))])
+    _ = ayse.post(unanswered)
+    _ = omer.download()
+    omer.send([move("alif", (2000, 0))])
+
+    // So her tablet doesn't lay the move over the download, and shows the letter where Ömer put it.
+    view = ayse.download()
+    expect view.last_uploads.get(ayse.name) == unanswered.number
+    expect view.letters[0].offset == (2000, 0)
+
+    expect ayse.post(unanswered).status() == 204
+    ayse.sent += 1
+    ayse.send([erase([(2000, 900)])])
+    expect ayse.ink_on(:practice) == [[(2000, 0), (2000, 800)]]
+  })
+}
+
+test "a download counts the uploads of the caller's own tablets, and none that was refused" {
+  with_server(() => {
+    var (hasan, ayse, omer) = start_lesson()
+    var spare = Device { ..ayse, name: "spare" }
+    var elsewhere = Device { ..ayse, name: "other", sheet: scenes.start_sheet(ayse.client, []) }
+    for x in 0..11 { ayse.send([draw("a{x}", [(x, 0)])]) }
+    spare.send([draw("ba", [(0, 0)])])
+    elsewhere.send([draw("ba", [(0, 0)])])
+    omer.send([draw("lam", [(0, 0)])])
+    expect omer.try_send([move("nothing", (1, 1))]).status() == 409
+
+    expect ayse.client.get(ayse.sheet).json_at("last_uploads") == `{"spare":1,"tablet":11}`
+    expect omer.client.get(omer.sheet).json_at("last_uploads") == `{"tablet":1}`
+    expect hasan.client.get(hasan.sheet).json_at("last_uploads") == `{}`
+  })
+}
+
 test "a tablet can't skip a number, or use one for other edits" {
   with_server(() => {
     var (_, ayse, _) = start_lesson()

@@ -19,6 +19,7 @@ pub data SheetView {
   id: SheetId,
   title: Text,
   revision: Int,
+  last_uploads: Map<Text, Int>,  // for each of the caller's tablets
   people: List<Person>,
   letters: List<LetterView>,
   layers: List<LayerView>,         // from the bottom up
@@ -68,6 +69,8 @@ pub data SpanView { part: Stretch, target: Dots, drawn: Measure, now: Measure? }
 pub SpanView is Json { writes_null = true }
 
 pub fn show_sheet(state: State, who: Participant) -> SheetView {
+  claim are_last_uploads(result.last_uploads, state, who)
+
   sheet = state.sheet_of(who.sheet)
   people = state.seats.all().under(who.sheet).to_list().map((((_, id), seat)) => {
     Person { id, name: seat.name, role: access.role_on(sheet, id) }
@@ -97,11 +100,44 @@ pub fn show_sheet(state: State, who: Participant) -> SheetView {
     id: who.sheet,
     title: sheet.title,
     revision: sheet.revision,
+    last_uploads: last_uploads(state, who),
     people,
     letters,
     layers,
     awaiting,
   }
+}
+
+// Each number is of an upload that was taken from that tablet of the caller's, and no later one
+// was.
+spec fn are_last_uploads(numbers: Map<Text, Int>, state: State, who: Participant) -> Bool {
+  (every tablet: Text {
+    if numbers.get(tablet) is some(last) {
+      state.receipts.row((who.sheet, who.member, tablet, last)) is not none
+    }
+  })
+    and every key: (SheetId, MemberId, Text, Int) {
+      if key.0 == who.sheet and key.1 == who.member and state.receipts.row(key) is not none {
+        numbers.get(key.2) is some(last) and key.3 <= last
+      }
+    }
+}
+
+// A tablet can't tell from its replies which of its uploads a download holds, since a reply may be
+// lost, or overtake the download. If it guessed, it could show a letter where we don't expect it.
+fn last_uploads(state: State, who: Participant) -> Map<Text, Int> {
+  claim are_last_uploads(result, state, who)
+
+  var numbers = Map<Text, Int>()
+  taken = state.receipts.all().under((who.sheet, who.member)).keys()
+  for done, (_, _, tablet, number) in taken {
+    invariant every i in 0..done { numbers.get(taken[i].2) is some(last) and taken[i].3 <= last }
+    invariant every name, last in numbers { taken.has((who.sheet, who.member, name, last)) }
+
+    numbers[tablet] = max(number, numbers.get(tablet) else number)
+  }
+
+  numbers
 }
 
 pub fn show_correction(
