@@ -31,11 +31,26 @@ pub Ink is Equal
 
 pub fn Ink.new(whole: Stretch) -> Ink { Ink { pieces: [whole] } }
 
+// Whether each of its pieces lies inside one of `other`'s.
+pub fn Ink.is_part_of(self, other: Ink) -> Bool {
+  claim if result {
+    every at: Position {
+      if covers(@pieces, at) { covers(other.pieces, at) }
+    }
+  }
+
+  @pieces.all(piece => {
+    other.pieces.any(outer => piece.to <= outer.to and outer.from <= piece.from)
+  })
+}
+
 // Returns what's left once `gap` is rubbed out.
 pub fn Ink.without(self, gap: Stretch) -> Ink {
   claim every at: Position {
     covers(result.pieces, at) == (covers(@pieces, at) and not gap.has(at))
   }
+
+  claim result.is_part_of(self)
 
   var pieces = List<Stretch>()
   for piece in @pieces {
@@ -50,6 +65,8 @@ pub fn Ink.without_all(self, gaps: [Stretch]) -> Ink {
   claim every at: Position {
     covers(result.pieces, at) == (covers(@pieces, at) and not covers(gaps, at))
   }
+
+  claim result.is_part_of(self)
 
   var left = copy self
   for gap in gaps { left = left.without(gap) }

@@ -105,6 +105,14 @@ pub State is saved_state.Stored {
     kept_originals_stay = tx.keeps_rule("a stroke is kept as it was drawn", originals_stay)
     proved require kept_originals_stay
 
+    ink_stays_gone = strokes.all_changes(before.strokes, (_, was, now) => {
+      first = was else return true
+      now is some(stroke) and stroke.ink.is_part_of(first.ink)
+    })
+
+    kept_ink_stays_gone = tx.keeps_rule("erased ink never comes back", ink_stays_gone)
+    proved require kept_ink_stays_gone
+
     master_corrects = corrections.all_changes(before.corrections, ((sheet, _), _, _) => {
       after.has_master(sheet, user)
     })
@@ -120,6 +128,15 @@ pub State is saved_state.Stored {
 
     kept_corrections_stay = tx.keeps_rule("a correction is kept with its stroke", corrections_stay)
     proved require kept_corrections_stay
+
+    closed_once = corrections.all_changes(before.corrections, (_, was, now) => {
+      first = was else return now?.closed_at is none
+      now?.closed_at == first.closed_at or (first.closed_at is none and now?.closed_at == tx.now)
+    })
+
+    kept_closed_once =
+      tx.keeps_rule("a correction starts open, and is closed for good", closed_once)
+    proved require kept_closed_once
 
     receipts_stay = receipts.all_old_rows(before.receipts, _ => false)
     kept_receipts_stay = tx.keeps_rule("an upload is never forgotten", receipts_stay)

@@ -45,7 +45,10 @@ fn lesson() -> State {
 
 // Returns whether the rules let `user_id` make this edit to `lesson()`.
 fn is_allowed(user_id: Str, make_edit: fn(edit State)) -> Bool {
-  before = lesson()
+  is_allowed_from(lesson(), user_id, make_edit)
+}
+
+fn is_allowed_from(before: State, user_id: Str, make_edit: fn(edit State)) -> Bool {
   var after = copy before, tx = saved_state.fake_tx(user_id, Moment.epoch())
   make_edit(edit after)
   saved_state.run_rules(before, after, edit tx)
@@ -108,6 +111,26 @@ test "a stroke is kept as it was drawn" {
   expect not is_allowed("hasan", state => state.strokes.remove(("sheet", "practice")))
 }
 
+fn set_ink(edit state: State, left: Ink) {
+  state.strokes.put(("sheet", "practice"), Stroke { ..stroke_on(:practice), ink: left })
+}
+
+test "erased ink never comes back" {
+  whole = stroke_on(:practice).ink
+  var cut = lesson()
+  set_ink(edit cut, whole.without(Stretch { from: 0.4, to: 0.6 }))
+  (left, is_fair) = each(
+    (whole.without(Stretch { from: 0.3, to: 0.6 }), true),
+    (whole.without(Stretch { from: 0, to: 1 }), true),
+    (whole, false),
+    (whole.without(Stretch { from: 0, to: 0.599999 }), false),
+    (whole.without(Stretch { from: 0.400001, to: 1 }), false),
+    (Ink(Stretch { from: 0.6, to: 2 }), false),
+  )
+
+  expect is_allowed_from(cut, "hasan", state => set_ink(edit state, left)) == is_fair
+}
+
 test "only the master changes a correction" {
   expect is_allowed("hasan", state => state.corrections.put(("sheet", "new"), correction))
   expect not is_allowed("ayse", state => state.corrections.put(("sheet", "new"), correction))
@@ -123,6 +146,22 @@ test "a correction is kept with its stroke" {
   expect not is_allowed("hasan", state => state.corrections.remove(("sheet", "long")))
   expect not is_allowed("hasan", state => state.corrections.put(("sheet", "long"), reworded))
   expect not is_allowed("hasan", state => state.corrections.put(("sheet", "new"), adrift))
+}
+
+fn set_closed_at(edit state: State, id: Str, closed_at: Moment?) {
+  state.corrections.put(("sheet", id), Correction { ..correction, closed_at })
+}
+
+test "a correction starts open, and is closed for good" {
+  (now, earlier) = (Moment.epoch(), Moment.epoch() - 1h)
+  expect is_allowed("hasan", state => set_closed_at(edit state, "long", now))
+  expect not is_allowed("hasan", state => set_closed_at(edit state, "long", earlier))
+  expect not is_allowed("hasan", state => set_closed_at(edit state, "new", now))
+
+  var closed = lesson()
+  set_closed_at(edit closed, "long", earlier)
+  expect not is_allowed_from(closed, "hasan", state => set_closed_at(edit state, "long", none))
+  expect not is_allowed_from(closed, "hasan", state => set_closed_at(edit state, "long", now))
 }
 
 test "an upload is never forgotten" {
