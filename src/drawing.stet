@@ -21,6 +21,10 @@ pub data Tablet { member: MemberId, name: Id }
 // Which upload made something.
 pub data Stamp { tablet: Tablet, revision: Revision }
 
+pub fn Stamp.is_of(self, member: Str, revision: Revision?) -> Bool {
+  @tablet.member == member and @revision == revision
+}
+
 // What a tablet showed while it was offline: the sheet as it was at `seen`, and its own work.
 pub data Sight { tablet: Tablet, seen: Revision }
 
@@ -46,6 +50,57 @@ pub data Letter { made: Stamp, layer: Layer, placements: List<Placement> = [] }
 pub fn Letter.place(edit self, take placement: Placement) {
   if @placements.last()?.made == placement.made { _ = @placements.pop() }
   @placements.push(placement)
+}
+
+// Whether this is still `earlier`, with every move that it had at `revision`.
+pub fn Letter.keeps_past(self, earlier: Letter, revision: Revision) -> Bool {
+  claim result == has_past(self, earlier, revision)
+
+  if @made != earlier.made or @layer != earlier.layer { return false }
+  if @placements.size < earlier.placements.size { return false }
+  for i, placement in earlier.placements {
+    if placement.made.revision <= revision and @placements[i] != placement { return false }
+  }
+
+  true
+}
+
+pub spec fn has_past(letter: Letter, earlier: Letter, revision: Int) -> Bool {
+  letter.made == earlier.made
+    and letter.layer == earlier.layer
+    and letter.placements.size >= earlier.placements.size
+    and every i, placement in earlier.placements {
+      if placement.made.revision <= revision { letter.placements[i] == placement }
+    }
+}
+
+// Whether all that it has and `earlier` didn't was made by `member` at `revision`.
+pub fn Letter.is_newly_stamped(self, earlier: Letter?, member: Str, revision: Revision?) -> Bool {
+  claim result == has_new_stamps(self, earlier, member, revision)
+
+  was = earlier else return @made.is_of(member, revision)
+    and @placements.all(it => it.made.is_of(member, revision))
+
+  for i, placement in @placements {
+    if was.placements.get(i) != placement and not placement.made.is_of(member, revision) {
+      return false
+    }
+  }
+
+  true
+}
+
+pub spec fn has_new_stamps(
+  letter: Letter,
+  earlier: Letter?,
+  member: Str,
+  revision: Revision?,
+) -> Bool {
+  (earlier is not none or letter.made.is_of(member, revision))
+    and every i, placement in letter.placements {
+      (earlier is some(was) and was.placements.get(i) == placement)
+        or placement.made.is_of(member, revision)
+    }
 }
 
 pub fn Letter.offset(self) -> Offset { @placements.last()?.offset else (0, 0) }

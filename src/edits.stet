@@ -5,7 +5,7 @@ import json { Json }
 import ./access { Participant }
 import ./dots { PenWidth }
 import ./drawing {
-  Correction, Id, Layer, Letter, Note, Offset, Placement, Sight, Spans, Stamp, Stroke,
+  Correction, Id, Layer, Letter, Note, Offset, Placement, Revision, Sight, Spans, Stamp, Stroke,
 }
 import ./eraser { Eraser, Radius }
 import ./ink { Ink, Position, Stretch }
@@ -42,20 +42,51 @@ pub data Correct {
 // Who made an upload's edits, what they could see, and the stamp that their work gets.
 pub data Editor { who: read Participant, sight: Sight, stamp: Stamp }
 
-// No stroke is dropped and no correction is changed, and a new correction has its stroke.
-pub spec fn keeps_corrections(before: State, after: State) -> Bool {
-  every key: (SheetId, Text) {
-    (before.strokes.row(key) is none or after.strokes.row(key) is not none)
-      and match (before.corrections.row(key), after.corrections.row(key)) {
-        (none, some(added)) => after.strokes.row((key.0, added.stroke)) is not none
+// All that any number of one upload's edits may do, which is why an upload passes `State.rules`.
+pub spec fn are_fair(before: State, after: State, who: Participant, revision: Revision) -> Bool {
+  (every key: (SheetId, Text) {
+    identical(before.letters.row(key), after.letters.row(key))
+      or (key.0 == who.sheet
+        and after.letters.row(key) is some(letter)
+        and is_fair_letter(before.letters.row(key), letter, who, revision))
+  })
+    and (every key: (SheetId, Text) {
+      identical(before.strokes.row(key), after.strokes.row(key))
+        or (key.0 == who.sheet
+          and after.strokes.row(key) is some(stroke)
+          and is_fair_stroke(before.strokes.row(key), stroke, who, revision))
+    })
+    and every key: (SheetId, Text) {
+      match (before.corrections.row(key), after.corrections.row(key)) {
+        (none, some(added)) => key.0 == who.sheet
+          and who.role is :master
+          and added.made.is_of(who.member, revision)
+          and added.closed_at is none
+          and after.strokes.row((key.0, added.stroke)) is not none
         (was, now) => identical(was, now)
       }
+    }
+}
+
+spec fn is_fair_letter(was: Letter?, now: Letter, who: Participant, revision: Revision) -> Bool {
+  who.may_change(now.layer)
+    and drawing.has_new_stamps(now, was, who.member, revision)
+    and if was is some(first) { drawing.has_past(now, first, revision - 1) }
+}
+
+spec fn is_fair_stroke(was: Stroke?, now: Stroke, who: Participant, revision: Revision) -> Bool {
+  who.may_change(now.layer) and match was {
+    some(first) => now == Stroke { ..first, ink: now.ink } and now.ink.is_part_of(first.ink)
+    none => now.made.is_of(who.member, revision)
   }
 }
 
 // Returns how much of the sheet's room the edit took.
 pub fn apply(edit state: State, edit shown: Screen, editor: Editor, change: Edit) -> Int {
-  claim if succeeds { keeps_corrections(old state, state) }
+  proved require editor.stamp.tablet.member == editor.who.member
+  claim if succeeds {
+    are_fair(old state, state, editor.who, editor.stamp.revision)
+  }
 
   match change {
     :draw(stroke) => {

@@ -97,6 +97,39 @@ pub State is saved_state.Stored {
     kept_masters_letters = tx.keeps_rule("only the master moves a model letter", masters_letters)
     proved require kept_masters_letters
 
+    // The next two rules see to it that no saved move is ahead of its sheet's revision.
+    letters_stay = letters.all_changes(before.letters, ((sheet, _), was, now) => {
+      first = was else return true
+      now is some(letter) and letter.keeps_past(first, before.revision_of(sheet))
+    })
+
+    kept_letters_stay = tx.keeps_rule("a letter is kept with its earlier moves", letters_stay)
+    proved require kept_letters_stay
+
+    revision_grows = sheets.all_changes(before.sheets, (sheet, _, _) => {
+      before.revision_of(sheet) <= after.revision_of(sheet)
+    })
+
+    kept_revision_grows = tx.keeps_rule("a sheet's revision never goes back", revision_grows)
+    proved require kept_revision_grows
+
+    // Otherwise a tablet would count as having seen work that it never downloaded.
+    stamped = letters.all_changes(before.letters, ((sheet, _), was, now) => {
+      letter = now else return true
+      letter.is_newly_stamped(was, user, new_revision(before, after, sheet))
+    })
+      and strokes.all_changes(before.strokes, ((sheet, _), was, now) => {
+        stroke = now else return true
+        was is not none or stroke.made.is_of(user, new_revision(before, after, sheet))
+      })
+      and corrections.all_changes(before.corrections, ((sheet, _), was, now) => {
+        correction = now else return true
+        was is not none or correction.made.is_of(user, new_revision(before, after, sheet))
+      })
+
+    kept_stamped = tx.keeps_rule("new work has its author and a new revision", stamped)
+    proved require kept_stamped
+
     originals_stay = strokes.all_changes(before.strokes, (_, was, now) => {
       first = was else return true
       now is some(stroke) and stroke == Stroke { ..first, ink: stroke.ink }
@@ -159,6 +192,14 @@ pub fn State.offset_of(self, sheet: Str, id: Str) -> Offset {
 
 pub fn State.stroke_of(self, sheet: Str, id: Str) -> Stroke {
   @strokes.get((sheet, id)) else panic("a stroke is never removed")
+}
+
+fn State.revision_of(self, sheet: Str) -> Revision { @sheets.get(sheet)?.revision else 0 }
+
+// The revision that a change brings the sheet to, if it brings it to a new one.
+fn new_revision(before: State, after: State, sheet: Str) -> Revision? {
+  revision = after.revision_of(sheet)
+  if revision > before.revision_of(sheet) { revision } else { none }
 }
 
 // A row that doesn't exist yet has no layer.

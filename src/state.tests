@@ -5,7 +5,11 @@ import ./drawing { Placement, Stamp, Tablet }
 import ./ink { Ink, Stretch }
 import ./polyline { Polyline }
 
-const stamp = Stamp { tablet: Tablet { member: "someone", name: "tablet" }, revision: 1 }
+fn stamp_of(member: Str, revision: Revision) -> Stamp {
+  Stamp { tablet: Tablet { member, name: "tablet" }, revision }
+}
+
+const stamp = stamp_of("someone", 1)
 
 fn stroke_on(layer: Layer) -> Stroke {
   line = Polyline([(0, 0), (0, 900)])
@@ -31,10 +35,11 @@ const correction = Correction {
 // Each layer has a letter and a stroke that are named after it.
 fn lesson() -> State {
   var state = State {}
-  state.sheets.insert("sheet", Sheet { title: "Alif", master: "hasan" })
+  state.sheets.insert("sheet", Sheet { title: "Alif", master: "hasan", revision: 1 })
   for name in ["hasan", "ayse", "omer"] { state.seats.insert(("sheet", name), Seat { name }) }
   for layer in Layer.all {
-    state.letters.insert(("sheet", layer.name), Letter { made: stamp, layer })
+    placements: List<Placement> = [Placement { made: stamp, offset: (5, 5) }]
+    state.letters.insert(("sheet", layer.name), Letter { made: stamp, layer, placements })
     state.strokes.insert(("sheet", layer.name), stroke_on(layer))
   }
 
@@ -53,6 +58,30 @@ fn is_allowed_from(before: State, user_id: Str, make_edit: fn(edit State)) -> Bo
   make_edit(edit after)
   saved_state.run_rules(before, after, edit tx)
   tx.broken_rule is none
+}
+
+fn set_revision(edit state: State, revision: Revision) {
+  _ = state.sheets.update("sheet", sheet => { sheet.revision = revision })
+}
+
+// The same for an edit that adds work, which is given the stamp of the sheet's next revision.
+fn may_add(user_id: Str, add_work: fn(edit State, Stamp)) -> Bool {
+  is_allowed(user_id, state => {
+    set_revision(edit state, 2)
+    add_work(edit state, stamp_of(user_id, 2))
+  })
+}
+
+fn add_letter(edit state: State, made: Stamp) {
+  state.letters.put(("sheet", "new"), Letter { made, layer: :practice })
+}
+
+fn add_stroke(edit state: State, made: Stamp, layer: Layer) {
+  state.strokes.put(("sheet", "new"), Stroke { ..stroke_on(layer), made })
+}
+
+fn add_correction(edit state: State, made: Stamp) {
+  state.corrections.put(("sheet", "new"), Correction { ..correction, made })
 }
 
 test "whoever starts a sheet stays its master" {
@@ -79,9 +108,8 @@ fn rub_out(edit state: State, layer: Layer) {
 }
 
 test "only those on a sheet change it" {
-  letter = Letter { made: stamp, layer: :practice }
-  expect is_allowed("omer", state => state.letters.put(("sheet", "new"), letter))
-  expect not is_allowed("guest", state => state.letters.put(("sheet", "new"), letter))
+  expect may_add("omer", add_letter)
+  expect not may_add("guest", add_letter)
   expect is_allowed("omer", state => rub_out(edit state, :practice))
   expect not is_allowed("guest", state => rub_out(edit state, :practice))
 }
@@ -90,19 +118,63 @@ test "only the master changes the master's ink" {
   layer = each(Layer.all)
   expect is_allowed("hasan", state => rub_out(edit state, layer))
   expect is_allowed("ayse", state => rub_out(edit state, layer)) == (layer is :practice)
-  expect is_allowed("ayse", state => state.strokes.put(("sheet", "new"), stroke_on(layer)))
+  expect may_add("ayse", (state, made) => add_stroke(edit state, made, layer))
     == (layer is :practice)
 }
 
-fn nudge(edit state: State, layer: Layer) {
-  placement = Placement { made: stamp, offset: (1, 1) }
+fn nudge(edit state: State, made: Stamp, layer: Layer) {
+  placement = Placement { made, offset: (1, 1) }
   _ = state.letters.update(("sheet", layer.name), letter => letter.placements.push(placement))
 }
 
 test "only the master moves a model letter" {
-  expect is_allowed("hasan", state => nudge(edit state, :model))
-  expect is_allowed("ayse", state => nudge(edit state, :practice))
-  expect not is_allowed("ayse", state => nudge(edit state, :model))
+  expect may_add("hasan", (state, made) => nudge(edit state, made, :model))
+  expect may_add("ayse", (state, made) => nudge(edit state, made, :practice))
+  expect not may_add("ayse", (state, made) => nudge(edit state, made, :model))
+}
+
+fn may_alter_letter(alter: fn(edit Letter, Stamp)) -> Bool {
+  may_add("hasan", (state, made) => {
+    _ = state.letters.update(("sheet", "practice"), letter => alter(edit letter, made))
+  })
+}
+
+test "a letter is kept with its earlier moves" {
+  expect may_alter_letter((letter, made) => letter.place(Placement { made, offset: (1, 1) }))
+  expect not is_allowed("hasan", state => state.letters.remove(("sheet", "practice")))
+  expect not may_alter_letter((letter, _) => letter.placements.clear())
+  expect not may_alter_letter((letter, _) => { letter.placements[0].offset = (1, 1) })
+  expect not may_alter_letter((letter, made) => { letter.placements[0].made = made })
+  expect not may_alter_letter((letter, made) => { letter.made = made })
+  expect not may_alter_letter((letter, _) => { letter.layer = :model })
+}
+
+test "a sheet's revision never goes back" {
+  expect is_allowed("hasan", state => set_revision(edit state, 2))
+  expect not is_allowed("hasan", state => set_revision(edit state, 0))
+}
+
+type Work = letter | move | stroke | correction
+
+test "new work has its author and a new revision" {
+  work = each(Work.all)
+  (made, revision, is_fair) = each(
+    (stamp_of("hasan", 2), 2, true),
+    (stamp_of("ayse", 2), 2, false),
+    (stamp_of("hasan", 1), 2, false),
+    (stamp_of("hasan", 3), 2, false),
+    (stamp_of("hasan", 1), 1, false),
+  )
+
+  expect is_fair == is_allowed("hasan", state => {
+    set_revision(edit state, revision)
+    match work {
+      :letter => add_letter(edit state, made)
+      :move => nudge(edit state, made, :practice)
+      :stroke => add_stroke(edit state, made, :model)
+      :correction => add_correction(edit state, made)
+    }
+  })
 }
 
 test "a stroke is kept as it was drawn" {
@@ -132,8 +204,8 @@ test "erased ink never comes back" {
 }
 
 test "only the master changes a correction" {
-  expect is_allowed("hasan", state => state.corrections.put(("sheet", "new"), correction))
-  expect not is_allowed("ayse", state => state.corrections.put(("sheet", "new"), correction))
+  expect may_add("hasan", add_correction)
+  expect not may_add("ayse", add_correction)
 
   closed = Correction { ..correction, closed_at: Moment.epoch() }
   expect is_allowed("hasan", state => state.corrections.put(("sheet", "long"), closed))
@@ -145,23 +217,27 @@ test "a correction is kept with its stroke" {
     (Correction { ..correction, note: "" }, Correction { ..correction, stroke: "no" })
   expect not is_allowed("hasan", state => state.corrections.remove(("sheet", "long")))
   expect not is_allowed("hasan", state => state.corrections.put(("sheet", "long"), reworded))
-  expect not is_allowed("hasan", state => state.corrections.put(("sheet", "new"), adrift))
+  expect not may_add("hasan", (state, made) => {
+    state.corrections.put(("sheet", "new"), Correction { ..adrift, made })
+  })
 }
 
-fn set_closed_at(edit state: State, id: Str, closed_at: Moment?) {
-  state.corrections.put(("sheet", id), Correction { ..correction, closed_at })
+fn set_closed_at(edit state: State, closed_at: Moment?) {
+  state.corrections.put(("sheet", "long"), Correction { ..correction, closed_at })
 }
 
 test "a correction starts open, and is closed for good" {
   (now, earlier) = (Moment.epoch(), Moment.epoch() - 1h)
-  expect is_allowed("hasan", state => set_closed_at(edit state, "long", now))
-  expect not is_allowed("hasan", state => set_closed_at(edit state, "long", earlier))
-  expect not is_allowed("hasan", state => set_closed_at(edit state, "new", now))
+  expect is_allowed("hasan", state => set_closed_at(edit state, now))
+  expect not is_allowed("hasan", state => set_closed_at(edit state, earlier))
+  expect not may_add("hasan", (state, made) => {
+    state.corrections.put(("sheet", "new"), Correction { ..correction, made, closed_at: now })
+  })
 
   var closed = lesson()
-  set_closed_at(edit closed, "long", earlier)
-  expect not is_allowed_from(closed, "hasan", state => set_closed_at(edit state, "long", none))
-  expect not is_allowed_from(closed, "hasan", state => set_closed_at(edit state, "long", now))
+  set_closed_at(edit closed, earlier)
+  expect not is_allowed_from(closed, "hasan", state => set_closed_at(edit state, none))
+  expect not is_allowed_from(closed, "hasan", state => set_closed_at(edit state, now))
 }
 
 test "an upload is never forgotten" {

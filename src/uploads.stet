@@ -59,6 +59,14 @@ pub fn accept(edit state: State, who: Participant, upload: Upload) {
 }
 
 fn apply_edits(edit state: State, who: Participant, upload: Upload) {
+  claim if succeeds {
+    (old state).sheets.row(who.sheet) is some(was)
+      and state.sheets.row(who.sheet) is some(now)
+      and now.master == was.master
+      and now.revision == was.revision + 1
+      and edits.are_fair(old state, state, who, now.revision)
+  }
+
   var sheet = state.sheet_of(who.sheet)
   if upload.seen > sheet.revision {
     fail error.conflict("the sheet has no such revision yet", code: "unknown_revision")
@@ -76,7 +84,7 @@ fn apply_edits(edit state: State, who: Participant, upload: Upload) {
   has_erasure = upload.edits.any(change => change is :erase(_))
   var shown = if has_erasure { Screen(state, who.sheet, editor.sight) } else { Screen.empty() }
   for index, change in upload.edits {
-    invariant edits.keeps_corrections(old state, state)
+    invariant edits.are_fair(old state, state, who, editor.stamp.revision)
 
     room.use_up(edit sheet, who.role, edits.apply(edit state, edit shown, editor, change)) catch e {
       fail error.with_field(e, "edits[{index}]")
