@@ -26,6 +26,17 @@ pub data Move { letter: Id, offset: Offset }
 // erase a layer that was hidden.
 pub data Erase { points: Points, radius: Radius, layers: List<Layer> }
 
+// Whether the eraser passes over a place on a stroke, whose letter is shown at `offset`.
+pub spec fn Erase.passes_over(self, stroke: Stroke, offset: Offset, at: Position) -> Bool {
+  @gaps_in(stroke.line, stroke.drawn_at, offset) is some(gaps) and ink.covers(gaps, at)
+}
+
+// Only claims call this. It's optional so that they needn't know that the geometry returns.
+fn Erase.gaps_in(self, line: Polyline, drawn_at: Offset, offset: Offset) -> List<Stretch>? {
+  eraser = Eraser { line: Polyline(@points), radius: @radius }
+  eraser.gaps_in(line, (offset.0 - drawn_at.0, offset.1 - drawn_at.1))
+}
+
 pub data Mark { pen_width: PenWidth, points: Points }
 pub type Marks = List<Mark> where it.size <= 100
 
@@ -163,6 +174,40 @@ fn move_letter(edit state: State, editor: Editor, moved: Move) {
   state.letters.put(key, letter)
 }
 
+// Each stroke has lost just the ink that was under the eraser, where its tablet showed it.
+spec fn is_erased(
+  before: State,
+  after: State,
+  who: Participant,
+  sight: Sight,
+  erasure: Erase,
+) -> Bool {
+  every id: Text {
+    if before.strokes.row((who.sheet, id)) is some(was) {
+      after.strokes.row((who.sheet, id)) is some(now)
+        and is_cut(before, who, sight, erasure, was, now.ink)
+    }
+  }
+}
+
+spec fn is_cut(
+  before: State,
+  who: Participant,
+  sight: Sight,
+  erasure: Erase,
+  was: Stroke,
+  left: Ink,
+) -> Bool {
+  is_exposed =
+    sight.includes(was.made) and erasure.layers.has(was.layer) and who.may_change(was.layer)
+  offset = screen.shown_offset(before, who.sheet, was.letter, sight)
+  every at: Position {
+    ink.covers(left.pieces, at)
+      == (ink.covers(was.ink.pieces, at)
+        and not (is_exposed and erasure.passes_over(was, offset, at)))
+  }
+}
+
 // An eraser passes over what it may not take, so that rubbing out a stroke under the master's marks
 // works and leaves them whole. Returns how many pieces it added.
 fn erase_ink(edit state: State, shown: Screen, editor: Editor, erasure: Erase) -> Int {
@@ -174,6 +219,10 @@ fn erase_ink(edit state: State, shown: Screen, editor: Editor, erasure: Erase) -
         and (was.made.revision <= editor.sight.seen or was.made.tablet == editor.sight.tablet)
         and erasure.layers.has(was.layer)
     }
+  }
+
+  claim if succeeds and shown.shows(old state, editor.who.sheet, editor.sight) {
+    is_erased(old state, state, editor.who, editor.sight, erasure)
   }
 
   // Ink that's gone never comes back.
@@ -188,7 +237,28 @@ fn erase_ink(edit state: State, shown: Screen, editor: Editor, erasure: Erase) -
   eraser = Eraser { line: Polyline(erasure.points), radius: erasure.radius }
   layers = Layer.all.filter(layer => erasure.layers.has(layer) and editor.who.may_change(layer))
   var added = 0
-  for id in shown.strokes_near(eraser.reach()) {
+  near = shown.strokes_near(eraser.reach())
+  prove if shown.shows(state, editor.who.sheet, editor.sight) {
+    every id: Text {
+      if state.strokes.row((editor.who.sheet, id)) is some(was) and not near.has(id) {
+        is_cut(state, editor.who, editor.sight, erasure, was, was.ink)
+      }
+    }
+  }
+
+  for done, id in near {
+    invariant every other: Text {
+      if (old state).strokes.row((editor.who.sheet, other)) is some(was) {
+        state.strokes.row((editor.who.sheet, other)) is some(now)
+          and now == Stroke { ..was, ink: now.ink }
+          and if near[..done].has(other) {
+            is_cut(old state, editor.who, editor.sight, erasure, was, now.ink)
+          } else {
+            now.ink == was.ink
+          }
+      }
+    }
+
     stroke = state.stroke_of(editor.who.sheet, id)
     if not layers.has(stroke.layer) or not editor.sight.includes(stroke.made) { continue }
     offset = state.letter_of(editor.who.sheet, stroke.letter).offset_in(editor.sight)

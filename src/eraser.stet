@@ -15,6 +15,8 @@ data Sweep { from: Vector, to: Vector, radius: F64, reach: Bounds }
 // Returns the stretches of `line` that are under the eraser when the line is shown `shift` away
 // from its points. They may overlap.
 pub fn Eraser.gaps_in(self, line: Polyline, shift: (Int, Int)) -> List<Stretch> {
+  claim result.is_empty() or @reach().meets_moved(line.bounds, shift.0, shift.1)
+
   sweeps = @sweeps_near(line, shift.0, shift.1)
   var gaps = List<Stretch>()
   if sweeps.is_empty() { return gaps }
@@ -35,6 +37,8 @@ pub fn Eraser.gaps_in(self, line: Polyline, shift: (Int, Int)) -> List<Stretch> 
 
 // The eraser is moved and not the line, so that most lines' points are never read.
 fn Eraser.sweeps_near(self, line: Polyline, dx: Int, dy: Int) -> List<Sweep> {
+  claim result.is_empty() or @reach().meets_moved(line.bounds, dx, dy)
+
   var sweeps = List<Sweep>()
   shown = line.bounds.moved(dx, dy)
   shift = Vector { x: F64(dx), y: F64(dy) }

@@ -43,7 +43,21 @@ pub fn Bounds.meets(self, other: Bounds) -> Bool {
   @left <= other.right and other.left <= @right and @top <= other.bottom and other.top <= @bottom
 }
 
+// `meets`, for bounds that are shown `dx` and `dy` away.
+pub spec fn Bounds.meets_moved(self, other: Bounds, dx: Int, dy: Int) -> Bool {
+  @left <= other.right + dx
+    and other.left + dx <= @right
+    and @top <= other.bottom + dy
+    and other.top + dy <= @bottom
+}
+
 pub type Polyline { pub readonly points: Points, pub readonly bounds: Bounds }
+  claim -1_000_000 <= @bounds.left and @bounds.right <= 1_000_000
+  claim -1_000_000 <= @bounds.top and @bounds.bottom <= 1_000_000
+  claim every point in @points {
+    @bounds.left <= point.0 <= @bounds.right and @bounds.top <= point.1 <= @bounds.bottom
+  }
+
 pub Polyline is store.Row
 pub Polyline is Equal
 
