@@ -48,6 +48,11 @@ pub data Letter { made: Stamp, layer: Layer, placements: List<Placement> = [] }
 
 // No tablet sees half of an upload, so only its last move is kept.
 pub fn Letter.place(edit self, take placement: Placement) {
+  claim @offset() == placement.offset
+  claim every sight: Sight {
+    if sight.includes(placement.made) { @offset_in(sight) == placement.offset }
+  }
+
   if @placements.last()?.made == placement.made { _ = @placements.pop() }
   @placements.push(placement)
 }

@@ -53,6 +53,16 @@ pub data Correct {
 // Who made an upload's edits, what they could see, and the stamp that their work gets.
 pub data Editor { who: read Participant, sight: Sight, stamp: Stamp }
 
+pub spec fn Editor.shown_offset(self, state: State, letter: Str) -> Offset {
+  screen.shown_offset(state, @who.sheet, letter, @sight)
+}
+
+pub spec fn keeps_strokes(before: State, after: State) -> Bool {
+  every key: (SheetId, Text) {
+    before.strokes.row(key) is none or identical(after.strokes.row(key), before.strokes.row(key))
+  }
+}
+
 // All that any number of one upload's edits may do, which is why an upload passes `State.rules`.
 pub spec fn are_fair(before: State, after: State, who: Participant, revision: Revision) -> Bool {
   (every key: (SheetId, Text) {
@@ -95,8 +105,30 @@ spec fn is_fair_stroke(was: Stroke?, now: Stroke, who: Participant, revision: Re
 // Returns how much of the sheet's room the edit took.
 pub fn apply(edit state: State, edit shown: Screen, editor: Editor, change: Edit) -> Int {
   proved require editor.stamp.tablet.member == editor.who.member
+  proved require editor.stamp.tablet == editor.sight.tablet
   claim if succeeds {
     are_fair(old state, state, editor.who, editor.stamp.revision)
+  }
+
+  // Only a move changes where the tablet shows a letter, and `shown` keeps up.
+  claim if succeeds {
+    every letter: Text {
+      editor.shown_offset(state, letter)
+        == if change is :move(moved) and moved.letter == letter {
+          moved.offset
+        } else {
+          editor.shown_offset(old state, letter)
+        }
+    }
+  }
+
+  spec was_shown = (old shown).shows(old state, editor.who.sheet, editor.sight)
+  claim if succeeds and was_shown { shown.shows(state, editor.who.sheet, editor.sight) }
+
+  // Only an erasure changes a stroke.
+  claim if succeeds and change is not :erase(_) { keeps_strokes(old state, state) }
+  claim if succeeds and was_shown and change is :erase(erasure) {
+    is_erased(old state, state, editor.who, editor.sight, erasure)
   }
 
   match change {

@@ -7,6 +7,7 @@ import server/verbs { Verbs }
 import ./access { Participant }
 import ./drawing { Id, Revision, Sight, Stamp, Tablet }
 import ./edits { Edit, Editor }
+import ./promises { Arrival }
 import ./room
 import ./screen { Screen }
 import ./state { database, Receipt, State }
@@ -41,6 +42,12 @@ pub fn accept(edit state: State, who: Participant, upload: Upload) {
   claim if succeeds { state.receipts.has(receipt_key) }
   claim if (old state).receipts.has(receipt_key) { identical(state, old state) }
 
+  spec is_taken = succeeds and not (old state).receipts.has(receipt_key)
+  spec arrival = Arrival { before: old state, who, upload }
+
+  // Its erasers take all the ink that their user saw under them and may erase, and no other.
+  claim if is_taken { arrival.has_cut(state, upload.edits.size) }
+
   key = (who.sheet, who.member, upload.tablet, upload.number)
   receipt = Receipt { digest: sha256.sha256(json.encode(upload)) }
   if state.receipts.get(key) is some(first) {
@@ -67,6 +74,9 @@ fn apply_edits(edit state: State, who: Participant, upload: Upload) {
       and edits.are_fair(old state, state, who, now.revision)
   }
 
+  spec arrival = Arrival { before: old state, who, upload }
+  claim if succeeds { arrival.has_cut(state, upload.edits.size) }
+
   var sheet = state.sheet_of(who.sheet)
   if upload.seen > sheet.revision {
     fail error.conflict("the sheet has no such revision yet", code: "unknown_revision")
@@ -85,6 +95,12 @@ fn apply_edits(edit state: State, who: Participant, upload: Upload) {
   var shown = if has_erasure { Screen(state, who.sheet, editor.sight) } else { Screen.empty() }
   for index, change in upload.edits {
     invariant edits.are_fair(old state, state, who, editor.stamp.revision)
+    invariant if has_erasure { shown.shows(state, who.sheet, editor.sight) }
+    invariant every letter: Text {
+      editor.shown_offset(state, letter) == arrival.shown_offset(letter, index)
+    }
+
+    invariant arrival.has_cut(state, index)
 
     room.use_up(edit sheet, who.role, edits.apply(edit state, edit shown, editor, change)) catch e {
       fail error.with_field(e, "edits[{index}]")

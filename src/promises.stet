@@ -1,0 +1,57 @@
+// What an upload has to do to a sheet, in the upload's own terms. None of this runs.
+// `uploads.accept` claims it, and the proof ties it to the code in edits.stet.
+import ./access { Participant }
+import ./drawing { Offset, Sight, Stroke, Tablet }
+import ./ink { Position }
+import ./screen
+import ./state { State }
+import ./uploads { Upload }
+
+// An upload, who sent it, and the state that it arrived at.
+pub spec data Arrival { before: State, who: Participant, upload: Upload }
+
+pub spec fn Arrival.sight(self) -> Sight {
+  Sight { tablet: Tablet { member: @who.member, name: @upload.tablet }, seen: @upload.seen }
+}
+
+// Where the tablet showed a letter once it had made `count` of the edits.
+pub spec fn Arrival.shown_offset(self, letter: Str, count: Int) -> Offset {
+  if count <= 0 {
+    return screen.shown_offset(@before, @who.sheet, letter, @sight())
+  }
+
+  if @upload.edits.get(count - 1) is some(:move(moved)) and moved.letter == letter {
+    moved.offset
+  } else {
+    @shown_offset(letter, count - 1)
+  }
+}
+
+// Whether the tablet had the stroke, and its user may erase it.
+spec fn Arrival.may_erase(self, stroke: Stroke) -> Bool {
+  author = stroke.made.tablet
+  (stroke.made.revision <= @upload.seen
+      or (author.member == @who.member and author.name == @upload.tablet))
+    and (@who.role is :master or stroke.layer is :practice)
+}
+
+// Whether one of the edits `from..to` erases this place on the stroke.
+pub spec fn Arrival.erases(self, stroke: Stroke, at: Position, from: Int, to: Int) -> Bool {
+  @may_erase(stroke) and any i in from..to {
+    @upload.edits.get(i) is some(:erase(erasure))
+      and erasure.layers.has(stroke.layer)
+      and erasure.passes_over(stroke, @shown_offset(stroke.letter, i), at)
+  }
+}
+
+// Each stroke that was on the sheet has lost exactly what the first `count` edits erase.
+pub spec fn Arrival.has_cut(self, after: State, count: Int) -> Bool {
+  every id: Text {
+    if @before.strokes.row((@who.sheet, id)) is some(was) {
+      after.strokes.row((@who.sheet, id)) is some(now) and every at: Position {
+        ink.covers(now.ink.pieces, at)
+          == (ink.covers(was.ink.pieces, at) and not @erases(was, at, 0, count))
+      }
+    }
+  }
+}
