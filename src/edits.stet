@@ -52,9 +52,62 @@ pub data Correct {
 
 // Who made an upload's edits, what they could see, and the stamp that their work gets.
 pub data Editor { who: read Participant, sight: Sight, stamp: Stamp }
+  where stamp.tablet == sight.tablet and stamp.tablet.member == who.member
 
 pub spec fn Editor.shown_offset(self, state: State, letter: Str) -> Offset {
   screen.shown_offset(state, @who.sheet, letter, @sight)
+}
+
+spec fn Editor.sees(self, shown: Screen, state: State) -> Bool {
+  shown.shows(state, @who.sheet, @sight)
+}
+
+pub spec fn Draw.is_saved_as(self, stroke: Stroke, who: Participant) -> Bool {
+  stroke.line.points == @points
+    and stroke.pen_width == @pen_width
+    and stroke.letter == @letter
+    and stroke.correction == @attempt_at
+    and stroke.layer == if who.role is :master { Layer.model } else { Layer.practice }
+}
+
+pub spec fn Correct.is_saved_as(self, correction: Correction, line: Polyline) -> Bool {
+  correction.stroke == @stroke
+    and correction.note == @note
+    and correction.spans == @spans
+    and correction.part == (@part else line.whole())
+}
+
+pub spec fn Mark.is_saved_as(self, stroke: Stroke, correction: Str, letter: Str) -> Bool {
+  stroke.line.points == @points
+    and stroke.pen_width == @pen_width
+    and stroke.letter == letter
+    and stroke.correction == correction
+    and stroke.layer is :corrections
+}
+
+// The stroke is whole, and lies where the tablet shows its letter.
+spec fn Editor.has_just_drawn(self, state: State, stroke: Stroke) -> Bool {
+  stroke.made == @stamp
+    and stroke.drawn_at == @shown_offset(state, stroke.letter)
+    and stroke.ink.pieces == [stroke.line.whole()]
+}
+
+spec fn Editor.has_just_corrected(self, state: State, new: Correct) -> Bool {
+  state.strokes.row((@who.sheet, new.stroke)) is some(stroke)
+    and state.corrections.row((@who.sheet, new.id)) is some(correction)
+    and new.is_saved_as(correction, stroke.line)
+    and @has_marked(state, new, stroke.letter, new.marks.size)
+}
+
+// The first `count` of the correction's marks have just been drawn.
+spec fn Editor.has_marked(self, state: State, new: Correct, letter: Str, count: Int) -> Bool {
+  every index, mark in new.marks {
+    if index < count {
+      state.strokes.row((@who.sheet, mark_id(new.id, index))) is some(stroke)
+        and mark.is_saved_as(stroke, new.id, letter)
+        and @has_just_drawn(state, stroke)
+    }
+  }
 }
 
 pub spec fn keeps_strokes(before: State, after: State) -> Bool {
@@ -104,8 +157,6 @@ spec fn is_fair_stroke(was: Stroke?, now: Stroke, who: Participant, revision: Re
 
 // Returns how much of the sheet's room the edit took.
 pub fn apply(edit state: State, edit shown: Screen, editor: Editor, change: Edit) -> Int {
-  proved require editor.stamp.tablet.member == editor.who.member
-  proved require editor.stamp.tablet == editor.sight.tablet
   claim if succeeds {
     are_fair(old state, state, editor.who, editor.stamp.revision)
   }
@@ -122,14 +173,22 @@ pub fn apply(edit state: State, edit shown: Screen, editor: Editor, change: Edit
     }
   }
 
-  spec was_shown = (old shown).shows(old state, editor.who.sheet, editor.sight)
-  claim if succeeds and was_shown { shown.shows(state, editor.who.sheet, editor.sight) }
+  spec was_shown = editor.sees(old shown, old state)
+  claim if succeeds and was_shown { editor.sees(shown, state) }
 
   // Only an erasure changes a stroke.
   claim if succeeds and change is not :erase(_) { keeps_strokes(old state, state) }
   claim if succeeds and was_shown and change is :erase(erasure) {
     is_erased(old state, state, editor.who, editor.sight, erasure)
   }
+
+  claim if succeeds and change is :draw(new) {
+    state.strokes.row((editor.who.sheet, new.id)) is some(stroke)
+      and new.is_saved_as(stroke, editor.who)
+      and editor.has_just_drawn(state, stroke)
+  }
+
+  claim if succeeds and change is :correct(new) { editor.has_just_corrected(state, new) }
 
   match change {
     :draw(stroke) => {
@@ -155,6 +214,13 @@ pub fn apply(edit state: State, edit shown: Screen, editor: Editor, change: Edit
 
 // The first stroke that names a letter starts it.
 fn draw_stroke(edit state: State, edit shown: Screen, editor: Editor, new: Draw) {
+  claim if succeeds {
+    are_fair(old state, state, editor.who, editor.stamp.revision)
+  }
+
+  claim if succeeds { keeps_strokes(old state, state) }
+  claim if succeeds and editor.sees(old shown, old state) { editor.sees(shown, state) }
+
   if new.attempt_at is some(id) { check_attempt(state, editor, id) }
   layer = editor.who.own_layer()
   letter_key = editor.who.key(new.letter)
@@ -196,6 +262,10 @@ fn check_attempt(state: State, editor: Editor, id: Str) {
 
 // If two tablets move a letter, it ends up where the later upload put it.
 fn move_letter(edit state: State, editor: Editor, moved: Move) {
+  claim if succeeds {
+    are_fair(old state, state, editor.who, editor.stamp.revision)
+  }
+
   claim identical(state, State { ..old state, letters: state.letters })
 
   key = editor.who.key(moved.letter)
@@ -243,6 +313,10 @@ spec fn is_cut(
 // An eraser passes over what it may not take, so that rubbing out a stroke under the master's marks
 // works and leaves them whole. Returns how many pieces it added.
 fn erase_ink(edit state: State, shown: Screen, editor: Editor, erasure: Erase) -> Int {
+  claim if succeeds {
+    are_fair(old state, state, editor.who, editor.stamp.revision)
+  }
+
   // It changes only strokes that its tablet had, on a layer that was showing.
   claim every key: (SheetId, Text) {
     if not identical(state.strokes.row(key), (old state).strokes.row(key)) {
@@ -253,7 +327,7 @@ fn erase_ink(edit state: State, shown: Screen, editor: Editor, erasure: Erase) -
     }
   }
 
-  claim if succeeds and shown.shows(old state, editor.who.sheet, editor.sight) {
+  claim if succeeds and editor.sees(shown, old state) {
     is_erased(old state, state, editor.who, editor.sight, erasure)
   }
 
@@ -270,7 +344,7 @@ fn erase_ink(edit state: State, shown: Screen, editor: Editor, erasure: Erase) -
   layers = Layer.all.filter(layer => erasure.layers.has(layer) and editor.who.may_change(layer))
   var added = 0
   near = shown.strokes_near(eraser.reach())
-  prove if shown.shows(state, editor.who.sheet, editor.sight) {
+  prove if editor.sees(shown, state) {
     every id: Text {
       if state.strokes.row((editor.who.sheet, id)) is some(was) and not near.has(id) {
         is_cut(state, editor.who, editor.sight, erasure, was, was.ink)
@@ -310,6 +384,14 @@ fn erase_ink(edit state: State, shown: Screen, editor: Editor, erasure: Erase) -
 // The stroke may have been erased while the master was offline. The correction still counts, and is
 // shown with the original.
 fn add_correction(edit state: State, edit shown: Screen, editor: Editor, new: Correct) {
+  claim if succeeds {
+    are_fair(old state, state, editor.who, editor.stamp.revision)
+  }
+
+  claim if succeeds { keeps_strokes(old state, state) }
+  claim if succeeds and editor.sees(old shown, old state) { editor.sees(shown, state) }
+  claim if succeeds { editor.has_just_corrected(state, new) }
+
   editor.who.check_is_master()
   stroke = state.strokes.get(editor.who.key(new.stroke)) else fail unknown_id()
   if not editor.sight.includes(stroke.made) { fail unknown_id() }
@@ -334,8 +416,18 @@ fn add_correction(edit state: State, edit shown: Screen, editor: Editor, new: Co
 }
 
 fn add_marks(edit state: State, edit shown: Screen, editor: Editor, new: Correct, letter: Id) {
+  claim if editor.who.role is :master {
+    are_fair(old state, state, editor.who, editor.stamp.revision)
+  }
+
+  claim keeps_strokes(old state, state)
+  claim if editor.sees(old shown, old state) { editor.sees(shown, state) }
+  claim editor.has_marked(state, new, letter, new.marks.size)
+
   drawn_at = state.letter_of(editor.who.sheet, letter).offset_in(editor.sight)
   for index, mark in new.marks {
+    invariant editor.has_marked(state, new, letter, index)
+
     line = Polyline(mark.points)
     drawn = Stroke {
       made: editor.stamp,
@@ -348,11 +440,14 @@ fn add_marks(edit state: State, edit shown: Screen, editor: Editor, new: Correct
       correction: new.id,
     }
 
-    id = "{new.id}.{index}"  // An Id has no dot, so no tablet can have taken this one.
+    id = mark_id(new.id, index)
     shown.add(id, drawn)
     state.strokes.insert(editor.who.key(id), drawn)
   }
 }
+
+// An Id has no dot, so no tablet can have taken this one.
+pub fn mark_id(correction: Id, index: Int) -> Text { "{correction}.{index}" }
 
 fn check_is_on(stroke: Stroke, part: Stretch) {
   end = stroke.line.segment_count()

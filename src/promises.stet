@@ -6,6 +6,7 @@ import ./ink { Position }
 import ./screen
 import ./state { State }
 import ./uploads { Upload }
+import ./edits
 
 // An upload, who sent it, and the state that it arrived at.
 pub spec data Arrival { before: State, who: Participant, upload: Upload }
@@ -52,6 +53,44 @@ pub spec fn Arrival.has_cut(self, after: State, count: Int) -> Bool {
         ink.covers(now.ink.pieces, at)
           == (ink.covers(was.ink.pieces, at) and not @erases(was, at, 0, count))
       }
+    }
+  }
+}
+
+// The stroke that edit `index` added lies where the tablet then showed its letter, and has all of
+// its ink but what later edits erase.
+spec fn Arrival.has_landed(self, stroke: Stroke, index: Int, count: Int) -> Bool {
+  stroke.made.tablet == @sight().tablet
+    and stroke.drawn_at == @shown_offset(stroke.letter, index)
+    and every at: Position {
+      ink.covers(stroke.ink.pieces, at)
+        == (stroke.line.whole().has(at) and not @erases(stroke, at, index + 1, count))
+    }
+}
+
+// Each stroke that the first `count` edits draw is on the sheet.
+pub spec fn Arrival.has_drawn(self, after: State, count: Int) -> Bool {
+  every index in 0..count {
+    if @upload.edits.get(index) is some(:draw(new)) {
+      after.strokes.row((@who.sheet, new.id)) is some(stroke)
+        and new.is_saved_as(stroke, @who)
+        and @has_landed(stroke, index, count)
+    }
+  }
+}
+
+// Each correction that the first `count` edits make is on the sheet, with each of its marks.
+pub spec fn Arrival.has_corrected(self, after: State, count: Int) -> Bool {
+  every index in 0..count {
+    if @upload.edits.get(index) is some(:correct(new)) {
+      after.strokes.row((@who.sheet, new.stroke)) is some(corrected)
+        and after.corrections.row((@who.sheet, new.id)) is some(correction)
+        and new.is_saved_as(correction, corrected.line)
+        and every number, mark in new.marks {
+          after.strokes.row((@who.sheet, edits.mark_id(new.id, number))) is some(stroke)
+            and mark.is_saved_as(stroke, new.id, corrected.letter)
+            and @has_landed(stroke, index, count)
+        }
     }
   }
 }

@@ -48,6 +48,11 @@ pub fn accept(edit state: State, who: Participant, upload: Upload) {
   // Its erasers take all the ink that their user saw under them and may erase, and no other.
   claim if is_taken { arrival.has_cut(state, upload.edits.size) }
 
+  // Its strokes, corrections and marks are all saved as they were sent, where its tablet showed
+  // them.
+  claim if is_taken { arrival.has_drawn(state, upload.edits.size) }
+  claim if is_taken { arrival.has_corrected(state, upload.edits.size) }
+
   key = (who.sheet, who.member, upload.tablet, upload.number)
   receipt = Receipt { digest: sha256.sha256(json.encode(upload)) }
   if state.receipts.get(key) is some(first) {
@@ -76,6 +81,8 @@ fn apply_edits(edit state: State, who: Participant, upload: Upload) {
 
   spec arrival = Arrival { before: old state, who, upload }
   claim if succeeds { arrival.has_cut(state, upload.edits.size) }
+  claim if succeeds { arrival.has_drawn(state, upload.edits.size) }
+  claim if succeeds { arrival.has_corrected(state, upload.edits.size) }
 
   var sheet = state.sheet_of(who.sheet)
   if upload.seen > sheet.revision {
@@ -101,6 +108,8 @@ fn apply_edits(edit state: State, who: Participant, upload: Upload) {
     }
 
     invariant arrival.has_cut(state, index)
+    invariant arrival.has_drawn(state, index)
+    invariant arrival.has_corrected(state, index)
 
     room.use_up(edit sheet, who.role, edits.apply(edit state, edit shown, editor, change)) catch e {
       fail error.with_field(e, "edits[{index}]")
