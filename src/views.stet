@@ -1,4 +1,6 @@
 // The layered sheet, as tablets download it.
+part faithful
+
 import json { Json }
 import server/http { Request, SignedIn }
 import server/verbs { Verbs }
@@ -6,6 +8,7 @@ import ./access { Participant }
 import ./dots { Dots, Measure }
 import ./drawing { Correction, Layer, MemberId, Offset, Span, Stroke }
 import ./ink { Ink, Position, Stretch }
+import ./polyline { Point }
 import ./sheets { Person }
 import ./state { database, SheetId, State }
 
@@ -70,6 +73,9 @@ pub SpanView is Json { writes_null = true }
 
 pub fn show_sheet(state: State, who: Participant) -> SheetView {
   claim are_last_uploads(result.last_uploads, state, who)
+  claim are_layers(result.layers, state, who.sheet)
+  claim are_awaiting(result.awaiting, state, who.sheet)
+  claim state.sheets.row(who.sheet)?.revision == result.revision
 
   sheet = state.sheet_of(who.sheet)
   people = state.seats.all().under(who.sheet).to_list().map((((_, id), seat)) => {
@@ -80,22 +86,6 @@ pub fn show_sheet(state: State, who: Participant) -> SheetView {
     .under(who.sheet)
     .map(row => { LetterView { id: row.key().1, offset: row.value().offset() } })
 
-  var layers = Layer.all.map(name => LayerView { name, strokes: [] })
-  for row in state.strokes.all().under(who.sheet) {
-    stroke = row.value()
-    if stroke.ink.pieces.is_empty() { continue }
-    offset = state.offset_of(who.sheet, stroke.letter)
-    layers[Int(stroke.layer)].strokes.push(show_stroke(row.key().1, stroke, offset))
-  }
-
-  var awaiting = List<CorrectionView>()
-  for row in state.corrections.all().under(who.sheet) {
-    correction = row.value()
-    if correction.closed_at is none {
-      awaiting.push(show_correction(state, who, row.key().1, correction))
-    }
-  }
-
   SheetView {
     id: who.sheet,
     title: sheet.title,
@@ -103,24 +93,59 @@ pub fn show_sheet(state: State, who: Participant) -> SheetView {
     last_uploads: last_uploads(state, who),
     people,
     letters,
-    layers,
-    awaiting,
+    layers: show_layers(state, who),
+    awaiting: show_awaiting(state, who),
   }
 }
 
-// Each number is of an upload that was taken from that tablet of the caller's, and no later one
-// was.
-spec fn are_last_uploads(numbers: Map<Text, Int>, state: State, who: Participant) -> Bool {
-  (every tablet: Text {
-    if numbers.get(tablet) is some(last) {
-      state.receipts.row((who.sheet, who.member, tablet, last)) is not none
+fn show_layers(state: State, who: Participant) -> List<LayerView> {
+  claim are_layers(result, state, who.sheet)
+
+  var layers = Layer.all.map(name => LayerView { name, strokes: [] })
+  for row in state.strokes.all().under(who.sheet) {
+    invariant layers.size == Layer.all.size
+    invariant every index, layer in layers {
+      Int(layer.name) == index and layer.is_true(state, who.sheet)
     }
-  })
-    and every key: (SheetId, MemberId, Text, Int) {
-      if key.0 == who.sheet and key.1 == who.member and state.receipts.row(key) is not none {
-        numbers.get(key.2) is some(last) and key.3 <= last
+
+    invariant every id: Text {
+      if state.strokes.row((who.sheet, id)) is some(saved) and not saved.ink.pieces.is_empty() {
+        _rest.rows_left().has((who.sheet, id))
+          or any shown in layers[Int(saved.layer)].strokes { shown.id == id }
       }
     }
+
+    stroke = row.value()
+    if stroke.ink.pieces.is_empty() { continue }
+    offset = state.offset_of(who.sheet, stroke.letter)
+    layers[Int(stroke.layer)].strokes.push(show_stroke(row.key().1, stroke, offset))
+  }
+
+  layers
+}
+
+fn show_awaiting(state: State, who: Participant) -> List<CorrectionView> {
+  claim are_awaiting(result, state, who.sheet)
+
+  var awaiting = List<CorrectionView>()
+  for row in state.corrections.all().under(who.sheet) {
+    invariant every shown in awaiting {
+      shown.closed_at is none and shown.is_true(state, who.sheet)
+    }
+
+    invariant every id: Text {
+      if state.corrections.row((who.sheet, id)) is some(saved) and saved.closed_at is none {
+        _rest.rows_left().has((who.sheet, id)) or any shown in awaiting { shown.id == id }
+      }
+    }
+
+    correction = row.value()
+    if correction.closed_at is none {
+      awaiting.push(show_correction(state, who, row.key().1, correction))
+    }
+  }
+
+  awaiting
 }
 
 // A tablet can't tell from its replies which of its uploads a download holds, since a reply may be
@@ -158,11 +183,26 @@ pub fn show_correction(
     result.original[i] == (point.0 + shift.0, point.1 + shift.1)
   }
 
+  claim result.id == id
+  claim if state.corrections.row((who.sheet, id)) == correction { result.is_true(state, who.sheet) }
+
   stroke = state.stroke_of(who.sheet, correction.stroke)
   offset = state.offset_of(who.sheet, stroke.letter)
   left = stroke.ink.within(correction.part).pieces
   var marks = List<StrokeView>(), attempts = List<Text>()
   for row in state.strokes.all_with_key(it => it.correction, who.key(id)) {
+    invariant every shown in marks {
+      state.strokes.row((who.sheet, shown.id)) is some(mark)
+        and is_mark_of(mark, id)
+        and shown.shows(mark, offset)
+    }
+
+    invariant every mark_id: Text {
+      if state.strokes.row((who.sheet, mark_id)) is some(mark) and is_mark_of(mark, id) {
+        _rest.rows_left().has((who.sheet, mark_id)) or any shown in marks { shown.id == mark_id }
+      }
+    }
+
     (linked_id, linked) = (row.key().1, row.value())
     if linked.ink.pieces.is_empty() { continue }
     if linked.layer is :corrections {
@@ -204,6 +244,8 @@ fn show_span(stroke: Stroke, span: Span) -> SpanView {
 }
 
 fn show_stroke(id: Str, stroke: Stroke, offset: Offset) -> StrokeView {
+  claim result.id == id and (stroke.ink.pieces.is_empty() or result.shows(stroke, offset))
+
   StrokeView {
     id,
     letter: stroke.letter,
@@ -215,6 +257,8 @@ fn show_stroke(id: Str, stroke: Stroke, offset: Offset) -> StrokeView {
 }
 
 fn show_piece(stroke: Stroke, part: Stretch, offset: Offset) -> Piece {
+  claim result.shows(stroke, part, offset)
+
   points = stroke.placed(stroke.line.points_of(part), offset)
   Piece { from: part.from, to: part.to, points }
 }
