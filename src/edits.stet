@@ -110,6 +110,10 @@ spec fn Editor.has_marked(self, state: State, new: Correct, letter: Str, count: 
   }
 }
 
+pub spec fn keeps_ink(before: State, after: State) -> Bool {
+  identical(after.strokes, before.strokes) and identical(after.corrections, before.corrections)
+}
+
 pub spec fn keeps_strokes(before: State, after: State) -> Bool {
   every key: (SheetId, Text) {
     before.strokes.row(key) is none or identical(after.strokes.row(key), before.strokes.row(key))
@@ -175,6 +179,20 @@ pub fn apply(edit state: State, edit shown: Screen, editor: Editor, change: Edit
 
   spec was_shown = editor.sees(old shown, old state)
   claim if succeeds and was_shown { editor.sees(shown, state) }
+
+  // A move puts its letter where it says, and changes nothing else.
+  claim if succeeds {
+    every letter: Text {
+      state.place_of(editor.who.sheet, letter)
+        == if change is :move(moved) and moved.letter == letter {
+          moved.offset
+        } else {
+          (old state).place_of(editor.who.sheet, letter)
+        }
+    }
+  }
+
+  claim if change is :move(_) { keeps_ink(old state, state) }
 
   // Only an erasure changes a stroke.
   claim if succeeds and change is not :erase(_) { keeps_strokes(old state, state) }

@@ -2,12 +2,6 @@
 // The functions in views.stet claim it.
 part of views
 
-// Where a letter is now.
-pub spec fn place_of(state: State, sheet: Str, letter: Str) -> Offset {
-  found = state.letters.row((sheet, letter)) else return (0, 0)
-  found.placements.last()?.offset else (0, 0)
-}
-
 // Each stroke that has ink is on its own layer, where its letter is now, and nothing else is.
 spec fn are_layers(layers: [LayerView], state: State, sheet: Str) -> Bool {
   layers.size == Layer.all.size
@@ -23,7 +17,7 @@ spec fn LayerView.is_true(self, state: State, sheet: Str) -> Bool {
   every shown in @strokes {
     state.strokes.row((sheet, shown.id)) is some(stroke)
       and stroke.layer == @name
-      and shown.shows(stroke, place_of(state, sheet, stroke.letter))
+      and shown.shows(stroke, state.place_of(sheet, stroke.letter))
   }
 }
 
@@ -64,10 +58,10 @@ spec fn are_awaiting(awaiting: [CorrectionView], state: State, sheet: Str) -> Bo
 }
 
 // It has all of the original, however much has been erased, and measures the ink that's left.
-spec fn CorrectionView.is_true(self, state: State, sheet: Str) -> Bool {
+pub spec fn CorrectionView.is_true(self, state: State, sheet: Str) -> Bool {
   correction = state.corrections.row((sheet, @id)) else return false
   stroke = state.strokes.row((sheet, correction.stroke)) else return false
-  offset = place_of(state, sheet, stroke.letter)
+  offset = state.place_of(sheet, stroke.letter)
   @stroke == correction.stroke
     and @letter == stroke.letter
     and @note == correction.note

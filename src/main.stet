@@ -11,6 +11,7 @@ import server/members
 import server/saved_state
 import ./accounts
 import ./corrections
+import ./moving
 import ./sheets
 import ./state { database }
 import ./uploads

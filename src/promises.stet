@@ -15,16 +15,30 @@ pub spec fn Arrival.sight(self) -> Sight {
   Sight { tablet: Tablet { member: @who.member, name: @upload.tablet }, seen: @upload.seen }
 }
 
-// Where the tablet showed a letter once it had made `count` of the edits.
-pub spec fn Arrival.shown_offset(self, letter: Str, count: Int) -> Offset {
-  if count <= 0 {
-    return screen.shown_offset(@before, @who.sheet, letter, @sight())
-  }
+pub spec fn Arrival.only_moves(self) -> Bool {
+  every change in @upload.edits { change is :move(_) }
+}
 
+// Where the first `count` edits leave a letter that was at `start`.
+pub spec fn Arrival.offset_after(self, start: Offset, letter: Str, count: Int) -> Offset {
+  if count <= 0 { return start }
   if @upload.edits.get(count - 1) is some(:move(moved)) and moved.letter == letter {
     moved.offset
   } else {
-    @shown_offset(letter, count - 1)
+    @offset_after(start, letter, count - 1)
+  }
+}
+
+// Where the tablet showed a letter once it had made `count` of the edits.
+pub spec fn Arrival.shown_offset(self, letter: Str, count: Int) -> Offset {
+  @offset_after(screen.shown_offset(@before, @who.sheet, letter, @sight()), letter, count)
+}
+
+// Each letter is where the last of its moves put it, and one that wasn't moved has stayed.
+pub spec fn Arrival.has_moved(self, after: State, count: Int) -> Bool {
+  every letter: Text {
+    after.place_of(@who.sheet, letter)
+      == @offset_after(@before.place_of(@who.sheet, letter), letter, count)
   }
 }
 

@@ -190,6 +190,12 @@ pub fn State.offset_of(self, sheet: Str, id: Str) -> Offset {
   @letters.read((sheet, id), letter => letter.offset()) else panic("a letter is never removed")
 }
 
+// Where a letter is now, for claims. One that's yet to be begun starts at 0.
+pub spec fn State.place_of(self, sheet: Str, id: Str) -> Offset {
+  letter = @letters.row((sheet, id)) else return (0, 0)
+  letter.placements.last()?.offset else (0, 0)
+}
+
 pub fn State.stroke_of(self, sheet: Str, id: Str) -> Stroke {
   @strokes.get((sheet, id)) else panic("a stroke is never removed")
 }

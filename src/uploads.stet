@@ -45,6 +45,9 @@ pub fn accept(edit state: State, who: Participant, upload: Upload) {
   spec is_taken = succeeds and not (old state).receipts.has(receipt_key)
   spec arrival = Arrival { before: old state, who, upload }
 
+  claim if is_taken { arrival.has_moved(state, upload.edits.size) }
+  claim if succeeds and arrival.only_moves() { edits.keeps_ink(old state, state) }
+
   // Its erasers take all the ink that their user saw under them and may erase, and no other.
   claim if is_taken { arrival.has_cut(state, upload.edits.size) }
 
@@ -80,6 +83,8 @@ fn apply_edits(edit state: State, who: Participant, upload: Upload) {
   }
 
   spec arrival = Arrival { before: old state, who, upload }
+  claim if succeeds { arrival.has_moved(state, upload.edits.size) }
+  claim if succeeds and arrival.only_moves() { edits.keeps_ink(old state, state) }
   claim if succeeds { arrival.has_cut(state, upload.edits.size) }
   claim if succeeds { arrival.has_drawn(state, upload.edits.size) }
   claim if succeeds { arrival.has_corrected(state, upload.edits.size) }
@@ -107,6 +112,8 @@ fn apply_edits(edit state: State, who: Participant, upload: Upload) {
       editor.shown_offset(state, letter) == arrival.shown_offset(letter, index)
     }
 
+    invariant arrival.has_moved(state, index)
+    invariant if arrival.only_moves() { edits.keeps_ink(old state, state) }
     invariant arrival.has_cut(state, index)
     invariant arrival.has_drawn(state, index)
     invariant arrival.has_corrected(state, index)
