@@ -120,6 +120,14 @@ pub spec fn keeps_strokes(before: State, after: State) -> Bool {
   }
 }
 
+pub spec fn attaches_strokes(before: State, after: State, sheet: Str) -> Bool {
+  every id: Text {
+    if before.strokes.row((sheet, id)) is none and after.strokes.row((sheet, id)) is some(stroke) {
+      after.is_attached(sheet, stroke)
+    }
+  }
+}
+
 // All that any number of one upload's edits may do, which is why an upload passes `State.rules`.
 pub spec fn are_fair(before: State, after: State, who: Participant, revision: Revision) -> Bool {
   (every key: (SheetId, Text) {
@@ -164,6 +172,8 @@ pub fn apply(edit state: State, edit shown: Screen, editor: Editor, change: Edit
   claim if succeeds {
     are_fair(old state, state, editor.who, editor.stamp.revision)
   }
+
+  claim if succeeds { attaches_strokes(old state, state, editor.who.sheet) }
 
   // Only a move changes where the tablet shows a letter, and `shown` keeps up.
   claim if succeeds {
@@ -236,6 +246,7 @@ fn draw_stroke(edit state: State, edit shown: Screen, editor: Editor, new: Draw)
     are_fair(old state, state, editor.who, editor.stamp.revision)
   }
 
+  claim if succeeds { attaches_strokes(old state, state, editor.who.sheet) }
   claim if succeeds { keeps_strokes(old state, state) }
   claim if succeeds and editor.sees(old shown, old state) { editor.sees(shown, state) }
 
@@ -406,6 +417,7 @@ fn add_correction(edit state: State, edit shown: Screen, editor: Editor, new: Co
     are_fair(old state, state, editor.who, editor.stamp.revision)
   }
 
+  claim if succeeds { attaches_strokes(old state, state, editor.who.sheet) }
   claim if succeeds { keeps_strokes(old state, state) }
   claim if succeeds and editor.sees(old shown, old state) { editor.sees(shown, state) }
   claim if succeeds { editor.has_just_corrected(state, new) }
@@ -441,6 +453,11 @@ fn add_marks(edit state: State, edit shown: Screen, editor: Editor, new: Correct
   claim keeps_strokes(old state, state)
   claim if editor.sees(old shown, old state) { editor.sees(shown, state) }
   claim editor.has_marked(state, new, letter, new.marks.size)
+  claim every key: (SheetId, Text) {
+    if (old state).strokes.row(key) is none and state.strokes.row(key) is some(added) {
+      added.layer is :corrections and added.letter == letter and added.correction == new.id
+    }
+  }
 
   drawn_at = state.letter_of(editor.who.sheet, letter).offset_in(editor.sight)
   for index, mark in new.marks {

@@ -75,10 +75,9 @@ pub State is saved_state.Stored {
     kept_master_seats = tx.keeps_rule("only the master seats or dismisses others", master_seats)
     proved require kept_master_seats
 
-    by_participant = letters.all_changes(
-      before.letters,
-      ((sheet, _), _, _) => seats.has((sheet, user)),
-    ) and strokes.all_changes(before.strokes, ((sheet, _), _, _) => seats.has((sheet, user)))
+    by_participant = sheets.all_changes(before.sheets, (sheet, _, _) => seats.has((sheet, user)))
+      and letters.all_changes(before.letters, ((sheet, _), _, _) => seats.has((sheet, user)))
+      and strokes.all_changes(before.strokes, ((sheet, _), _, _) => seats.has((sheet, user)))
 
     kept_by_participant = tx.keeps_rule("only those on a sheet change it", by_participant)
     proved require kept_by_participant
@@ -138,6 +137,13 @@ pub State is saved_state.Stored {
     kept_originals_stay = tx.keeps_rule("a stroke is kept as it was drawn", originals_stay)
     proved require kept_originals_stay
 
+    attached = strokes.all_changes(before.strokes, ((sheet, _), was, now) => {
+      was is not none or (now is some(stroke) and after.is_attached(sheet, stroke))
+    })
+
+    kept_attached = tx.keeps_rule("a stroke is attached to the right letter", attached)
+    proved require kept_attached
+
     ink_stays_gone = strokes.all_changes(before.strokes, (_, was, now) => {
       first = was else return true
       now is some(stroke) and stroke.ink.is_part_of(first.ink)
@@ -174,6 +180,14 @@ pub State is saved_state.Stored {
     receipts_stay = receipts.all_old_rows(before.receipts, _ => false)
     kept_receipts_stay = tx.keeps_rule("an upload is never forgotten", receipts_stay)
     proved require kept_receipts_stay
+
+    // A tablet drops the uploads that a download says it holds, so a false receipt would lose work.
+    own_receipts = receipts.all_changes(before.receipts, ((sheet, member, _, _), was, _) => {
+      was is not none or (member == user and new_revision(before, after, sheet) is not none)
+    })
+
+    kept_own_receipts = tx.keeps_rule("a receipt is its sender's, for a new revision", own_receipts)
+    proved require kept_own_receipts
   }
 }
 
@@ -198,6 +212,16 @@ pub spec fn State.place_of(self, sheet: Str, id: Str) -> Offset {
 
 pub fn State.stroke_of(self, sheet: Str, id: Str) -> Stroke {
   @strokes.get((sheet, id)) else panic("a stroke is never removed")
+}
+
+// A mark is in the letter that it corrects, so it moves with it. Any other stroke is in a letter of
+// its own layer, so an apprentice can't move a model stroke.
+pub fn State.is_attached(self, sheet: Str, stroke: Stroke) -> Bool {
+  layer = @letters.read((sheet, stroke.letter), letter => letter.layer) else return false
+  if stroke.layer is not :corrections { return stroke.layer == layer }
+  correction = @corrections.get((sheet, stroke.correction else return false)) else return false
+  @strokes.read((sheet, correction.stroke), corrected => corrected.letter == stroke.letter)
+    else false
 }
 
 fn State.revision_of(self, sheet: Str) -> Revision { @sheets.get(sheet)?.revision else 0 }

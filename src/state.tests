@@ -32,6 +32,8 @@ const correction = Correction {
   spans: [],
 }
 
+const mark = Stroke { ..stroke_on(:corrections), letter: "practice", correction: "long" }
+
 // Each layer has a letter and a stroke that are named after it.
 fn lesson() -> State {
   var state = State {}
@@ -77,7 +79,8 @@ fn add_letter(edit state: State, made: Stamp) {
 }
 
 fn add_stroke(edit state: State, made: Stamp, layer: Layer) {
-  state.strokes.put(("sheet", "new"), Stroke { ..stroke_on(layer), made })
+  stroke = if layer is :corrections { mark } else { stroke_on(layer) }
+  state.strokes.put(("sheet", "new"), Stroke { ..stroke, made })
 }
 
 fn add_correction(edit state: State, made: Stamp) {
@@ -86,10 +89,18 @@ fn add_correction(edit state: State, made: Stamp) {
 
 test "whoever starts a sheet stays its master" {
   sheet = Sheet { title: "Ba", master: "ayse" }
-  expect is_allowed("ayse", state => state.sheets.put("new", sheet))
-  expect not is_allowed("hasan", state => state.sheets.put("new", sheet))
-  expect not is_allowed("ayse", state => state.sheets.put("sheet", sheet))
-  expect not is_allowed("hasan", state => state.sheets.remove("sheet"))
+  expect is_allowed("ayse", state => {
+    state.sheets.put("new", sheet)
+    state.seats.put(("new", "ayse"), Seat { name: "ayse" })
+  })
+
+  // Hasan has a seat, so that no other rule refuses these.
+  var seated = lesson()
+  seated.seats.put(("new", "hasan"), Seat { name: "hasan" })
+  set_revision(edit seated, 0)
+  expect not is_allowed_from(seated, "hasan", state => state.sheets.put("new", sheet))
+  expect not is_allowed_from(seated, "ayse", state => state.sheets.put("sheet", sheet))
+  expect not is_allowed_from(seated, "hasan", state => state.sheets.remove("sheet"))
 }
 
 test "only the master seats or dismisses others" {
@@ -108,6 +119,8 @@ fn rub_out(edit state: State, layer: Layer) {
 }
 
 test "only those on a sheet change it" {
+  expect is_allowed("omer", state => set_revision(edit state, 2))
+  expect not is_allowed("guest", state => set_revision(edit state, 2))
   expect may_add("omer", add_letter)
   expect not may_add("guest", add_letter)
   expect is_allowed("omer", state => rub_out(edit state, :practice))
@@ -183,6 +196,22 @@ test "a stroke is kept as it was drawn" {
   expect not is_allowed("hasan", state => state.strokes.remove(("sheet", "practice")))
 }
 
+test "a stroke is attached to the right letter" {
+  (stroke, is_fair) = each(
+    (stroke_on(:model), true),
+    (Stroke { ..stroke_on(:model), letter: "nothing" }, false),
+    (Stroke { ..stroke_on(:model), letter: "practice" }, false),
+    (mark, true),
+    (Stroke { ..mark, letter: "model" }, false),
+    (Stroke { ..mark, correction: "nothing" }, false),
+    (Stroke { ..mark, correction: none }, false),
+  )
+
+  expect is_fair == may_add("hasan", (state, made) => {
+    state.strokes.put(("sheet", "new"), Stroke { ..stroke, made })
+  })
+}
+
 fn set_ink(edit state: State, left: Ink) {
   state.strokes.put(("sheet", "practice"), Stroke { ..stroke_on(:practice), ink: left })
 }
@@ -240,12 +269,18 @@ test "a correction starts open, and is closed for good" {
   expect not is_allowed_from(closed, "hasan", state => set_closed_at(edit state, now))
 }
 
+fn put_receipt(edit state: State, member: Str, number: Int) {
+  state.receipts.put(("sheet", member, "tablet", number), Receipt { digest: [1; 32] })
+}
+
 test "an upload is never forgotten" {
-  receipt = Receipt { digest: [1; 32] }
-  expect is_allowed("ayse", state => state.receipts.put(("sheet", "ayse", "tablet", 2), receipt))
-  expect not is_allowed(
-    "ayse",
-    state => state.receipts.put(("sheet", "ayse", "tablet", 1), receipt),
-  )
+  expect may_add("ayse", (state, _) => put_receipt(edit state, "ayse", 2))
+  expect not may_add("ayse", (state, _) => put_receipt(edit state, "ayse", 1))
   expect not is_allowed("ayse", state => state.receipts.remove(("sheet", "ayse", "tablet", 1)))
+}
+
+test "a receipt is its sender's, for a new revision" {
+  expect may_add("omer", (state, _) => put_receipt(edit state, "omer", 1))
+  expect not may_add("omer", (state, _) => put_receipt(edit state, "ayse", 2))
+  expect not is_allowed("omer", state => put_receipt(edit state, "omer", 1))
 }

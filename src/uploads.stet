@@ -80,6 +80,7 @@ fn apply_edits(edit state: State, who: Participant, upload: Upload) {
       and now.master == was.master
       and now.revision == was.revision + 1
       and edits.are_fair(old state, state, who, now.revision)
+      and edits.attaches_strokes(old state, state, who.sheet)
   }
 
   spec arrival = Arrival { before: old state, who, upload }
@@ -107,6 +108,7 @@ fn apply_edits(edit state: State, who: Participant, upload: Upload) {
   var shown = if has_erasure { Screen(state, who.sheet, editor.sight) } else { Screen.empty() }
   for index, change in upload.edits {
     invariant edits.are_fair(old state, state, who, editor.stamp.revision)
+    invariant edits.attaches_strokes(old state, state, who.sheet)
     invariant if has_erasure { shown.shows(state, who.sheet, editor.sight) }
     invariant every letter: Text {
       editor.shown_offset(state, letter) == arrival.shown_offset(letter, index)
