@@ -128,6 +128,36 @@ pub spec fn attaches_strokes(before: State, after: State, sheet: Str) -> Bool {
   }
 }
 
+// When each kind of edit has to be accepted.
+spec fn Draw.is_valid(self, state: State, who: Participant, sight: Sight) -> Bool {
+  state.strokes.row((who.sheet, @id)) is none
+    and (if state.letters.row((who.sheet, @letter)) is some(letter) {
+      sight.includes(letter.made) and letter.layer == who.own_layer()
+    })
+    and if @attempt_at is some(id) {
+      who.role is :apprentice
+        and state.corrections.row((who.sheet, id)) is some(correction)
+        and sight.includes(correction.made)
+    }
+}
+
+pub spec fn Move.is_valid(self, state: State, who: Participant, sight: Sight) -> Bool {
+  state.letters.row((who.sheet, @letter)) is some(letter)
+    and sight.includes(letter.made)
+    and (who.role is :master or letter.layer is :practice)
+}
+
+spec fn Correct.is_valid(self, state: State, who: Participant, sight: Sight) -> Bool {
+  stroke = state.strokes.row((who.sheet, @stroke)) else return false
+  end = stroke.line.whole().to
+  who.role is :master
+    and sight.includes(stroke.made)
+    and (if @part is some(part) { part.to <= end })
+    and (every span in @spans { span.part.to <= end })
+    and state.corrections.row((who.sheet, @id)) is none
+    and state.corrections.count_under(who.sheet) < 1_000
+}
+
 // All that any number of one upload's edits may do, which is why an upload passes `State.rules`.
 pub spec fn are_fair(before: State, after: State, who: Participant, revision: Revision) -> Bool {
   (every key: (SheetId, Text) {
@@ -202,6 +232,10 @@ pub fn apply(edit state: State, edit shown: Screen, editor: Editor, change: Edit
     }
   }
 
+  claim if change is :move(moved) and moved.is_valid(old state, editor.who, editor.sight) {
+    succeeds and result == room.per_item
+  }
+
   claim if change is :move(_) { keeps_ink(old state, state) }
 
   // Only an erasure changes a stroke.
@@ -242,6 +276,7 @@ pub fn apply(edit state: State, edit shown: Screen, editor: Editor, change: Edit
 
 // The first stroke that names a letter starts it.
 fn draw_stroke(edit state: State, edit shown: Screen, editor: Editor, new: Draw) {
+  claim succeeds == new.is_valid(old state, editor.who, editor.sight)
   claim if succeeds {
     are_fair(old state, state, editor.who, editor.stamp.revision)
   }
@@ -291,6 +326,7 @@ fn check_attempt(state: State, editor: Editor, id: Str) {
 
 // If two tablets move a letter, it ends up where the later upload put it.
 fn move_letter(edit state: State, editor: Editor, moved: Move) {
+  claim succeeds == moved.is_valid(old state, editor.who, editor.sight)
   claim if succeeds {
     are_fair(old state, state, editor.who, editor.stamp.revision)
   }
@@ -413,6 +449,7 @@ fn erase_ink(edit state: State, shown: Screen, editor: Editor, erasure: Erase) -
 // The stroke may have been erased while the master was offline. The correction still counts, and is
 // shown with the original.
 fn add_correction(edit state: State, edit shown: Screen, editor: Editor, new: Correct) {
+  claim succeeds == new.is_valid(old state, editor.who, editor.sight)
   claim if succeeds {
     are_fair(old state, state, editor.who, editor.stamp.revision)
   }

@@ -7,6 +7,7 @@ import ./screen
 import ./state { State }
 import ./uploads { Upload }
 import ./edits
+import ./room
 
 // An upload, who sent it, and the state that it arrived at.
 pub spec data Arrival { before: State, who: Participant, upload: Upload }
@@ -17,6 +18,23 @@ pub spec fn Arrival.sight(self) -> Sight {
 
 pub spec fn Arrival.only_moves(self) -> Bool {
   every change in @upload.edits { change is :move(_) }
+}
+
+pub spec fn Arrival.is_next(self) -> Bool {
+  @before.receipts.row((@who.sheet, @who.member, @upload.tablet, @upload.number)) is none
+    and @upload.number
+      == @before.receipts.count_under((@who.sheet, @who.member, @upload.tablet)) + 1
+}
+
+// Its edits are all valid moves, made on a real revision, and the sheet has room for them.
+pub spec fn Arrival.has_valid_moves(self) -> Bool {
+  sheet = @before.sheets.row(@who.sheet) else return false
+  used = room.used_by(sheet, @who.role)
+  @upload.seen <= sheet.revision
+    and used + 20 * (1 + @upload.edits.size) <= 500_000
+    and every change in @upload.edits {
+      change is :move(moved) and moved.is_valid(@before, @who, @sight())
+    }
 }
 
 // Where the first `count` edits leave a letter that was at `start`.

@@ -17,7 +17,14 @@ pub const per_piece = 5
 pub const max_pieces_per_stroke = 200
 pub const max_corrections = 1_000
 
+pub spec fn used_by(sheet: Sheet, role: Role) -> Int {
+  if role is :master { sheet.used_by_master } else { sheet.used_by_apprentices }
+}
+
 pub fn use_up(edit sheet: Sheet, role: Role, amount: Int) {
+  claim succeeds == (used_by(old sheet, role) + amount <= per_side)
+  claim if succeeds { used_by(sheet, role) == used_by(old sheet, role) + amount }
+
   edit used = if role is :master { sheet.used_by_master } else { sheet.used_by_apprentices }
   if amount > per_side - used {
     fail error.conflict("this sheet is full", code: "sheet_full")

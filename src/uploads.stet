@@ -45,6 +45,8 @@ pub fn accept(edit state: State, who: Participant, upload: Upload) {
   spec is_taken = succeeds and not (old state).receipts.has(receipt_key)
   spec arrival = Arrival { before: old state, who, upload }
 
+  // Valid moves are accepted, put each letter where they say, and change no stroke or correction.
+  claim if arrival.is_next() and arrival.has_valid_moves() { succeeds }
   claim if is_taken { arrival.has_moved(state, upload.edits.size) }
   claim if succeeds and arrival.only_moves() { edits.keeps_ink(old state, state) }
 
@@ -84,6 +86,7 @@ fn apply_edits(edit state: State, who: Participant, upload: Upload) {
   }
 
   spec arrival = Arrival { before: old state, who, upload }
+  claim if arrival.has_valid_moves() { succeeds }
   claim if succeeds { arrival.has_moved(state, upload.edits.size) }
   claim if succeeds and arrival.only_moves() { edits.keeps_ink(old state, state) }
   claim if succeeds { arrival.has_cut(state, upload.edits.size) }
@@ -114,11 +117,29 @@ fn apply_edits(edit state: State, who: Participant, upload: Upload) {
       editor.shown_offset(state, letter) == arrival.shown_offset(letter, index)
     }
 
+    invariant if arrival.has_valid_moves() {
+      (old state).sheets.row(who.sheet) is some(was)
+        and room.used_by(sheet, who.role)
+          == room.used_by(was, who.role) + room.per_item * (1 + index)
+    }
+
     invariant arrival.has_moved(state, index)
     invariant if arrival.only_moves() { edits.keeps_ink(old state, state) }
     invariant arrival.has_cut(state, index)
     invariant arrival.has_drawn(state, index)
     invariant arrival.has_corrected(state, index)
+
+    prove if arrival.has_valid_moves() {
+      change is :move(moved) and moved.is_valid(old state, who, editor.sight)
+    }
+
+    prove if arrival.has_valid_moves() {
+      change is :move(moved) and moved.is_valid(state, who, editor.sight)
+    }
+
+    prove if arrival.has_valid_moves() {
+      room.used_by(sheet, who.role) + room.per_item <= room.per_side
+    }
 
     room.use_up(edit sheet, who.role, edits.apply(edit state, edit shown, editor, change)) catch e {
       fail error.with_field(e, "edits[{index}]")
