@@ -5,7 +5,7 @@ import server/http { Request, Response, SignedIn }
 import server/verbs { Verbs }
 import ./access
 import ./sheets { PageWanted }
-import ./state { database }
+import ./state { State, database }
 import ./views { CorrectionView }
 
 pub fn add_routes(edit router: http.Router<Text>) {
@@ -14,7 +14,7 @@ pub fn add_routes(edit router: http.Router<Text>) {
   router.write("POST /sheets/:sheet/corrections/:id/close", close_correction)
 }
 
-data CorrectionList { corrections: List<CorrectionView>, next: Text? }
+pub data CorrectionList { corrections: List<CorrectionView>, next: Text? }
 CorrectionList is Json { writes_null = true }
 
 fn list_corrections(
@@ -23,23 +23,35 @@ fn list_corrections(
   sheet: Str,
   wanted: PageWanted,
 ) -> CorrectionList {
-  database.read(request, state => {
-    who = access.admit(state, sheet, caller.id)
-    page = state.corrections.all()
-      .under(who.sheet)
-      .page(wanted.from, wanted.limit, ((_, id), correction) => {
-        views.show_correction(state, who, id, correction)
-      })
+  database.read(request, state => list_for(state, sheet, caller.id, wanted))
+}
 
-    CorrectionList { corrections: page.items, next: page.next }
-  })
+pub fn list_for(state: State, sheet: Str, caller: Str, wanted: PageWanted) -> CorrectionList {
+  who = access.admit(state, sheet, caller)
+  page = state.corrections.all()
+    .under(who.sheet)
+    .page(wanted.from, wanted.limit, ((_, id), correction) => {
+      views.show_correction(state, who, id, correction)
+    })
+
+  CorrectionList { corrections: page.items, next: page.next }
 }
 
 fn get_correction(caller: SignedIn<Text>, request: Request, sheet: Str, id: Str) -> CorrectionView {
-  database.read(request, state => {
-    who = access.admit(state, sheet, caller.id)
-    views.show_correction(state, who, id, error.found(state.corrections.get(who.key(id))))
-  })
+  database.read(request, state => one_for(state, sheet, caller.id, id))
+}
+
+pub fn one_for(state: State, sheet: Str, caller: Str, id: Str) -> CorrectionView {
+  // Anyone on the sheet can view any of its corrections, even if it's closed or its stroke is
+  // erased.
+  claim succeeds
+    == (state.sheets.has(sheet)
+      and state.seats.has((sheet, caller))
+      and state.corrections.has((sheet, id)))
+  claim if succeeds { result.id == id and result.is_true(state, sheet) }
+
+  who = access.admit(state, sheet, caller)
+  views.show_correction(state, who, id, error.found(state.corrections.get(who.key(id))))
 }
 
 // Closing it again changes nothing, so a tablet can safely repeat this.

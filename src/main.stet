@@ -12,6 +12,7 @@ import server/saved_state
 import ./accounts
 import ./corrections
 import ./moving
+import ./privacy
 import ./sheets
 import ./state { database }
 import ./uploads

@@ -66,3 +66,25 @@ test "nobody can tell that a sheet exists unless they're on it" with scenarios {
     )
   })
 }
+
+test "an apprentice who was dismissed can't tell what's been done on the sheet since"
+    with scenarios {
+  set_time_limit(5m)
+  two_worlds.run(with_server, worlds => {
+    (hasan, ayse) = (sign_up("hasan"), sign_up("ayse"))
+    sheet = start_sheet(hasan, [])
+    ayse_id = seat(hasan, sheet, "ayse").text_at("id")
+    var hers = Device { client: ayse, sheet }
+    hers.send([draw("alif", [(0, 0), (0, 900)])])
+    expect hasan.delete("{sheet}/apprentices/{ayse_id}").status() == 204
+
+    his = Device { client: hasan, sheet, seen: 1 }
+    secret = his.next_upload([correct("long", "alif", [(0, 700)]), draw("ba", [(0, 0)])])
+    _ = worlds.secretly(owner: hasan, outsiders: [ayse], () => his.post(secret))
+    worlds.also_get(["{sheet}/corrections/long"])
+
+    // On the sheet, this would be refused for its revision in one world, and its id in the other.
+    hers.seen = 2
+    _ = hers.try_send([draw("ba", [(0, 0)])])
+  })
+}

@@ -15,7 +15,11 @@ import ./state { database, SheetId, State }
 pub fn add_routes(edit router: http.Router<Text>) { router.read("GET /sheets/:sheet", get_sheet) }
 
 fn get_sheet(caller: SignedIn<Text>, request: Request, sheet: Str) -> SheetView {
-  database.read(request, state => show_sheet(state, access.admit(state, sheet, caller.id)))
+  database.read(request, state => sheet_for(state, sheet, caller.id))
+}
+
+pub fn sheet_for(state: State, sheet: Str, caller: Str) -> SheetView {
+  show_sheet(state, access.admit(state, sheet, caller))
 }
 
 pub data SheetView {
