@@ -121,6 +121,28 @@ test "whatever fails while tablets upload at once, each upload is saved whole an
   })
 }
 
+test "whatever fails while tablets erase, move and correct one stroke at once, it ends the same" {
+  with_server(() => {
+    var (hasan, ayse, omer) = start_lesson()
+    ayse.send([draw("alif", [(0, 0), (0, 1000)])])
+    _ = (hasan.download(), omer.download())
+    sends = [
+      (ayse, ayse.next_upload([move("alif", (500, 0)), erase([(500, 0)])])),
+      (omer, omer.next_upload([erase([(0, 500)])])),
+      (hasan, hasan.next_upload([correct("long", "alif", [(0, 0), (0, 700)])])),
+    ]
+
+    replies = simulate(() => tasks.map(sends, ((tablet, upload)) => tablet.post(upload)))
+    for index, (tablet, upload) in sends {
+      if replies[index].end is not :status(204) { expect tablet.post(upload).status() == 204 }
+    }
+
+    expect ayse.ink_on(:practice) == [[(500, 100), (500, 400)], [(500, 600), (500, 1000)]]
+    expect ayse.ink_on(:corrections) == [[(500, 0), (500, 700)]]
+    expect ayse.correction("long").ink is :cut and ayse.download().revision == 4
+  })
+}
+
 // The access test can't vary an upload, since its number works only once.
 test "a stranger or a dismissed apprentice can't read the sheet or send any kind of edit" {
   with_server(() => {
