@@ -5,15 +5,17 @@
 - **What's a letter?** The strokes that a tablet uploads under one letter id. A letter moves as a whole, so the pieces of a cut stroke can't be moved apart.
 - **How is a span measured?** The spec doesn't say whether dots are laid in a straight line or along the ink, so both are reported. A span lies on one stroke.
 - **Who is a master?** Whoever starts a sheet is its master. Anyone may sign up and start one.
+- **Can the tablets be relied on to use `last_uploads`?** One that lays an unanswered move over a download which already holds it still erases in the wrong place. It sends just what a correct tablet might, so the service can't tell. To refuse it, each edit would have to say where its tablet showed the letters, which would break today's tablets. So for now README.md says what a tablet has to do.
 
 ## Rules that must always hold
-1. My eraser removes only ink that I could see, at the place where I saw it.
+1. My eraser removes only ink that I could see, at the place where I saw it. It takes all of that which I may erase, and the ink never comes back.
 2. An apprentice never erases the master's marks.
 3. Moving a letter leaves its measurements in dots unchanged, and its corrections go with it.
 4. A correction is never lost. If its stroke is erased, I can still see it with the original stroke.
-5. Only the master makes or closes a correction.
-6. What my tablet uploads is saved whole and once, however late or often it's sent.
+5. Only the master makes or closes a correction. It awaits an attempt until then, and stays closed.
+6. What my tablet uploads is saved whole and once, however late or often it's sent. A download tells me which of my uploads it holds.
 7. Nobody sees or changes a sheet that they aren't on.
+8. A letter and its earlier moves are kept, and no work is backdated, so my late edits can be read against what I saw.
 
 ## Other rules
 - An eraser takes the places where the middle of a stroke is within its radius. Grazing a stroke's edge doesn't cut it, and a lone point goes whole or not at all.

@@ -84,21 +84,39 @@ A correction comes with the `pieces` that are left of its part, whether that `in
 
 ## What's proved, and what's tested
 
-Proved of every route, and also checked at each save:
-- An apprentice never adds to, erases or alters the master's ink, and never moves a model letter.
-- Only the master makes or closes a correction, or changes who else is on the sheet. Only those on a sheet change its strokes and letters.
-- No stroke or correction is ever removed. All that can change is a stroke's remaining ink, and whether a correction is closed.
+The proofs are about requests that don't panic or run out of time, and those save nothing. They assume that the store works as documented.
 
-Proved of the functions that do the work:
-- An erasure changes only strokes that its tablet had downloaded or drawn, on a layer that it named, and never brings ink back. That trusts the tablet's `seen` and `layers`, and passing them on from the upload is only tested.
-- Cutting stretches out of a stroke leaves exactly the rest.
-- A move changes no stroke or correction, and a span's measures are worked out from those alone.
-- A correction is shown with every point of its original stroke, however much was erased.
-- An upload whose number was already taken changes nothing.
+Proved of every route, and also checked at each save (src/state.stet):
+- An apprentice never adds to, erases or alters the master's ink, and never moves a model letter.
+- Only the master makes or closes a correction, or changes who else is on the sheet. Only those on a sheet change it.
+- No stroke or correction is ever removed. A stroke can only lose ink. A correction starts open and can only be closed, once and for good.
+- No letter is removed, and no move up to the sheet's revision is rewritten. The revision never goes back, and each new letter, move, stroke and correction carries its real author and the sheet's new revision.
+- A new mark joins the letter that it corrects, and any other stroke joins a letter on its own layer.
+- An upload that was taken is never forgotten, and is recorded only for its sender.
+
+Proved of an upload that's taken (`accept` in src/uploads.stet):
+- A stroke loses exactly the ink that the upload's erasers passed over, if the tablet had downloaded or drawn it by then, the erasure named its layer, and the sender may erase it. It's cut where the tablet showed it, going by `seen` and the tablet's own moves, including earlier ones in that upload. Which places lie under an eraser is only tested.
+- Each of its strokes, corrections and marks is saved as it was sent, against where the tablet showed the letter. Each letter ends where its last move put it.
+- If it has only moves, each piece, mark and original in the download before it is in the download after it, moved just as far as its letter. Each awaiting correction still awaits, with the same measurements (src/moving.stet).
+- Sending its number again changes nothing.
+
+These trust the tablet to report `seen` and `layers` truly, and to show a download as described above.
+
+Proved of what's accepted:
+- A draw, a move or a correction passes its own checks exactly when it's valid (src/effects.stet).
+- A tablet's next upload is taken if it's all valid moves and the sheet has room. That other valid uploads are taken is only tested.
+
+Proved of a download (src/faithful.stet), before it's written as JSON:
+- The layers have every stroke with ink and no other, each where its letter is now. `awaiting` has every open correction and no other.
+- Anyone on the sheet can fetch any of its corrections. It comes with every point of its original stroke, however much was erased, and with the pieces and marks that are left.
+- `last_uploads` has the highest number taken from each of the caller's tablets.
+- Someone who isn't on a sheet gets the same 404 from its three GET routes, whatever it holds and whether or not it exists (src/privacy.stet). That says nothing of timing.
 
 Only tested:
-- Where an eraser cuts, against a plain distance test, and the measures' values.
-- That late erasures, strokes and marks land where their tablet showed the letter, against a model of four tablets that go offline.
+- Where an eraser cuts, against a plain distance test. The points along a piece, and the measures' values.
+- That tablets which follow "Showing a download" agree with the service, against a model of four that go offline, lose uploads and replies, and get downloads late.
+- That each route passes on the real caller and what they sent.
 - That an upload is saved whole through crashes, disk faults and races.
-- That outsiders can't read a sheet.
+- That outsiders learn nothing from the other routes.
+- The rest of a download, such as its people, its list of letters and a correction's attempts, and the pages of a list.
 - The limits on size. test/run.stet sends the longest strokes and uploads to the built server.

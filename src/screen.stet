@@ -1,6 +1,6 @@
 // Roughly where a tablet showed each stroke, for the length of one upload. It saves each erasure
 // from reading every stroke on the sheet. It only suggests strokes, and the erasure still decides
-// each.
+// each, so all that's claimed of it is that it misses none.
 import ./drawing { Offset, Sight, Stroke }
 import ./polyline { Bounds }
 import ./state { State }
