@@ -26,7 +26,6 @@ pub fn moves_carry_everything(
   prove every was in before.awaiting {
     any now in after.awaiting { shift_of(arrival, was.letter).moves_correction(was, now) }
   } by {
-    prove any now in after.awaiting { now.id == was.id }
     if after.awaiting.first_where(each => each.id == was.id) is some(now) {
       correction_follows(arrival, state, was, now)
     }

@@ -128,13 +128,9 @@ pub fn Screen.strokes_near(self, area: Bounds) -> List<Text> {
       _rest.has(name) or done.are_found(done.strokes.size, area, found)
     }
 
-    spec earlier = found
     local = area.moved(-letter.offset.0, -letter.offset.1)
     for count, (id, bounds) in letter.strokes {
       invariant letter.are_found(count, area, found)
-      invariant every each: Text {
-        if earlier.has(each) { found.has(each) }
-      }
 
       if bounds.meets(local) { found.push(id) }
     }

@@ -107,7 +107,6 @@ fn show_layers(state: State, who: Participant) -> List<LayerView> {
 
   var layers = Layer.all.map(name => LayerView { name, strokes: [] })
   for row in state.strokes.all().under(who.sheet) {
-    invariant layers.size == Layer.all.size
     invariant every index, layer in layers {
       Int(layer.name) == index and layer.is_true(state, who.sheet)
     }
