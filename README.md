@@ -84,7 +84,7 @@ A correction comes with the `pieces` that are left of its part, whether that `in
 
 ## What's proved, and what's tested
 
-The proofs are about requests that don't panic or run out of time, and those save nothing. They assume that the store works as documented.
+The proofs are about requests that don't panic or run out of time. They assume that the store works as documented.
 
 Proved of every route, and also checked at each save (src/state.stet):
 - An apprentice never adds to, erases or alters the master's ink, and never moves a model letter.
