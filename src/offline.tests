@@ -187,6 +187,7 @@ fn fetch(who: Who, state: State, shared: Picture) -> Download {
 
 // Lays over the download all of the tablet's work that isn't in it.
 fn ModelTablet.show(edit self, download: Download) {
+  if download.revision < @seen { return }
   @picture = download.picture
   @seen = download.revision
   for sent in @sent[download.last_upload..] {
@@ -301,4 +302,18 @@ test "whatever became of a tablet's move, its eraser cuts where it then shows th
 
   saw_omers_move = fate is not :upload_losing(:request) and download is :download
   expect shared.bars["e0"].has_ink == [saw_omers_move, not saw_omers_move, true]
+}
+
+test "a tablet ignores a download that a later one overtook" {
+  shared = play([
+    (:omer, :add_to_letter(0, 0, 0)),
+    (:ayse, :slow_download),
+    (:omer, :upload),
+    (:ayse, :download),
+    (:ayse, :erase(0, 0, none)),
+    (:ayse, :slow_download),
+    (:ayse, :erase(1, 0, none)),
+  ])
+
+  expect shared.bars.size == 2 and shared.bars.all((_, bar) => bar.has_ink == [false, false, true])
 }
