@@ -1,5 +1,6 @@
 // Runs the built server on real sockets and files. It fills a sheet with the longest strokes, sends
-// the longest upload and the longest erasure, and expects the same sheet after a kill.
+// the longest upload and the longest erasure, and expects the same sheet after a kill. It also
+// expects a sheet with a long past to take ordinary uploads within their limit on CPU time.
 import exec
 import json { Json }
 import settings
@@ -41,22 +42,22 @@ fn row_of_points(row: Int) -> List<(Int, Int)> {
   List.filled_by(max_points, i => (i * 10, row * 1000))
 }
 
-fn draw(row: Int) -> Text {
+fn draw(id: Str, letter: Str, points: List<(Int, Int)>) -> Text {
   json.object()
     .put("type", "draw")
-    .put("id", "s{row}")
-    .put("letter", "s{row}")
+    .put("id", id)
+    .put("letter", letter)
     .put("pen_width", 100)
-    .put("points", row_of_points(row))
+    .put("points", points)
     .finish()
 }
 
-fn erase(points: List<(Int, Int)>) -> Text {
+fn erase(points: List<(Int, Int)>, radius: Int = 50) -> Text {
   layers: List<Text> = ["practice", "model", "corrections"]
   json.object()
     .put("type", "erase")
     .put("points", points)
-    .put("radius", 50)
+    .put("radius", radius)
     .put("layers", layers)
     .finish()
 }
@@ -67,12 +68,36 @@ fn correct(row: Int) -> Text {
   "\{\"type\":\"correct\",\"id\":\"c{row}\",\"stroke\":\"s{row}\",\"spans\":[{spans}]\}"
 }
 
+fn start_sheet(master: web.Client) -> Text {
+  master.post_json<Started>("/sheets", `{"title":"Alif"}`).id
+}
+
+// A spot has been written on and rubbed out 600 times. Then 30 more tries arrive in one upload.
+fn practice_on_one_spot(api: web.Client) {
+  sheet = start_sheet(api)
+  slant = List.filled_by(300, i => (i * 10, i * 10))
+  scrub = erase(List.filled_by(1_200, i => ((i % 60 - 30).abs() * 110 - 150, i * 3 - 300)), 150)
+  for batch in 0..24 {
+    tries = List.filled_by(25, i => draw("s{batch}-{i}", "s{batch}-{i}", slant))
+    upload(api, sheet, batch + 1, 0, tries + [scrub])
+  }
+
+  tries = List.filled_by(60, i => if i % 2 == 0 { draw("t{i}", "t{i}", slant) } else { scrub })
+  upload(api, sheet, 25, 0, tries)
+  if api.request("/sheets/{sheet}", web.Request {}).body.contains("pieces") { panic("ink is left") }
+}
+
 fn main() {
   var server = start()
   (hasan, ayse) = (join("hasan"), join("ayse"))
-  sheet = hasan.post_json<Started>("/sheets", `{"title":"Alif"}`).id
+  practice_on_one_spot(hasan)
+
+  sheet = start_sheet(hasan)
   _ = hasan.post_json<Started>("/sheets/{sheet}/apprentices", `{"name":"ayse"}`)
-  for row in 0..stroke_count { upload(ayse, sheet, row + 1, 0, [draw(row)]) }
+  for row in 0..stroke_count {
+    upload(ayse, sheet, row + 1, 0, [draw("s{row}", "s{row}", row_of_points(row))])
+  }
+
   upload(hasan, sheet, 1, stroke_count, List.filled_by(stroke_count, row => correct(row)))
 
   // Each stroke gets 25 gaps of a dot each, and then the first is rubbed out.
