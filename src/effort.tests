@@ -1,0 +1,72 @@
+// A sheet keeps its past for good, and an upload gets a second of CPU time. So an edit mustn't take
+// more work as that past grows. Work is counted in bytes allocated, which is the same on any
+// machine.
+import arrays
+import sim
+import ./access
+import ./drawing { Id }
+import ./edits { Edit }
+import ./polyline { Point, Points }
+import ./scenes { correct, draw, erase, move }
+import ./state { Seat, Sheet, State }
+import ./uploads { Edits, Upload }
+
+const upright: Points = List.filled_by<Point>(300, i => (0, i * 10))
+const wipe = erase([(0, 0), (0, 3000)])
+
+fn send(edit state: State, changes: Edits) {
+  seen = state.sheet_of("sheet").revision
+  upload = Upload { tablet: "tablet", number: seen + 1, seen, edits: changes }
+  uploads.accept(edit state, access.admit(state, "sheet", "hasan"), upload)
+}
+
+fn sheet_with_alif() -> State {
+  var state = State {}
+  state.sheets.insert("sheet", Sheet { title: "Alif", master: "hasan" })
+  state.seats.insert(("sheet", "hasan"), Seat { name: "hasan" })
+  send(edit state, [draw("alif", upright)])
+  state
+}
+
+type Kind = draw | move | erase | correct
+
+fn edit_alif(kind: Kind, id: Id) -> Edit {
+  match kind {
+    :draw => draw(id, upright, letter: "alif")
+    :move => move("alif", (0, 0))
+    :erase => erase([(0, 500)])
+    :correct => correct(id, "alif", upright)
+  }
+}
+
+// What ten more edits of a kind add to an upload that begins with `opening`.
+fn effort_of(kind: Kind, state: State, opening: [Edit] = []) -> Int {
+  [fewer, more] = arrays.map([10, 20], count => {
+    var draft = copy state
+    changes = opening + List.filled_by<Edit>(count, i => edit_alif(kind, "new{i}"))
+    sim.bytes_allocated(() => send(edit draft, changes))
+  })
+
+  more - fewer
+}
+
+// Strokes that are drawn over the alif, and rubbed out along with it.
+fn erased_tries(count: Size) -> List<Edit> {
+  List.filled_by<Edit>(count, i => draw("try{i}", upright, letter: "alif")) + [wipe]
+}
+
+test "no edit takes more work for the strokes that were erased before it" {
+  kind = each(Kind.all)
+  is_same_upload = each(false, true)
+  [short, long] = arrays.map([1, 60], count => {
+    var state = sheet_with_alif()
+    if is_same_upload { return effort_of(kind, state, opening: erased_tries(count)) }
+    send(edit state, erased_tries(count))
+    effort_of(kind, state)
+  })
+
+  // An eraser still looks up the ids of those that its own upload erased. That's a small part of
+  // reading them, since each one's points take 4,800 bytes.
+  lookups = if is_same_upload { 10 * 60 * 200 } else { 0 }
+  expect long <= 2 * short + lookups
+}
