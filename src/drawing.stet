@@ -136,6 +136,8 @@ pub data Stroke {
   correction: Id? = none,  // the one that this is a mark of, or an attempt at
 }
 
+pub fn Stroke.has_ink(self) -> Bool { not @ink.pieces.is_empty() }
+
 // What to add to the stroke's points while its letter is at `offset`.
 pub fn Stroke.shift(self, offset: Offset) -> (Int, Int) {
   (offset.0 - @drawn_at.0, offset.1 - @drawn_at.1)

@@ -233,8 +233,13 @@ fn erase_ink(edit state: State, shown: Screen, editor: Editor, erasure: Erase) -
       }
     }
 
+    // Asked in place, so that a stroke with nothing to take isn't copied.
+    is_exposed = state.strokes.read(editor.who.key(id), stroke => {
+      stroke.has_ink() and layers.has(stroke.layer) and editor.sight.includes(stroke.made)
+    }) else panic("a stroke is never removed")
+
+    if not is_exposed { continue }
     stroke = state.stroke_of(editor.who.sheet, id)
-    if not layers.has(stroke.layer) or not editor.sight.includes(stroke.made) { continue }
     offset = state.letter_of(editor.who.sheet, stroke.letter).offset_in(editor.sight)
     left = stroke.ink.without_all(eraser.gaps_in(stroke.line, stroke.shift(offset)))
     if left == stroke.ink { continue }

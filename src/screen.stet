@@ -1,6 +1,6 @@
 // Roughly where a tablet showed each stroke, for the length of one upload. It saves each erasure
 // from reading every stroke on the sheet. It only suggests strokes, and the erasure still decides
-// each, so all that's claimed of it is that it misses none.
+// each, so all that's claimed of it is that it misses none that has ink.
 import ./drawing { Offset, Sight, Stroke }
 import ./polyline { Bounds }
 import ./state { State }
@@ -34,13 +34,15 @@ pub spec fn Screen.has_stroke(self, id: Str, stroke: Stroke) -> Bool {
   @has(id, stroke.letter, stroke.line.bounds, stroke.drawn_at)
 }
 
-// It has every stroke of the sheet, and has each letter where the tablet shows it.
+// It has every stroke that has ink, and has each letter where the tablet shows it.
 pub spec fn Screen.shows(self, state: State, sheet: Str, sight: Sight) -> Bool {
   (every letter: Text {
     @offset_of(letter) == shown_offset(state, sheet, letter, sight)
   })
     and every id: Text {
-      if state.strokes.row((sheet, id)) is some(stroke) { @has_stroke(id, stroke) }
+      if state.strokes.row((sheet, id)) is some(stroke) and stroke.has_ink() {
+        @has_stroke(id, stroke)
+      }
     }
 }
 
@@ -77,12 +79,13 @@ pub fn Screen.new(state: State, sheet: Str, sight: Sight) -> Screen {
     }
 
     invariant every id: Text {
-      if state.strokes.row((sheet, id)) is some(stroke) {
+      if state.strokes.row((sheet, id)) is some(stroke) and stroke.has_ink() {
         _rest.rows_left().has((sheet, id)) or screen.has_stroke(id, stroke)
       }
     }
 
-    screen.add(row.key().1, row.value())
+    stroke = row.value()
+    if stroke.has_ink() { screen.add(row.key().1, stroke) }
   }
 
   screen
