@@ -37,6 +37,10 @@ fn upload(api: web.Client, sheet: Str, number: Int, seen: Int, edits: [Text]) {
   _ = api.post("/sheets/{sheet}/uploads", :bytes("application/json", body.bytes))
 }
 
+fn download(api: web.Client, sheet: Str) -> Text {
+  api.request("/sheets/{sheet}", web.Request { max_body: 64 << 20 }).body.utf8_lossy()
+}
+
 // A line that's 999.9 dots long.
 fn row_of_points(row: Int) -> List<(Int, Int)> {
   List.filled_by(max_points, i => (i * 10, row * 1000))
@@ -68,8 +72,11 @@ fn correct(row: Int) -> Text {
   "\{\"type\":\"correct\",\"id\":\"c{row}\",\"stroke\":\"s{row}\",\"spans\":[{spans}]\}"
 }
 
+// Ayşe is its apprentice.
 fn start_sheet(master: web.Client) -> Text {
-  master.post_json<Started>("/sheets", `{"title":"Alif"}`).id
+  sheet = master.post_json<Started>("/sheets", `{"title":"Alif"}`).id
+  _ = master.post_json<Started>("/sheets/{sheet}/apprentices", `{"name":"ayse"}`)
+  sheet
 }
 
 // A spot has been written on and rubbed out 600 times. Then 30 more tries arrive in one upload.
@@ -84,16 +91,32 @@ fn practice_on_one_spot(api: web.Client) {
 
   tries = List.filled_by(60, i => if i % 2 == 0 { draw("t{i}", "t{i}", slant) } else { scrub })
   upload(api, sheet, 25, 0, tries)
-  if api.request("/sheets/{sheet}", web.Request {}).body.contains("pieces") { panic("ink is left") }
+  if download(api, sheet).contains("pieces") { panic("ink is left") }
+}
+
+// An apprentice has moved a letter of 300 strokes 2,000 times. Then the master cuts each stroke.
+fn erase_a_much_moved_letter(hasan: web.Client, ayse: web.Client) {
+  sheet = start_sheet(hasan)
+  slants =
+    List.filled_by(300, i => draw("s{i}", "hatch", [(i * 200, 0), (i * 200 + 200_000, 200_000)]))
+  upload(ayse, sheet, 1, 0, slants)
+  for number in 2..=2_001 {
+    upload(ayse, sheet, number, 0, [`{"type":"move","letter":"hatch","offset":[0,0]}`])
+  }
+
+  upload(hasan, sheet, 1, 1, List.filled_by(300, i => erase([(i * 200 + 100_000, 100_000)])))
+  if download(hasan, sheet).count(`"points"`) != 600 {
+    panic("each stroke should be in two pieces")
+  }
 }
 
 fn main() {
   var server = start()
   (hasan, ayse) = (join("hasan"), join("ayse"))
   practice_on_one_spot(hasan)
+  erase_a_much_moved_letter(hasan, ayse)
 
   sheet = start_sheet(hasan)
-  _ = hasan.post_json<Started>("/sheets/{sheet}/apprentices", `{"name":"ayse"}`)
   for row in 0..stroke_count {
     upload(ayse, sheet, row + 1, 0, [draw("s{row}", "s{row}", row_of_points(row))])
   }
@@ -107,8 +130,7 @@ fn main() {
   upload(ayse, sheet, stroke_count + 1, 0, cuts)
   upload(ayse, sheet, stroke_count + 2, 0, [erase(row_of_points(0))])
 
-  download = web.Request { max_body: 64 << 20 }
-  before = ayse.request("/sheets/{sheet}", download).body
+  before = download(ayse, sheet)
   shown = json.parse(before)
   erased = shown.at("awaiting").item(0)
   if erased.at("ink").text() != "erased" { panic("the first stroke wasn't erased") }
@@ -121,7 +143,7 @@ fn main() {
 
   _ = exec.stop(server, :kill, 0s)
   server = start()
-  if ayse.request("/sheets/{sheet}", download).body != before { panic("the sheet has changed") }
+  if download(ayse, sheet) != before { panic("the sheet has changed") }
 
   // On Windows, :term is a kill.
   stopped = exec.stop(server, :term, 10s)
