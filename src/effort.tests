@@ -70,3 +70,15 @@ test "no edit takes more work for the strokes that were erased before it" {
   lookups = if is_same_upload { 10 * 60 * 200 } else { 0 }
   expect long <= 2 * short + lookups
 }
+
+// A move is left out. It writes the letter's row, which holds the earlier moves, but only once.
+test "no other edit takes more work for the times that its letter was moved" {
+  kind = each(Kind.all.filter(it => it is not :move))
+  [short, long] = arrays.map([1, 500], count => {
+    var state = sheet_with_alif()
+    for _ in 0..count { send(edit state, [move("alif", (0, 0))]) }
+    effort_of(kind, state)
+  })
+
+  expect long <= 2 * short
+}
