@@ -134,9 +134,11 @@ fn draw_stroke(edit state: State, edit shown: Screen, editor: Editor, new: Draw)
     state.letters.insert(letter_key, Letter { made: editor.stamp, layer })
   }
 
-  letter = state.letter_of(editor.who.sheet, new.letter)
-  if not editor.sight.includes(letter.made) { fail id_taken() }
-  if letter.layer != layer { fail wrong_layer() }
+  drawn_at = state.letters.read(letter_key, letter => {
+    if not editor.sight.includes(letter.made) { fail id_taken() }
+    if letter.layer != layer { fail wrong_layer() }
+    letter.offset_in(editor.sight)
+  }) else panic("the letter was just begun, if not before")
 
   key = editor.who.key(new.id)
   if state.strokes.has(key) { fail id_taken() }
@@ -146,7 +148,7 @@ fn draw_stroke(edit state: State, edit shown: Screen, editor: Editor, new: Draw)
     layer,
     letter: new.letter,
     pen_width: new.pen_width,
-    drawn_at: letter.offset_in(editor.sight),
+    drawn_at,
     ink: Ink(line.whole()),
     line,
     correction: new.attempt_at,
@@ -226,7 +228,9 @@ fn erase_ink(edit state: State, shown: Screen, editor: Editor, erasure: Erase) -
         state.strokes.row((editor.who.sheet, other)) is some(now)
           and now == Stroke { ..was, ink: now.ink }
           and if near[..done].has(other) {
-            is_cut(old state, editor.who, editor.sight, erasure, was, now.ink)
+            if editor.sees(shown, old state) {
+              is_cut(old state, editor.who, editor.sight, erasure, was, now.ink)
+            }
           } else {
             now.ink == was.ink
           }
@@ -240,7 +244,7 @@ fn erase_ink(edit state: State, shown: Screen, editor: Editor, erasure: Erase) -
 
     if not is_exposed { continue }
     stroke = state.stroke_of(editor.who.sheet, id)
-    offset = state.letter_of(editor.who.sheet, stroke.letter).offset_in(editor.sight)
+    offset = shown.offset_of(stroke.letter)
     left = stroke.ink.without_all(eraser.gaps_in(stroke.line, stroke.shift(offset)))
     if left == stroke.ink { continue }
     if left.pieces.size > room.max_pieces_per_stroke {
@@ -298,7 +302,8 @@ fn add_marks(edit state: State, edit shown: Screen, editor: Editor, new: Correct
     }
   }
 
-  drawn_at = state.letter_of(editor.who.sheet, letter).offset_in(editor.sight)
+  drawn_at = state.letters.read(editor.who.key(letter), found => found.offset_in(editor.sight))
+    else panic("a letter is never removed")
   for index, mark in new.marks {
     invariant editor.has_marked(state, new, letter, index)
 

@@ -1,6 +1,7 @@
-// Roughly where a tablet showed each stroke, for the length of one upload. It saves each erasure
-// from reading every stroke on the sheet. It only suggests strokes, and the erasure still decides
-// each, so all that's claimed of it is that it misses none that has ink.
+// Where a tablet showed each letter, and roughly where each stroke, for the length of one upload.
+// It saves each erasure from reading every stroke on the sheet, and its letters' past moves. It
+// only suggests strokes, and the erasure still decides each, so it just has to miss none that has
+// ink.
 import ./drawing { Offset, Sight, Stroke }
 import ./polyline { Bounds }
 import ./state { State }
@@ -16,9 +17,7 @@ pub spec fn shown_offset(state: State, sheet: Str, letter: Str, sight: Sight) ->
   found.offset_in(sight)
 }
 
-pub spec fn Screen.offset_of(self, letter: Str) -> Offset {
-  @letters.get(letter)?.offset else (0, 0)
-}
+pub fn Screen.offset_of(self, letter: Str) -> Offset { @letters.get(letter)?.offset else (0, 0) }
 
 pub spec fn Screen.has(self, id: Str, letter: Str, drawn: Bounds, drawn_at: Offset) -> Bool {
   @letters.get(letter) is some(found) and any entry in found.strokes {

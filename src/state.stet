@@ -195,10 +195,6 @@ pub fn State.sheet_of(self, id: Str) -> Sheet {
   @sheets.get(id) else panic("a sheet is never removed")
 }
 
-pub fn State.letter_of(self, sheet: Str, id: Str) -> Letter {
-  @letters.get((sheet, id)) else panic("a letter is never removed")
-}
-
 // Reads the row in place, since a sheet's view asks for each stroke and a letter's row may be long.
 pub fn State.offset_of(self, sheet: Str, id: Str) -> Offset {
   @letters.read((sheet, id), letter => letter.offset()) else panic("a letter is never removed")
