@@ -73,7 +73,9 @@ A list takes `?limit=` and `?from=`, which is the last page's `next`. A refusal 
 A download's `last_uploads`, such as `{"ipad": 2}`, gives the number of the last upload that it holds from each of the caller's tablets. A tablet that isn't listed has none in it. For its next edits to land where its user sees them, a tablet has to:
 
 1. Keep each upload until a download holds it, even after its 204.
-2. Start from the download, and lay over it, in order, just its uploads with a higher number and then its unsent edits. Lay an erasure over as the parts of strokes that it took when it was made, and don't run the eraser again.
+2. Start from the download, and lay over it, in order, just its uploads with a higher number and then its unsent edits.
+   - Shift a stroke or a mark by as far as its letter has moved since it was drawn. Send its points unchanged.
+   - Lay an erasure over as the parts of strokes that it took when it was made, and don't run the eraser again.
 3. Ignore a download whose `revision` is lower than the one that it shows.
 
 Don't go by which uploads were answered. One whose reply was lost may be in the download, with someone else's move after it, and one that was answered while the download was on its way may not be.

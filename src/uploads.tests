@@ -74,6 +74,24 @@ test "a download tells a tablet that its unanswered move was taken, and since ov
   })
 }
 
+test "an unsent stroke goes with a letter that a download shows moved, and is erased there" {
+  with_server(() => {
+    var (_, ayse, omer) = start_lesson()
+    ayse.send([draw("ba", [(0, 0)])])
+    _ = omer.download()
+    omer.send([move("ba", (2000, 0))])
+    unsent = ayse.next_upload([draw("dot", [(0, 400)], letter: "ba")])
+    _ = ayse.download()
+    expect ayse.post(unsent).status() == 204
+    ayse.sent += 1
+
+    ayse.send([erase([(0, 400)])])
+    expect ayse.ink_on(:practice) == [[(2000, 0)], [(2000, 400)]]
+    ayse.send([erase([(2000, 400)])])
+    expect ayse.ink_on(:practice) == [[(2000, 0)]]
+  })
+}
+
 test "a download counts the uploads of the caller's own tablets, and none that was refused" {
   with_server(() => {
     var (hasan, ayse, omer) = start_lesson()
