@@ -55,7 +55,11 @@ A list takes `?limit=` and `?from=`, which is the last page's `next`. A refusal 
 
 ### Uploads
 
-`tablet` names the device, and `number` counts its uploads to this sheet from 1. Send an upload again until it gets a reply, since a repeat does nothing. A refused one saves nothing, and leaves its number free. `seen` is the `revision` that the tablet had **downloaded** when the edits were made, so start a new upload after each download. Each edit is read against that revision and the tablet's own earlier edits.
+`tablet` names the device, and no two of a member's devices may share a name. `number` counts its uploads to this sheet from 1. `seen` is the `revision` that the tablet had **downloaded** when the edits were made, so start a new upload after each download. Each edit is read against that revision and the tablet's own earlier edits.
+
+A repeat does nothing. So after no reply or a 5xx, either of which may have saved the upload, send it again unchanged. Do the same after a 408 or a 429, and after logging in on a 401.
+
+Any other 4xx saves nothing, and leaves the number free. Split an upload that gets 413 or 422, keeping its `seen`, and number the later ones after its parts. An erasure can get `too_many_pieces` because of cuts that its tablet never saw, and the upload is then taken without that edit.
 
 | `type` | Fields (? is optional) | What it does |
 |-|-|-|
@@ -67,12 +71,13 @@ A list takes `?limit=` and `?from=`, which is the last page's `next`. A refusal 
 - Points are `[x, y]` in whole numbers, where the tablet showed them. Choose a fine unit, such as a hundredth of a millimeter.
 - The tablet chooses ids, which have to be unique on the sheet. UUIDs will do.
 - A part runs `from` one position `to` another along the stroke's original points: 0 is the first point, and 2.5 is halfway between the third and the fourth.
+- Round a position to 6 decimal places, and a `target` to 2. More are refused.
 
 ### Showing a download
 
 A download's `last_uploads`, such as `{"ipad": 2}`, gives the number of the last upload that it holds from each of the caller's tablets. A tablet that isn't listed has none in it. For its next edits to land where its user sees them, a tablet has to:
 
-1. Keep each upload until a download holds it, even after its 204.
+1. Keep each upload until a download holds it, even after its 204. Stop showing an edit that was refused and won't be sent again.
 2. Start from the download, and lay over it, in order, just its uploads with a higher number and then its unsent edits.
    - Shift a stroke or a mark by as far as its letter has moved since it was drawn. Send its points unchanged.
    - Lay an erasure over as the parts of strokes that it took when it was made, and don't run the eraser again.

@@ -1,5 +1,5 @@
 import tasks
-import server/scenarios { day, kill, start, wait }
+import server/scenarios { day, kill, set_disk_fault, start, wait }
 import ./main { with_server }
 import ./scenes { Device, attempt, correct, draw, erase, move, start_lesson }
 
@@ -50,6 +50,37 @@ test "an upload that's sent again a month later counts once" {
     ayse.client = scenes.log_in("ayse")
     expect ayse.post(upload).status() == 204
     expect ayse.download().revision == 1
+  })
+}
+
+test "an upload that got a 5xx is unsettled until it's sent again" {
+  with_server(() => {
+    var (_, ayse, _) = start_lesson()
+    upload = ayse.next_upload([draw("alif", [(0, 0)])])
+    set_disk_fault(:error)
+    reply = ayse.post(upload)
+    expect reply.status() == 503 and reply.text_at("error") == "unsure"
+
+    set_disk_fault(:ok)
+    kill()
+    start([])
+    expect ayse.post(upload).status() == 204
+    expect ayse.download().revision == 1 and ayse.ink_on(:practice) == [[(0, 0)]]
+  })
+}
+
+test "an upload that others' offline cuts put over the limit is taken without the edit at fault" {
+  with_server(() => {
+    var (_, ayse, omer) = start_lesson()
+    ayse.send([draw("line", [(0, 0), (300_000, 0)])])
+    _ = omer.download()
+    ayse.send(List.filled_by<Edit>(199, i => erase([((i + 1) * 1000, 0)])))
+
+    alif = draw("alif", [(0, 500)])
+    refusal = omer.try_send([alif, erase([(250_000, 0)])])
+    expect refusal.text_at("error") == "too_many_pieces" and refusal.text_at("field") == "edits[1]"
+    omer.send([alif])
+    expect omer.ink_on(:practice).size == 201
   })
 }
 
