@@ -105,7 +105,7 @@ Proved of an upload that's taken (`accept` in src/uploads.stet):
 - A stroke loses exactly the ink that the upload's erasers passed over, if the tablet had downloaded or drawn it by then, the erasure named its layer, and the sender may erase it. It's cut where the tablet showed it, going by `seen` and the tablet's own moves, including earlier ones in that upload. Which places lie under an eraser is only tested.
 - Each of its strokes, corrections and marks is saved as it was sent, against where the tablet showed the letter. Each letter ends where its last move put it.
 - If it has only moves, each piece, mark and original in the download before it is in the download after it, moved just as far as its letter. Each awaiting correction still awaits, with the same measurements (src/moving.stet).
-- Sending its number again changes nothing.
+- Sending its number again changes nothing, and is accepted exactly when the upload has the same digest. That other edits have another digest is only tested.
 
 These trust the tablet to report `seen` and `layers` truly, and to show a download as described above.
 

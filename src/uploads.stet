@@ -39,7 +39,12 @@ fn post_upload(caller: SignedIn<Text>, request: Request, sheet: Str, upload: Upl
 // If this fails, the caller has to discard `state`, as the store does.
 pub fn accept(edit state: State, who: Participant, upload: Upload) {
   spec receipt_key = (who.sheet, who.member, upload.tablet, upload.number)
-  claim if succeeds { state.receipts.has(receipt_key) }
+
+  // A tablet is told that its upload is saved only if that's the one saved under its number, and
+  // is told so each time that it asks.
+  spec own_receipt = receipt_for(upload)
+  claim if succeeds { state.receipts.row(receipt_key) == own_receipt }
+  claim if (old state).receipts.row(receipt_key) == own_receipt { succeeds }
   claim if (old state).receipts.has(receipt_key) { identical(state, old state) }
 
   spec is_taken = succeeds and not (old state).receipts.has(receipt_key)
@@ -59,7 +64,7 @@ pub fn accept(edit state: State, who: Participant, upload: Upload) {
   claim if is_taken { arrival.has_corrected(state, upload.edits.size) }
 
   key = (who.sheet, who.member, upload.tablet, upload.number)
-  receipt = Receipt { digest: sha256.sha256(json.encode(upload)) }
+  receipt = receipt_for(upload)
   if state.receipts.get(key) is some(first) {
     if first == receipt { return }
     fail error.conflict("this tablet sent other edits under that number", code: "number_reused")
@@ -74,6 +79,8 @@ pub fn accept(edit state: State, who: Participant, upload: Upload) {
   apply_edits(edit state, who, upload)
   state.receipts.insert(key, receipt)
 }
+
+fn receipt_for(upload: Upload) -> Receipt { Receipt { digest: sha256.sha256(json.encode(upload)) } }
 
 fn apply_edits(edit state: State, who: Participant, upload: Upload) {
   claim if succeeds {
