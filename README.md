@@ -103,7 +103,7 @@ Proved of every route, and also checked at each save (src/state.stet):
 
 Proved of an upload that's taken (`accept` in src/uploads.stet):
 - A stroke loses exactly the ink that the upload's erasers passed over, if the tablet had downloaded or drawn it by then, the erasure named its layer, and the sender may erase it. It's cut where the tablet showed it, going by `seen` and the tablet's own moves, including earlier ones in that upload. Which places lie under an eraser is only tested.
-- Each of its strokes, corrections and marks is saved as it was sent, against where the tablet showed the letter. Each letter ends where its last move put it.
+- Each of its strokes, corrections and marks is saved as it was sent, against where the tablet showed the letter. It adds no other ink. Each letter ends where its last move put it.
 - If it has only moves, each piece, mark and original in the download before it is in the download after it, moved just as far as its letter. Each awaiting correction still awaits, with the same measurements (src/moving.stet).
 - Sending its number again changes nothing, and is accepted exactly when the upload has the same digest. That other edits have another digest is only tested.
 
@@ -114,8 +114,9 @@ Proved of what's accepted:
 - A tablet's next upload is taken if it's all valid moves and the sheet has room. That other valid uploads are taken is only tested.
 
 Proved of a download (src/faithful.stet), before it's written as JSON:
-- The layers have every stroke with ink and no other, each where its letter is now. `awaiting` has every open correction and no other.
-- Anyone on the sheet can fetch any of its corrections. It comes with every point of its original stroke, however much was erased, and with the pieces and marks that are left.
+- The layers have every stroke with ink and no other, each where its letter is now. `letters` has every letter with that offset. `awaiting` has every open correction and no other.
+- Anyone on the sheet can fetch any of its corrections. It comes with every point of its original stroke, however much was erased, and with the pieces and marks that are left. Its `ink` agrees with those pieces.
+- Each span has the part and target that the master gave. Its `now` is measured on just the ink that's left of it, with the stroke's own pen.
 - `last_uploads` has the highest number taken from each of the caller's tablets.
 - Someone who isn't on a sheet gets the same 404 from its three GET routes, whatever it holds and whether or not it exists (src/privacy.stet). That says nothing of timing.
 
@@ -125,5 +126,5 @@ Only tested:
 - That each route passes on the real caller and what they sent.
 - That an upload is saved whole through crashes, disk faults and races.
 - That outsiders learn nothing from the other routes.
-- The rest of a download, such as its people, its list of letters and a correction's attempts, and the pages of a list.
+- The rest of a download, such as its people and a correction's attempts, and the pages of a list.
 - The limits on size. test/run.stet sends the longest strokes and uploads to the built server.

@@ -96,6 +96,9 @@ pub fn apply(edit state: State, edit shown: Screen, editor: Editor, change: Edit
   }
 
   claim if succeeds and change is :correct(new) { editor.has_just_corrected(state, new) }
+  claim every id: Text {
+    if succeeds and is_new_stroke(old state, state, editor.who.sheet, id) { change.adds_stroke(id) }
+  }
 
   match change {
     :draw(stroke) => {
@@ -267,6 +270,9 @@ fn add_correction(edit state: State, edit shown: Screen, editor: Editor, new: Co
   claim if succeeds { keeps_strokes(old state, state) }
   claim if succeeds and editor.sees(old shown, old state) { editor.sees(shown, state) }
   claim if succeeds { editor.has_just_corrected(state, new) }
+  claim every id: Text {
+    if is_new_stroke(old state, state, editor.who.sheet, id) { new.has_mark(id, new.marks.size) }
+  }
 
   editor.who.check_is_master()
   stroke = state.strokes.get(editor.who.key(new.stroke)) else fail unknown_id()
@@ -296,6 +302,10 @@ fn add_marks(edit state: State, edit shown: Screen, editor: Editor, new: Correct
   claim keeps_strokes(old state, state)
   claim if editor.sees(old shown, old state) { editor.sees(shown, state) }
   claim editor.has_marked(state, new, letter, new.marks.size)
+  claim every id: Text {
+    if is_new_stroke(old state, state, editor.who.sheet, id) { new.has_mark(id, new.marks.size) }
+  }
+
   claim every key: (SheetId, Text) {
     if (old state).strokes.row(key) is none and state.strokes.row(key) is some(added) {
       added.layer is :corrections and added.letter == letter and added.correction == new.id
@@ -306,6 +316,9 @@ fn add_marks(edit state: State, edit shown: Screen, editor: Editor, new: Correct
     else panic("a letter is never removed")
   for index, mark in new.marks {
     invariant editor.has_marked(state, new, letter, index)
+    invariant every other: Text {
+      if is_new_stroke(old state, state, editor.who.sheet, other) { new.has_mark(other, index) }
+    }
 
     line = Polyline(mark.points)
     drawn = Stroke {

@@ -68,6 +68,24 @@ pub spec fn keeps_strokes(before: State, after: State) -> Bool {
   }
 }
 
+// Whether the edit names a new stroke or mark by this id.
+pub spec fn Edit.adds_stroke(self, id: Str) -> Bool {
+  match self {
+    :draw(new) => new.id == id
+    :correct(new) => new.has_mark(id, new.marks.size)
+    :move(_) | :erase(_) => false
+  }
+}
+
+// Whether it's the id of one of the first `count` marks.
+spec fn Correct.has_mark(self, id: Str, count: Int) -> Bool {
+  any index in 0..min(count, @marks.size) { mark_id(@id, index) == id }
+}
+
+pub spec fn is_new_stroke(before: State, after: State, sheet: Str, id: Str) -> Bool {
+  before.strokes.row((sheet, id)) is none and after.strokes.row((sheet, id)) is not none
+}
+
 pub spec fn attaches_strokes(before: State, after: State, sheet: Str) -> Bool {
   every id: Text {
     if before.strokes.row((sheet, id)) is none and after.strokes.row((sheet, id)) is some(stroke) {

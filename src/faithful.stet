@@ -23,6 +23,8 @@ spec fn LayerView.is_true(self, state: State, sheet: Str) -> Bool {
 
 spec fn StrokeView.shows(self, stroke: Stroke, offset: Offset) -> Bool {
   @letter == stroke.letter
+    and @author == stroke.made.tablet.member
+    and @correction == stroke.correction
     and @pen_width == stroke.pen_width
     and not @pieces.is_empty()
     and are_pieces(@pieces, stroke, stroke.ink.pieces, offset)
@@ -64,14 +66,42 @@ pub spec fn CorrectionView.is_true(self, state: State, sheet: Str) -> Bool {
   offset = state.place_of(sheet, stroke.letter)
   @stroke == correction.stroke
     and @letter == stroke.letter
+    and @pen_width == stroke.pen_width
     and @note == correction.note
     and @part == correction.part
     and @closed_at == correction.closed_at
     and known_spans(stroke, correction.spans) == @spans
+    and are_spans(@spans, stroke, correction.spans)
     and are_placed(@original, stroke.line.points, stroke, offset)
     and known_ink(stroke, correction.part) is some(left)
     and are_pieces(@pieces, stroke, left.pieces, offset)
+    and (@ink is :erased) == @pieces.is_empty()
+    and (@ink is :whole) == (left.pieces == [@part])
     and are_marks(@marks, state, sheet, @id, offset)
+}
+
+// They're the spans that the master marked, each measured on the ink that's left of it, in dots of
+// the stroke's own pen.
+spec fn are_spans(shown: [SpanView], stroke: Stroke, spans: [Span]) -> Bool {
+  shown.size == spans.size and every index, span in spans {
+    shown[index].part == span.part
+      and shown[index].target == span.target
+      and known_ink(stroke, span.part) is some(left)
+      and known_measure(stroke, left) == some(shown[index].now)
+  }
+}
+
+// Each letter is listed where it is now, which is what a tablet works out its moves from.
+spec fn are_letters(letters: [LetterView], state: State, sheet: Str) -> Bool {
+  (every shown in letters { shown.is_true(state, sheet) }) and every id: Text {
+    if state.letters.row((sheet, id)) is not none {
+      any shown in letters { shown.id == id }
+    }
+  }
+}
+
+spec fn LetterView.is_true(self, state: State, sheet: Str) -> Bool {
+  state.letters.row((sheet, @id)) is not none and @offset == state.place_of(sheet, @id)
 }
 
 // They're those of the correction's marks that have ink, and no others.
@@ -115,9 +145,13 @@ spec fn are_last_uploads(numbers: Map<Text, Int>, state: State, who: Participant
     }
 }
 
-// Only claims call these three. They're optional so that a claim needn't know that they return.
+// Only claims call these four. They're optional so that a claim needn't know that they return.
 fn known_points(stroke: Stroke, part: Stretch) -> List<Point>? { stroke.line.points_of(part) }
 
 fn known_ink(stroke: Stroke, part: Stretch) -> Ink? { stroke.ink.within(part) }
+
+fn known_measure(stroke: Stroke, left: Ink) -> Measure?? {
+  some(dots.measure(stroke.line, left, stroke.pen_width))
+}
 
 fn known_spans(stroke: Stroke, spans: [Span]) -> List<SpanView>? { show_spans(stroke, spans) }

@@ -126,3 +126,14 @@ pub spec fn Arrival.has_corrected(self, after: State, count: Int) -> Bool {
     }
   }
 }
+
+// Each stroke that's new on the sheet is one that the first `count` edits sent.
+pub spec fn Arrival.has_added_no_more(self, after: State, count: Int) -> Bool {
+  every id: Text {
+    if edits.is_new_stroke(@before, after, @who.sheet, id) {
+      any index in 0..count {
+        @upload.edits.get(index) is some(change) and change.adds_stroke(id)
+      }
+    }
+  }
+}

@@ -59,9 +59,10 @@ pub fn accept(edit state: State, who: Participant, upload: Upload) {
   claim if is_taken { arrival.has_cut(state, upload.edits.size) }
 
   // Its strokes, corrections and marks are all saved as they were sent, where its tablet showed
-  // them.
+  // them. It adds no other ink.
   claim if is_taken { arrival.has_drawn(state, upload.edits.size) }
   claim if is_taken { arrival.has_corrected(state, upload.edits.size) }
+  claim if is_taken { arrival.has_added_no_more(state, upload.edits.size) }
 
   key = (who.sheet, who.member, upload.tablet, upload.number)
   receipt = receipt_for(upload)
@@ -99,6 +100,7 @@ fn apply_edits(edit state: State, who: Participant, upload: Upload) {
   claim if succeeds { arrival.has_cut(state, upload.edits.size) }
   claim if succeeds { arrival.has_drawn(state, upload.edits.size) }
   claim if succeeds { arrival.has_corrected(state, upload.edits.size) }
+  claim if succeeds { arrival.has_added_no_more(state, upload.edits.size) }
 
   var sheet = state.sheet_of(who.sheet)
   if upload.seen > sheet.revision {
@@ -135,6 +137,7 @@ fn apply_edits(edit state: State, who: Participant, upload: Upload) {
     invariant arrival.has_cut(state, index)
     invariant arrival.has_drawn(state, index)
     invariant arrival.has_corrected(state, index)
+    invariant arrival.has_added_no_more(state, index)
 
     prove if arrival.has_valid_moves() {
       change is :move(moved) and moved.is_valid(old state, who, editor.sight)

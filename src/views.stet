@@ -77,6 +77,7 @@ pub SpanView is Json { writes_null = true }
 
 pub fn show_sheet(state: State, who: Participant) -> SheetView {
   claim are_last_uploads(result.last_uploads, state, who)
+  claim are_letters(result.letters, state, who.sheet)
   claim are_layers(result.layers, state, who.sheet)
   claim are_awaiting(result.awaiting, state, who.sheet)
   claim state.sheets.row(who.sheet)?.revision == result.revision
@@ -86,20 +87,34 @@ pub fn show_sheet(state: State, who: Participant) -> SheetView {
     Person { id, name: seat.name, role: access.role_on(sheet, id) }
   })
 
-  letters = state.letters.all()
-    .under(who.sheet)
-    .map(row => { LetterView { id: row.key().1, offset: row.value().offset() } })
-
   SheetView {
     id: who.sheet,
     title: sheet.title,
     revision: sheet.revision,
     last_uploads: last_uploads(state, who),
     people,
-    letters,
+    letters: show_letters(state, who),
     layers: show_layers(state, who),
     awaiting: show_awaiting(state, who),
   }
+}
+
+fn show_letters(state: State, who: Participant) -> List<LetterView> {
+  claim are_letters(result, state, who.sheet)
+
+  var letters = List<LetterView>()
+  for row in state.letters.all().under(who.sheet) {
+    invariant every shown in letters { shown.is_true(state, who.sheet) }
+    invariant every id: Text {
+      if state.letters.row((who.sheet, id)) is not none {
+        _rest.rows_left().has((who.sheet, id)) or any shown in letters { shown.id == id }
+      }
+    }
+
+    letters.push(LetterView { id: row.key().1, offset: row.value().offset() })
+  }
+
+  letters
 }
 
 fn show_layers(state: State, who: Participant) -> List<LayerView> {
