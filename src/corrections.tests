@@ -59,6 +59,8 @@ test "an attempt needs a correction that its tablet showed, even if that has sin
       == "apprentice_only"
 
     _ = ayse.download()
+    expect ayse.try_send([attempt("second", at: "nothing", points: [(2000, 0)])]).text_at("error")
+      == "unknown_id"
     expect hasan.close("long").status() == 204
     ayse.send([attempt("second", at: "long", points: [(2000, 0)])])
     expect ayse.correction("long").attempts == ["second"]

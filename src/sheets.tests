@@ -57,3 +57,18 @@ test "an apprentice leaves or is dismissed, and the master stays" {
     expect omer.get("/sheets").int_at("sheets.size") == 0
   })
 }
+
+test "a sheet seats 200 people, and no more" {
+  set_time_limit(120s)
+  with_server(() => {
+    hasan = sign_up("hasan")
+    names = List.filled_by(200, i => "pupil{i}")
+    for name in names {
+      _ = sign_up(name)
+      scenarios.wait(10m)  // Sign-ups from one address are limited.
+    }
+
+    sheet = start_sheet(hasan, names[..199])
+    expect seat(hasan, sheet, names[199]).text_at("error") == "too_many_people"
+  })
+}
