@@ -1,10 +1,12 @@
 # Notes
 
 ## Open questions about the spec
+- **Should sign-up be by invitation?** For now anyone may sign up and start a sheet, and is then its master. So a stranger can stop everyone's work, and the service shouldn't face the open internet. Writes take turns, and one upload can take a second, so 40 busy accounts hold up each other write for 30 s. About 65 MB of uploads fill 1 GB of memory, and nothing can be deleted. A quota for each member won't help while accounts are free.
+- **May an apprentice move the master's marks out of sight?** Marks go with their letter, and the sheet has no edge. So she can move a corrected letter a million units away, even once her own ink is erased. The marks stay whole, the correction still awaits, and anyone can move it back. To prevent it, a sheet would need a size.
+- **Is a sheet's room enough, and should each apprentice have their own?** One apprentice can use it all, for good, as with 25,000 moves. Offline work can also be refused because others filled the sheet meanwhile, or cut a stroke to its limit of pieces.
 - **May one apprentice erase or move another's ink?** The spec protects only the master's marks, and calls the sheet shared. So for now they may.
 - **What's a letter?** The strokes that a tablet uploads under one letter id. A letter moves as a whole, so the pieces of a cut stroke can't be moved apart.
 - **How is a span measured?** The spec doesn't say whether dots are laid in a straight line or along the ink, so both are reported. A span lies on one stroke.
-- **Who is a master?** Whoever starts a sheet is its master. Anyone may sign up and start one.
 - **Can the tablets be relied on to use `last_uploads`?** One that lays an unanswered move over a download which already holds it still erases in the wrong place. It sends just what a correct tablet might, so the service can't tell. To refuse it, each edit would have to say where its tablet showed the letters, which would break today's tablets. So for now README.md says what a tablet has to do.
 
 ## Rules that must always hold
@@ -18,7 +20,7 @@
 8. A letter and its earlier moves are kept, and no work is backdated, so my late edits can be read against what I saw.
 
 ## Other rules
-- An eraser takes the places where the middle of a stroke is within its radius. Grazing a stroke's edge doesn't cut it, and a lone point goes whole or not at all.
+- An eraser takes the places where the middle of a stroke is within its radius. Grazing a stroke's edge doesn't cut it, and a lone point goes whole or not at all. A cut is rounded to a millionth of the way between two points.
 - An apprentice's eraser passes over the master's ink without an error. The master may erase or move anything.
 - If two tablets move a letter, the upload that arrives later wins.
 - A stroke joins only a letter on its author's own layer. The master draws over an apprentice's letter by correcting it, and may correct a model letter too.

@@ -7,7 +7,7 @@ An HTTP service where apprentices and a master share a sheet of pen strokes. Tab
     stet build
     tmp/main
 
-It listens on `HOST`:`PORT` (127.0.0.1:8080), and saves its data in the folder `DATA` (data/). Sheets are also held in memory. Here's a lesson, from another terminal:
+It listens on `HOST`:`PORT` (127.0.0.1:8080), and saves its data in the folder `DATA` (data/). Sheets are also held in memory. Anyone who can reach it may sign up, so read the top of NOTES.md before opening it to strangers. Here's a lesson, from another terminal:
 
 ```sh
 call() { curl -s "127.0.0.1:8080$2" -H "Authorization: Bearer $1" ${3:+--json "$3"}; }
@@ -69,6 +69,7 @@ Any other 4xx saves nothing, and leaves the number free. Split an upload that ge
 | `correct` | `id`, `stroke`, `part`?, `note`?, `marks`?, `spans`? | The master corrects a stroke or a `part` of it. `marks` go on the layer `corrections`. Each span has a `part`, and a `target` in dots |
 
 - Points are `[x, y]` in whole numbers, where the tablet showed them. Choose a fine unit, such as a hundredth of a millimeter.
+- Send one `move` for a whole drag, since each edit uses up some of the sheet's room.
 - The tablet chooses ids, which have to be unique on the sheet. UUIDs will do.
 - A part runs `from` one position `to` another along the stroke's original points: 0 is the first point, and 2.5 is halfway between the third and the fourth.
 - Round a position to 6 decimal places, and a `target` to 2. More are refused.
@@ -94,7 +95,7 @@ A correction comes with the `pieces` that are left of its part, whether that `in
 The proofs are about requests that don't panic or run out of time. They assume that the store works as documented.
 
 Proved of every route, and also checked at each save (src/state.stet):
-- An apprentice never adds to, erases or alters the master's ink, and never moves a model letter.
+- An apprentice never adds to, erases or reshapes the master's ink, and never moves a model letter. Moving a practice letter does move the marks on it.
 - Only the master makes or closes a correction, or changes who else is on the sheet. Only those on a sheet change it.
 - No stroke or correction is ever removed. A stroke can only lose ink. A correction starts open and can only be closed, once and for good.
 - No letter is removed, and no move up to the sheet's revision is rewritten. The revision never goes back, and each new letter, move, stroke and correction carries its real author and the sheet's new revision.
