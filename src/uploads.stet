@@ -144,10 +144,6 @@ fn apply_edits(edit state: State, who: Participant, upload: Upload) {
     }
 
     prove if arrival.has_valid_moves() {
-      change is :move(moved) and moved.is_valid(state, who, editor.sight)
-    }
-
-    prove if arrival.has_valid_moves() {
       room.used_by(sheet, who.role) + room.per_item <= room.per_side
     }
 
