@@ -1,7 +1,6 @@
 // A sheet keeps its past for good, and an upload gets a second of CPU time. So an edit mustn't take
 // more work as that past grows. Work is counted in bytes allocated, which is the same on any
 // machine.
-import arrays
 import sim
 import ./access
 import ./drawing { Id }
@@ -41,11 +40,11 @@ fn edit_alif(kind: Kind, id: Id) -> Edit {
 
 // What ten more edits of a kind add to an upload that begins with `opening`.
 fn effort_of(kind: Kind, state: State, opening: [Edit] = []) -> Int {
-  [fewer, more] = arrays.map([10, 20], count => {
+  [fewer, more] = [10, 20].map(count => {
     var draft = copy state
     changes = opening + List.filled_by<Edit>(count, i => edit_alif(kind, "new{i}"))
     sim.bytes_allocated(() => send(edit draft, changes))
-  })
+  }) else panic("there are two")
 
   more - fewer
 }
@@ -58,12 +57,12 @@ fn erased_tries(count: Size) -> List<Edit> {
 test "no edit takes more work for the strokes that were erased before it" {
   kind = each(Kind.all)
   is_same_upload = each(false, true)
-  [short, long] = arrays.map([1, 60], count => {
+  [short, long] = [1, 60].map(count => {
     var state = sheet_with_alif()
     if is_same_upload { return effort_of(kind, state, opening: erased_tries(count)) }
     send(edit state, erased_tries(count))
     effort_of(kind, state)
-  })
+  }) else panic("there are two")
 
   // An eraser still looks up the ids of those that its own upload erased. That's a small part of
   // reading them, since each one's points take 4,800 bytes.
@@ -74,11 +73,11 @@ test "no edit takes more work for the strokes that were erased before it" {
 // A move is left out. It writes the letter's row, which holds the earlier moves, but only once.
 test "no other edit takes more work for the times that its letter was moved" {
   kind = each(Kind.all.filter(it => it is not :move))
-  [short, long] = arrays.map([1, 500], count => {
+  [short, long] = [1, 500].map(count => {
     var state = sheet_with_alif()
     for _ in 0..count { send(edit state, [move("alif", (0, 0))]) }
     effort_of(kind, state)
-  })
+  }) else panic("there are two")
 
   expect long <= 2 * short
 }
