@@ -22,6 +22,14 @@ pub fn moves_carry_everything(
   before = views.show_sheet(state, who)
   uploads.accept(edit state, who, upload) catch _ { return proof_only(true) }
   after = views.show_sheet(state, who)
+
+  // Each stroke is still shown, which leaves only where it is.
+  prove every index, layer in before.layers {
+    every was in layer.strokes {
+      any now in after.layers[index].strokes { now.id == was.id }
+    }
+  }
+
   prove carries_layers(arrival, before, after)
   prove every was in before.awaiting {
     any now in after.awaiting { shift_of(arrival, was.letter).moves_correction(was, now) }
