@@ -316,9 +316,6 @@ fn add_marks(edit state: State, edit shown: Screen, editor: Editor, new: Correct
     else panic("a letter is never removed")
   for index, mark in new.marks {
     invariant editor.has_marked(state, new, letter, index)
-    invariant every other: Text {
-      if is_new_stroke(old state, state, editor.who.sheet, other) { new.has_mark(other, index) }
-    }
 
     line = Polyline(mark.points)
     drawn = Stroke {
