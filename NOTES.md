@@ -1,13 +1,7 @@
 # Notes
 
 ## Open questions about the spec
-- **Should sign-up be by invitation?** For now anyone may sign up and start a sheet, and is then its master. So a stranger can stop everyone's work, and the service shouldn't face the open internet. Writes take turns, and one upload can take a second, so 40 busy accounts hold up each other write for 30 s. About 65 MB of uploads fill 1 GB of memory, and nothing can be deleted. A quota for each member won't help while accounts are free.
-- **May an apprentice move the master's marks out of sight?** Marks go with their letter, and the sheet has no edge. So she can move a corrected letter a million units away, even once her own ink is erased. The marks stay whole, the correction still awaits, and anyone can move it back. To prevent it, a sheet would need a size.
-- **Is a sheet's room enough, and should each apprentice have their own?** One apprentice can use it all, for good, as with 25,000 moves. Offline work can also be refused because others filled the sheet meanwhile, or cut a stroke to its limit of pieces.
-- **May one apprentice erase or move another's ink?** The spec protects only the master's marks, and calls the sheet shared. So for now they may.
-- **What's a letter?** The strokes that a tablet uploads under one letter id. A letter moves as a whole, so the pieces of a cut stroke can't be moved apart.
-- **How is a span measured?** The spec doesn't say whether dots are laid in a straight line or along the ink, so both are reported. A span lies on one stroke.
-- **Can the tablets be relied on to use `last_uploads`?** One that lays an unanswered move over a download which already holds it still erases in the wrong place. It sends just what a correct tablet might, so the service can't tell. To refuse it, each edit would have to say where its tablet showed the letters, which would break today's tablets. So for now README.md says what a tablet has to do.
+- **Should wrong invitations be limited?** Each gets 403, however many came before, so a stranger can guess as fast as the service answers. For now README.md says to choose a phrase that can't be guessed.
 
 ## Rules that must always hold
 1. My eraser removes only ink that I could see, at the place where I saw it. It takes all of that which I may erase, and the ink never comes back.
@@ -18,8 +12,17 @@
 6. What my tablet uploads is saved whole and once, however late or often it's sent. A download tells me which of my uploads it holds.
 7. Nobody sees or changes a sheet that they aren't on.
 8. A letter and its earlier moves are kept, and no work is backdated, so my late edits can be read against what I saw.
+9. When an invitation is set, nobody gets an account without it.
+10. Nobody else's work uses up my own room, and an upload that fits the room I have is never refused as `sheet_full`.
 
 ## Other rules
+- `INVITATION` is a phrase of 16 to 200 characters. If it's set to anything else, even to nothing, the service says why and doesn't start. The phrase appears in no reply or log, and changing it affects no account or token.
+- While it's set, a sign-up without exactly that `invitation` gets 403 `not_invited`, whatever its name and password. While it isn't, any `invitation` is ignored. Logging in needs none.
+- The sheet is shared, so apprentices may erase and move each other's ink.
+- A letter is the strokes that are uploaded under one letter id. It moves as a whole, so the pieces of a cut stroke can't be moved apart.
+- A sheet has no edge. Marks go wherever their letter goes, even out of sight, and it can be moved back.
+- A span lies on one stroke.
+- Using `last_uploads` is the tablet's duty. One that doesn't may erase in the wrong place, and the service can't tell.
 - An eraser takes the places where the middle of a stroke is within its radius. Grazing a stroke's edge doesn't cut it, and a lone point goes whole or not at all. A cut is rounded to a millionth of the way between two points.
 - An apprentice's eraser passes over the master's ink without an error. The master may erase or move anything.
 - If two tablets move a letter, the upload that arrives later wins.
@@ -29,6 +32,9 @@
 - A stroke that's wholly erased is left out of the layers, and out of a correction's marks and attempts. The ends of a cut are shown rounded to whole units, and measures are rounded to hundredths of a dot.
 - A master adds any member by name, without asking them. An apprentice who leaves loses all access, and their ink stays. The master can't leave, and sheets and accounts can't be deleted.
 - Coordinates and offsets are within ±1,000,000, so ink that's moved beyond that has to be moved back to be erased. A pen's width or an eraser's radius is 1 to 100,000. An id is 1 to 64 letters, digits, `-` or `_`.
-- An upload has at most 1 MiB and 1,000 edits. One that needs over a second of CPU time gets 422, and has to be split. A line has at most 10,000 points, and a stroke can be cut into 200 pieces. A correction has at most 100 marks, 20 spans and a note of 2,000 characters.
-- A member starts at most 10,000 sheets. A sheet has at most 200 people and 1,000 corrections.
-- A sheet has room for 500,000 points from its apprentices together, and as many from its master. An upload, an edit or a mark counts as 20 more, a new piece as 5, and a correction counts its stroke's points again. Erasing frees nothing. A full sheet refuses uploads, but its corrections can still be closed.
+- An upload has at most 1 MiB and 1,000 edits. One that needs over a second of CPU time gets 422, and has to be split. A line has at most 10,000 points, and a stroke can be cut into 200 pieces, counting everyone's cuts. A correction has at most 100 marks, 20 spans and a note of 2,000 characters.
+- A member starts at most 10,000 sheets. A sheet has at most 200 people and 1,000 corrections. Someone who has used any of their own room still counts, once, after leaving, and so can always be added again.
+- A sheet's apprentices share room for 500,000 points. Each also has 20,000 of their own there, for all their tablets together, and the master has 500,000. An upload, an edit or a mark counts as 20 more, a new piece as 5, and a correction counts its stroke's points again.
+- An upload uses the shared room first, and takes only what doesn't fit from its sender's own. If the two together are too little, it gets `sheet_full` and uses nothing. A repeat uses nothing. A full sheet's corrections can still be closed.
+- Nothing refills room: not erasing, nor leaving and being added again. A sheet that was saved before apprentices had their own room keeps its count of shared room, and each one's own starts whole.
+- The fullest sheet still downloads.
