@@ -7,7 +7,11 @@ An HTTP service where apprentices and a master share a sheet of pen strokes. Tab
     stet build
     tmp/main
 
-It listens on `HOST`:`PORT` (127.0.0.1:8080), and saves its data in the folder `DATA` (data/). Sheets are also held in memory. Anyone who can reach it may sign up, so read the top of NOTES.md before opening it to strangers. Here's a lesson, from another terminal:
+It listens on `HOST`:`PORT` (127.0.0.1:8080), and saves its data in the folder `DATA` (data/). Sheets are also held in memory.
+
+**Set `INVITATION` before strangers can reach the service.** It's a secret phrase of 16 to 200 characters, which each new member has to send. Without it anyone may sign up, hold up the studio's uploads and fill its memory. Wrong tries aren't limited, so choose a phrase that can't be guessed. Setting or changing it leaves the accounts that exist.
+
+Here's a lesson with no invitation set, from another terminal:
 
 ```sh
 call() { curl -s "127.0.0.1:8080$2" -H "Authorization: Bearer $1" ${3:+--json "$3"}; }
@@ -41,7 +45,7 @@ call $hasan $sheet/corrections/c1/close '{}'
 
 | Route | What it does |
 |-|-|
-| `POST /join`, `POST /login` | Take a `name` and a `password`, and return a `token`. `POST /logout` ends it |
+| `POST /join`, `POST /login` | Take a `name` and a `password`, and return a `token`. `POST /logout` ends it. If `INVITATION` is set, joining also takes that `invitation`, or gets 403 `not_invited` |
 | `POST /sheets` | Starts a sheet with a `title`. The caller is its master |
 | `GET /sheets` | The caller's sheets, newest first |
 | `POST /sheets/:sheet/apprentices` | The master adds a member by `name` |
@@ -101,6 +105,9 @@ Proved of every route, and also checked at each save (src/state.stet):
 - No letter is removed, and no move up to the sheet's revision is rewritten. The revision never goes back, and each new letter, move, stroke and correction carries its real author and the sheet's new revision.
 - A new mark joins the letter that it corrects, and any other stroke joins a letter on its own layer.
 - An upload that was taken is never forgotten, and is recorded only for its sender.
+
+Proved of signing up (src/accounts.stet and src/main.stet):
+- Only `POST /join` makes an account, and if the service has a phrase, only after reading exactly that phrase from the request. Reading `INVITATION`, and keeping it out of replies and logs, are only tested.
 
 Proved of an upload that's taken (`accept` in src/uploads.stet):
 - A stroke loses exactly the ink that the upload's erasers passed over, if the tablet had downloaded or drawn it by then, the erasure named its layer, and the sender may erase it. It's cut where the tablet showed it, going by `seen` and the tablet's own moves, including earlier ones in that upload. Which places lie under an eraser is only tested.

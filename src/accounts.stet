@@ -1,7 +1,11 @@
 // Signing up, and logging in and out.
+import error
+import settings
+import server/account
 import server/http { Anyone, NoLimit, Request, Response, SignedIn }
 import server/members
 import server/verbs { Verbs }
+import ./invitation { Invitation }
 import ./state { database }
 
 pub fn add_routes(edit router: http.Router<Text>) {
@@ -16,6 +20,20 @@ pub fn add_routes(edit router: http.Router<Text>) {
 
 // server/members limits these two itself.
 fn join(_: Anyone<NoLimit>, request: Request) -> Response {
+  claim before members.sign_up_by_name(_, _) {
+    any settings.Given<Invitation>.get() returned required {
+      required.admits(none)
+        or any account.text_if_sent(_, _) returned text { required.admits(text) }
+    }
+  }
+
+  // This comes first, so that a stranger can't learn which names are taken or have a password
+  // hashed. An invitation that can't be read is as good as none.
+  sent = account.text_if_sent(request, "invitation") catch error.Error { status: 400 | 415, .. } {
+    none
+  }
+
+  settings.Given<Invitation>.get().check(sent)
   members.sign_up_by_name(request, database)
 }
 

@@ -4,6 +4,7 @@
 import cores
 import settings
 import system
+import server/account
 import server/auth
 import server/config
 import server/http
@@ -11,12 +12,18 @@ import server/members
 import server/saved_state
 import ./accounts
 import ./corrections
+import ./invitation
 import ./moving
 import ./privacy
 import ./sheets
 import ./state { database }
 import ./uploads
 import ./views
+
+// Only `accounts.join` makes an account, and it claims to ask for the invitation first.
+claim never uses members.sign_up_by_name except [accounts.join]
+claim never uses account.sign_up_with_rules except [members.sign_up_by_name]
+claim never uses members.add_account except [members.sign_up_by_name]
 
 fn add_routes(edit router: http.Router<Text>) {
   accounts.add_routes(edit router)
@@ -36,12 +43,13 @@ fn main() {
   system.private_file_modes()  // so that this machine's other users can't read what it saves
   host = settings.host("HOST") else "127.0.0.1"
   port = settings.port("PORT") else 8080
+  required_invitation = invitation.from_settings()
 
   http_config = http.Config { max_body: 65_536, logged_params: ["sheet"] }
 
   // Check the settings first, since opening the data may upgrade it, and that can't be undone.
   http_config.validate(host)
-  with saved_state.Store = database.open() {
+  with saved_state.Store = database.open(), settings.Given = settings.give(required_invitation) {
     cores.each(config.core_count(port), _ => {
       http.serve(
         host,

@@ -1,0 +1,120 @@
+import json
+import server/scenarios { Reply, anonymous, as_user, checkpoint, start }
+import ./main { with_server }
+import ./scenes
+
+with scenarios
+
+const phrase = "reed pen and soot ink"
+
+fn with_invitation(scene: fn()) {
+  scenarios.run(main.main, settings: ["INVITATION={phrase}"], scene)
+}
+
+// `invitation` is any JSON.
+fn join_with_json(name: Str, invitation: Str) -> Reply {
+  login = "\"name\":\"{name}\",\"password\":\"{name} password\""
+  anonymous().post("/join", "\{{login},\"invitation\":{invitation}\}")
+}
+
+fn join_with(name: Str, invitation: Str) -> Reply { join_with_json(name, json.quote(invitation)) }
+
+fn is_not_invited(reply: Reply) -> Bool {
+  reply.status() == 403 and reply.text_at("error") == "not_invited"
+}
+
+test "only the exact invitation gets an account, or tells that a name is taken" {
+  with_invitation(() => {
+    login = "name=ayse&password=ayse+password"
+    expect is_not_invited(anonymous().post("/join", login, :form))
+    near_misses: List<Text> = [
+      "Reed pen and soot ink",
+      "",
+      "reed pen and soot in",
+      "{phrase} ",
+      " {phrase}",
+      "{phrase}\0",
+    ]
+    for wrong in near_misses { expect is_not_invited(join_with("ayse", wrong)) }
+    expect anonymous().post("/login", login, :form).status() == 401
+
+    expect as_user("ayse").with_login(join_with("ayse", phrase)).get("/sheets").status() == 200
+    expect is_not_invited(join_with("ayse", "Reed pen and soot ink"))
+    again = join_with("ayse", phrase)
+    expect again.status() == 409 and again.text_at("error") == "taken"
+
+    form = "name=omer&password=omer+password&invitation=reed+pen+and+soot+ink"
+    expect anonymous().post("/join", form, :form).status() == 200
+  })
+}
+
+test "a sign-up with no invitation that can be read isn't invited, whatever else is wrong" {
+  with_invitation(() => {
+    for odd in ["null", "true", "7", `{}`, `["reed pen and soot ink"]`] {
+      expect is_not_invited(join_with_json("ayse", odd))
+    }
+
+    for body in ["", "[]", `{"name":`, `{"name":"","password":"x"}`] {
+      expect is_not_invited(anonymous().post("/join", body))
+    }
+
+    expect is_not_invited(anonymous().post("/join", "name=ayse&password=ayse+password", :text))
+  })
+}
+
+test "a new phrase ends the old one, and no account or token" {
+  with_invitation(() => {
+    ayse = as_user("ayse").with_login(join_with("ayse", phrase))
+    start(["INVITATION=a fresh phrase for spring"])
+    expect ayse.get("/sheets").status() == 200
+    expect scenes.log_in("ayse").get("/sheets").status() == 200
+    expect is_not_invited(join_with("omer", phrase))
+    omer = as_user("omer").with_login(join_with("omer", "a fresh phrase for spring"))
+    expect omer.get("/sheets").status() == 200
+  })
+}
+
+test "the service starts only with a phrase of 16 to 200 characters" {
+  (length, starts) = each((0, false), (15, false), (16, true), (200, true), (201, false))
+  chosen = "ş".repeat(length)
+  scenarios.run(main.main, autostart: false, () => {
+    if starts {
+      start(["INVITATION={chosen}"])
+      expect join_with("ayse", chosen).status() == 200
+    } else {
+      ended = scenarios.run_command("INVITATION={chosen}")
+      expect ended.exit_code == 2 and not ended.stderr.contains("ş")
+      expect ended.stderr.contains("INVITATION: has to be a phrase of 16 to 200 characters")
+    }
+  })
+}
+
+test "without the setting, any invitation is ignored" {
+  with_server(() => {
+    _ = scenes.sign_up("ayse")
+    for index, ignored in [`"anything"`, `""`, `"\u0000"`, "null", "7", `{}`] {
+      expect join_with_json("pupil{index}", ignored).status() == 200
+    }
+  })
+}
+
+test "the phrase is in no reply, log or file" {
+  scenarios.run(main.main, autostart: false, () => {
+    since = checkpoint()
+    start(["INVITATION={phrase}"])
+    replies = [
+      join_with("ayse", phrase),
+      join_with("ayse", phrase),
+      join_with("", phrase),
+      join_with("omer", "{phrase}!"),
+      join_with_json("omer", "[\"{phrase}\"]"),
+    ]
+
+    expect replies.map(reply => reply.status()) == [200, 409, 400, 403, 403]
+    expect not replies.any(reply => reply.contains(phrase))
+    scenarios.send_sigterm()  // so that the log is complete
+    expect not since.log_lines().is_empty() and since.places_reached(phrase) == []
+    expect not since.output().contains(phrase)
+    expect scenarios.count_writes_containing(phrase) == 0
+  })
+}
