@@ -26,12 +26,16 @@ pub spec fn Arrival.is_next(self) -> Bool {
       == @before.receipts.count_under((@who.sheet, @who.member, @upload.tablet)) + 1
 }
 
-// Its edits are all valid moves, made on a real revision, and the sheet has room for them.
+// All the room that its sender has.
+pub spec fn Arrival.room(self) -> Int {
+  room.shared_left(@before, @who) + room.own_left(@before, @who)
+}
+
+// Its edits are all valid moves, made on a real revision, and its sender has room for them.
 pub spec fn Arrival.has_valid_moves(self) -> Bool {
   sheet = @before.sheets.row(@who.sheet) else return false
-  used = room.used_by(sheet, @who.role)
   @upload.seen <= sheet.revision
-    and used + 20 * (1 + @upload.edits.size) <= 500_000
+    and 20 * (1 + @upload.edits.size) <= @room()
     and every change in @upload.edits {
       change is :move(moved) and moved.is_valid(@before, @who, @sight())
     }

@@ -1,11 +1,13 @@
 // How much a sheet holds. A sheet is downloaded whole and keeps what was erased, so its size is
-// limited. The master has room of their own, so that apprentices can't crowd out the corrections.
+// limited. Everyone has room of their own, so that nobody can crowd out another's work.
 import error
-import ./access { Role }
-import ./state { Sheet }
+import ./access { Participant }
+import ./state { State }
 
 // Room is counted in points.
-pub const per_side = 500_000
+const for_master = 500_000
+const for_all_apprentices = 500_000
+const per_apprentice = 20_000
 
 // What an upload, an edit or a mark takes, apart from its points.
 pub const per_item = 20
@@ -17,18 +19,51 @@ pub const per_piece = 5
 pub const max_pieces_per_stroke = 200
 pub const max_corrections = 1_000
 
-pub spec fn used_by(sheet: Sheet, role: Role) -> Int {
-  if role is :master { sheet.used_by_master } else { sheet.used_by_apprentices }
+// What someone can still use of a sheet.
+pub data Room { shared: Int, own: Int }
+
+// These two are for claims. They spell out the limits, so that a slip in the code's is caught.
+pub spec fn shared_left(state: State, who: Participant) -> Int {
+  sheet = state.sheets.row(who.sheet) else return 0
+  if who.role is :master { 0 } else { 500_000 - sheet.used_by_apprentices }
 }
 
-pub fn use_up(edit sheet: Sheet, role: Role, amount: Int) {
-  claim succeeds == (used_by(old sheet, role) + amount <= per_side)
-  claim if succeeds { used_by(sheet, role) == used_by(old sheet, role) + amount }
+pub spec fn own_left(state: State, who: Participant) -> Int {
+  sheet = state.sheets.row(who.sheet) else return 0
+  if who.role is :master { return 500_000 - sheet.used_by_master }
+  20_000 - (state.own_room_used.row((who.sheet, who.member)) else 0)
+}
 
-  edit used = if role is :master { sheet.used_by_master } else { sheet.used_by_apprentices }
-  if amount > per_side - used {
+pub fn left_for(state: State, who: Participant) -> Room {
+  sheet = state.sheet_of(who.sheet)
+  if who.role is :master {
+    return Room { shared: 0, own: for_master - sheet.used_by_master }
+  }
+
+  used = state.own_room_used.get(who.key(who.member)) else 0
+  Room { shared: for_all_apprentices - sheet.used_by_apprentices, own: per_apprentice - used }
+}
+
+// The shared room goes first.
+pub fn Room.use_up(edit self, amount: Int) {
+  if amount > @shared + @own {
     fail error.conflict("this sheet is full", code: "sheet_full")
   }
 
-  used += amount
+  from_shared = min(amount, @shared)
+  @shared -= from_shared
+  @own -= amount - from_shared
+}
+
+pub fn set_left(edit state: State, who: Participant, left: Room) {
+  var sheet = state.sheet_of(who.sheet)
+  if who.role is :master {
+    sheet.used_by_master = for_master - left.own
+  } else {
+    sheet.used_by_apprentices = for_all_apprentices - left.shared
+    used = per_apprentice - left.own
+    if used > 0 { state.own_room_used.put(who.key(who.member), used) }
+  }
+
+  state.sheets.put(who.sheet, sheet)
 }

@@ -1,13 +1,13 @@
 import ./access
 import ./edits { Edit }
-import ./scenes { correct, draw, erase }
-import ./state { Seat, State }
+import ./scenes { correct, draw, erase, move }
+import ./state { Seat, Sheet }
 import ./uploads { Edits, Upload }
 
 fn lesson(used_by_apprentices: Int = 0) -> State {
   var state = State {}
   state.sheets.insert("sheet", Sheet { title: "Alif", master: "hasan", used_by_apprentices })
-  for name in ["hasan", "ayse"] { state.seats.insert(("sheet", name), Seat { name }) }
+  for name in ["hasan", "ayse", "omer"] { state.seats.insert(("sheet", name), Seat { name }) }
   state
 }
 
@@ -26,9 +26,34 @@ fn send(edit state: State, member: Str, changes: Edits) -> Text? {
 
 test "apprentices who fill a sheet leave the master room to correct it" {
   var state = lesson(used_by_apprentices: 500_000 - 42)
+  state.own_room_used.insert(("sheet", "ayse"), 20_000)
   expect send(edit state, "ayse", [draw("alif", [(0, 0), (0, 1), (0, 2)])]) == "sheet_full"
   expect send(edit state, "ayse", [draw("alif", [(0, 0), (0, 1)])]) is none
   expect send(edit state, "hasan", [correct("long", "alif", [(0, 0)])]) is none
+}
+
+fn room_of(state: State, member: Str) -> Room {
+  left_for(state, access.admit(state, "sheet", member))
+}
+
+test "an apprentice has room of her own once the shared room is gone" {
+  var state = lesson(used_by_apprentices: 500_000 - 10)
+  expect send(edit state, "ayse", [draw("alif", [(0, 0), (0, 900)])]) is none
+  expect room_of(state, "ayse") == Room { shared: 0, own: 20_000 - 32 }
+
+  // This is from another of her tablets.
+  expect send(edit state, "ayse", [erase([(0, 450)]), move("alif", (1, 1))]) is none
+  expect room_of(state, "ayse") == Room { shared: 0, own: 20_000 - 32 - 65 }
+  expect room_of(state, "omer") == Room { shared: 0, own: 20_000 }
+  expect room_of(state, "hasan") == Room { shared: 0, own: 500_000 }
+}
+
+test "the master has 500,000, and none of the apprentices' room" {
+  var state = lesson()
+  _ = state.sheets.update("sheet", sheet => { sheet.used_by_master = 500_000 - 42 })
+  expect send(edit state, "hasan", [draw("alif", [(0, 0), (0, 1), (0, 2)])]) == "sheet_full"
+  expect send(edit state, "hasan", [draw("alif", [(0, 0), (0, 1)])]) is none
+  expect room_of(state, "ayse") == Room { shared: 500_000, own: 20_000 }
 }
 
 test "a stroke can be cut into 200 pieces, and no more" {

@@ -11,7 +11,7 @@ pub data Sheet {
   master: MemberId,
   revision: Revision = 0,
   used_by_master: Int = 0,
-  used_by_apprentices: Int = 0,
+  used_by_apprentices: Int = 0,  // of the room that they share
 }
 
 pub data SheetIndexes { master: store.Index<MemberId> }
@@ -48,6 +48,8 @@ pub data State {
   corrections: store.Table<(SheetId, Text), Correction> = store.Table(),
   // by sheet, member, tablet and the tablet's number for the upload
   receipts: store.Table<(SheetId, MemberId, Text, Int), Receipt> = store.Table(),
+  // An apprentice has a row once they've used any of their own room, and it outlasts their seat.
+  own_room_used: store.Table<(SheetId, MemberId), Int> = store.Table(),
 }
 
 pub State is store.Tables
@@ -59,7 +61,7 @@ pub State is saved_state.Stored {
 
   fn rules(before: State, after: State, edit tx: Tx) {
     // A new table won't compile until it's listed here.
-    State { sheets, seats, letters, strokes, corrections, receipts } = after
+    State { sheets, seats, letters, strokes, corrections, receipts, own_room_used } = after
     user = tx.user_id
 
     master_stays =
@@ -188,6 +190,13 @@ pub State is saved_state.Stored {
 
     kept_own_receipts = tx.keeps_rule("a receipt is its sender's, for a new revision", own_receipts)
     proved require kept_own_receipts
+
+    own_room = own_room_used.all_changes(before.own_room_used, ((sheet, member), was, now) => {
+      member == user and seats.has((sheet, user)) and now is some(used) and used > (was else 0)
+    })
+
+    kept_own_room = tx.keeps_rule("own room is used by its owner, and never refilled", own_room)
+    proved require kept_own_room
   }
 }
 

@@ -284,3 +284,23 @@ test "a receipt is its sender's, for a new revision" {
   expect not may_add("omer", (state, _) => put_receipt(edit state, "ayse", 2))
   expect not is_allowed("omer", state => put_receipt(edit state, "omer", 1))
 }
+
+test "own room is used by its owner, and never refilled" {
+  var used = lesson()
+  used.own_room_used.insert(("sheet", "ayse"), 50)
+  (user_id, owner, amount, is_fair) = each(
+    ("ayse", "ayse", 51, true),
+    ("omer", "omer", 1, true),
+    ("ayse", "ayse", 49, false),
+    ("omer", "omer", 0, false),
+    ("omer", "ayse", 51, false),
+    ("hasan", "omer", 1, false),
+    ("guest", "guest", 1, false),
+  )
+
+  expect is_fair == is_allowed_from(used, user_id, state => {
+    state.own_room_used.put(("sheet", owner), amount)
+  })
+
+  expect not is_allowed_from(used, user_id, state => state.own_room_used.remove(("sheet", "ayse")))
+}

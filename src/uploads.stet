@@ -107,7 +107,8 @@ fn apply_edits(edit state: State, who: Participant, upload: Upload) {
     fail error.conflict("the sheet has no such revision yet", code: "unknown_revision")
   }
 
-  room.use_up(edit sheet, who.role, room.per_item)
+  var left = room.left_for(state, who)
+  left.use_up(room.per_item)
   sheet.revision += 1
   tablet = Tablet { member: who.member, name: upload.tablet }
   editor = Editor {
@@ -127,9 +128,7 @@ fn apply_edits(edit state: State, who: Participant, upload: Upload) {
     }
 
     invariant if arrival.has_valid_moves() {
-      (old state).sheets.row(who.sheet) is some(was)
-        and room.used_by(sheet, who.role)
-          == room.used_by(was, who.role) + room.per_item * (1 + index)
+      left.shared + left.own == arrival.room() - room.per_item * (1 + index)
     }
 
     invariant arrival.has_moved(state, index)
@@ -143,14 +142,11 @@ fn apply_edits(edit state: State, who: Participant, upload: Upload) {
       change is :move(moved) and moved.is_valid(old state, who, editor.sight)
     }
 
-    prove if arrival.has_valid_moves() {
-      room.used_by(sheet, who.role) + room.per_item <= room.per_side
-    }
-
-    room.use_up(edit sheet, who.role, edits.apply(edit state, edit shown, editor, change)) catch e {
+    left.use_up(edits.apply(edit state, edit shown, editor, change)) catch e {
       fail error.with_field(e, "edits[{index}]")
     }
   }
 
   state.sheets.put(who.sheet, sheet)
+  room.set_left(edit state, who, left)
 }
