@@ -51,7 +51,7 @@ call $hasan $sheet/corrections/c1/close '{}'
 | `POST /sheets/:sheet/apprentices` | The master adds a member by `name` |
 | `DELETE /sheets/:sheet/apprentices/:member` | The master dismisses an apprentice, or they leave |
 | `POST /sheets/:sheet/uploads` | Takes a tablet's edits, and replies 204 |
-| `GET /sheets/:sheet` | The `revision`, the caller's `last_uploads`, `people`, `letters`, `layers`, and the corrections `awaiting` an attempt |
+| `GET /sheets/:sheet` | The `revision`, the caller's `last_uploads` and `room`, `people`, `letters`, `layers`, and the corrections `awaiting` an attempt |
 | `GET /sheets/:sheet/corrections`, `…/corrections/:id` | Corrections, including closed ones |
 | `POST /sheets/:sheet/corrections/:id/close` | The master closes one |
 
@@ -77,6 +77,10 @@ Any other 4xx saves nothing, and leaves the number free. Split an upload that ge
 - The tablet chooses ids, which have to be unique on the sheet. UUIDs will do.
 - A part runs `from` one position `to` another along the stroke's original points: 0 is the first point, and 2.5 is halfway between the third and the fourth.
 - Round a position to 6 decimal places, and a `target` to 2. More are refused.
+
+### Room
+
+A sheet's apprentices share room for 500,000 points, and each has 20,000 more of their own, which is used once the shared room runs out. A download's `room`, such as `{"shared": 0, "own": 19958}`, is what the caller can still use. The master has no shared room, and 500,000 of his own. An upload that needs more than the two together gets 409 `sheet_full`. Others may take the shared room at any time, so an offline tablet can count only on `own`. NOTES.md says how much each edit takes.
 
 ### Showing a download
 

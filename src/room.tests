@@ -1,6 +1,11 @@
+import tasks
+import server/scenarios { Reply }
 import ./access
+import ./drawing { Id }
 import ./edits { Edit }
-import ./scenes { correct, draw, erase, move }
+import ./main { with_server }
+import ./polyline { Point }
+import ./scenes { Device, correct, draw, erase, move, start_lesson }
 import ./state { Seat, Sheet }
 import ./uploads { Edits, Upload }
 
@@ -72,4 +77,101 @@ test "a sheet takes 1,000 corrections, and no more" {
   corrections = List.filled_by<Edit>(1_000, i => correct("c{i}", "alif", [(0, 0)]))
   expect send(edit state, "hasan", corrections) is none
   expect send(edit state, "hasan", [correct("more", "alif", [(0, 0)])]) == "too_many_corrections"
+}
+
+// An upload of just this takes 40 more than `count`.
+fn stroke_of(id: Id, count: Size) -> Edit { draw(id, List.filled<Point>(count, (0, 0))) }
+
+fn small(id: Id) -> Edit { stroke_of(id, 2) }
+
+fn big(id: Id) -> Edit { stroke_of(id, 9_960) }
+
+fn shown_room(tablet: Device) -> (Int, Int) {
+  reply = tablet.client.get(tablet.sheet)
+  (reply.int_at("room.shared"), reply.int_at("room.own"))
+}
+
+fn is_full(reply: Reply) -> Bool {
+  reply.status() == 409 and reply.text_at("error") == "sheet_full"
+}
+
+test "a download has the room that its caller can still use" with scenarios {
+  with_server(() => {
+    var (hasan, ayse, omer) = start_lesson()
+    expect ayse.client.get(ayse.sheet).json_at("room") == `{"shared":500000,"own":20000}`
+    expect shown_room(hasan) == (0, 500_000)
+
+    ayse.send([small("alif")])
+    expect shown_room(ayse) == (499_958, 20_000) and shown_room(omer) == (499_958, 20_000)
+    expect shown_room(hasan) == (0, 500_000)
+    hasan.send([small("model")])
+    expect shown_room(hasan) == (0, 499_958)
+  })
+}
+
+test "an apprentice who takes all he can leaves another her own room, and gets no more"
+    with scenarios {
+  set_time_limit(120s)
+  with_server(() => {
+    var (hasan, ayse, omer) = start_lesson()
+    omer_seat = hasan.seat_of("omer")
+    for i in 0..52 { omer.send([big("o{i}")]) }
+    expect shown_room(omer) == (0, 0) and is_full(omer.try_send([small("more")]))
+
+    upload = ayse.next_upload([small("alif")])
+    for _ in 0..2 {
+      expect ayse.post(upload).status() == 204 and shown_room(ayse) == (0, 19_958)
+    }
+
+    expect hasan.client.delete(omer_seat).status() == 204
+    expect scenes.seat(hasan.client, hasan.sheet, "omer").status() == 201
+    scenarios.start([])
+    var spare = Device { ..omer, name: "spare", sent: 0 }
+    expect shown_room(omer) == (0, 0) and is_full(spare.try_send([small("more")]))
+    expect shown_room(ayse) == (0, 19_958)
+
+    elsewhere = Device { ..omer, sheet: scenes.start_sheet(hasan.client, ["omer"]) }
+    expect shown_room(elsewhere) == (500_000, 20_000)
+  })
+}
+
+test "an upload takes from its sender's own room only what the shared room can't hold"
+    with scenarios {
+  set_time_limit(120s)
+  with_server(() => {
+    var (_, ayse, omer) = start_lesson()
+    for i in 0..49 { omer.send([big("o{i}")]) }
+    omer.send([stroke_of("last", 9_950)])
+    expect shown_room(omer) == (10, 20_000)
+
+    ayse.send([small("alif")])
+    expect shown_room(ayse) == (0, 19_968) and shown_room(omer) == (0, 20_000)
+    ayse.send([big("ba")])
+    expect shown_room(ayse) == (0, 9_968)
+    expect is_full(ayse.try_send([big("ta")])) and shown_room(ayse) == (0, 9_968)
+    ayse.send([stroke_of("ta", 9_928)])
+    expect shown_room(ayse) == (0, 0)
+  })
+}
+
+test "whatever fails while tablets race for the last shared room, each upload is counted once"
+    with scenarios {
+  set_time_limit(120s)
+  with_server(() => {
+    var (_, ayse, omer) = start_lesson()
+
+    // An erasure on a blank sheet takes 20 and saves no ink, so these quickly leave 20.
+    for count in List.filled(24, 999) + [998] { omer.send(List.filled(count, erase([(0, 0)], []))) }
+    spare = Device { ..ayse, name: "spare" }
+    sends = [(ayse, small("a")), (ayse, small("a")), (spare, small("b")), (omer, small("c"))].map(
+      ((tablet, change)) => (tablet, tablet.next_upload([change]))
+    )
+
+    _ = simulate(() => tasks.map(sends, ((tablet, upload)) => tablet.post(upload)))
+    for (tablet, upload) in sends { expect tablet.post(upload).status() == 204 }
+
+    // Whoever came first got the 20.
+    expect (shown_room(ayse), shown_room(omer)) is ((0, 19_936), (0, 19_958))
+      | ((0, 19_916), (0, 19_978))
+  })
 }

@@ -72,6 +72,12 @@ pub fn Device.correction(self, id: Str) -> CorrectionView {
   json.decode<CorrectionView>(@client.get("{@sheet}/corrections/{id}").body)
 }
 
+// The path that dismisses them.
+pub fn Device.seat_of(self, name: Str) -> Text {
+  person = @peek().people.first_where(it => it.name == name) else panic("they aren't on the sheet")
+  "{@sheet}/apprentices/{person.id}"
+}
+
 pub fn Device.close(self, id: Str) -> Reply { @client.post("{@sheet}/corrections/{id}/close", "") }
 
 // The tablets of Hasan, who is the master of a new sheet, and of his apprentices Ayşe and Ömer.

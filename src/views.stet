@@ -9,6 +9,7 @@ import ./dots { Dots, Measure }
 import ./drawing { Correction, Layer, MemberId, Offset, Span, Stroke }
 import ./ink { Ink, Position, Stretch }
 import ./polyline { Point }
+import ./room { Room }
 import ./sheets { Person }
 import ./state { database, SheetId, State }
 
@@ -27,6 +28,7 @@ pub data SheetView {
   title: Text,
   revision: Int,
   last_uploads: Map<Text, Int>,  // for each of the caller's tablets
+  room: Room,                    // what the caller can still use
   people: List<Person>,
   letters: List<LetterView>,
   layers: List<LayerView>,         // from the bottom up
@@ -92,6 +94,7 @@ pub fn show_sheet(state: State, who: Participant) -> SheetView {
     title: sheet.title,
     revision: sheet.revision,
     last_uploads: last_uploads(state, who),
+    room: room.left_for(state, who),
     people,
     letters: show_letters(state, who),
     layers: show_layers(state, who),
