@@ -159,9 +159,7 @@ test "whatever fails while tablets race for the last shared room, each upload is
   set_time_limit(120s)
   with_server(() => {
     var (_, ayse, omer) = start_lesson()
-
-    // An erasure on a blank sheet takes 20 and saves no ink, so these quickly leave 20.
-    for count in List.filled(24, 999) + [998] { omer.send(List.filled(count, erase([(0, 0)], []))) }
+    omer.waste_room(500_000 - 20)
     spare = Device { ..ayse, name: "spare" }
     sends = [(ayse, small("a")), (ayse, small("a")), (spare, small("b")), (omer, small("c"))].map(
       ((tablet, change)) => (tablet, tablet.next_upload([change]))

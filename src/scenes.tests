@@ -62,6 +62,13 @@ pub fn Device.try_send(edit self, changes: Edits) -> Reply {
 
 pub fn Device.send(edit self, changes: Edits) { expect @try_send(changes).status() == 204 }
 
+// Uses up a multiple of 20 quickly, by erasures that take no ink.
+pub fn Device.waste_room(edit self, amount: Size) {
+  for items in List.filled(amount / 20, erase([(0, 0)], layers: [])).chunks(1_000) {
+    @send(copy items[1..])  // The upload itself counts as one.
+  }
+}
+
 // The points of each piece of ink on a layer.
 pub fn Device.ink_on(self, layer: Layer) -> List<List<(Int, Int)>> {
   shown = @peek().layers.first_where(each => each.name == layer) else panic("every layer is sent")

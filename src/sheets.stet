@@ -5,7 +5,7 @@ import server/http { Created, Reply, Request, Response, SignedIn }
 import server/verbs { Verbs }
 import ./access { Role }
 import ./drawing { MemberId }
-import ./state { database, Seat, Sheet, SheetId, Title }
+import ./state { database, Seat, Sheet, SheetId, State, Title }
 
 const max_sheets_per_member = 10_000
 const max_people_per_sheet = 200
@@ -71,13 +71,20 @@ fn add_apprentice(
       fail error.conflict("they are on this sheet already", code: "already_on_sheet")
     }
 
-    if state.seats.count_under(master.sheet) >= max_people_per_sheet {
+    is_counted = state.own_room_used.has(master.key(member.id))
+    if not is_counted and count_people(state, master.sheet) >= max_people_per_sheet {
       fail error.conflict("this sheet has too many people", code: "too_many_people")
     }
 
     state.seats.insert(master.key(member.id), Seat { name: member.name })
     Created(Person { id: member.id, name: member.name, role: :apprentice }).respond()
   })
+}
+
+// Those who left after using some of their own room still count, or a sheet could grow for ever.
+fn count_people(state: State, sheet: Str) -> Int {
+  leavers = state.own_room_used.all().under(sheet).keys().count(key => not state.seats.has(key))
+  state.seats.count_under(sheet) + leavers
 }
 
 // The master dismisses an apprentice, or an apprentice leaves.

@@ -1,6 +1,6 @@
 import server/scenarios { anonymous }
 import ./main { with_server }
-import ./scenes { seat, sign_up, start_sheet }
+import ./scenes { Device, draw, seat, sign_up, start_lesson, start_sheet }
 
 with scenarios
 
@@ -70,5 +70,34 @@ test "a sheet seats 200 people, and no more" {
 
     sheet = start_sheet(hasan, names[..199])
     expect seat(hasan, sheet, names[199]).text_at("error") == "too_many_people"
+  })
+}
+
+test "someone who used their own room still counts toward the 200 after leaving, and only once" {
+  set_time_limit(120s)
+  with_server(() => {
+    var (hasan, ayse, omer) = start_lesson()
+    (master, sheet) = (hasan.client, hasan.sheet)
+    ayse.send([draw("alif", [(0, 0)])])
+    omer.waste_room(500_000)
+    expect (omer.peek().room.own, ayse.peek().room.own) == (20_000 - 41, 20_000)
+    for name in ["newcomer", "latecomer"] { _ = sign_up(name) }
+    for i in 0..197 {
+      scenarios.wait(10m)  // Sign-ups from one address are limited.
+      _ = sign_up("pupil{i}")
+      expect seat(master, sheet, "pupil{i}").status() == 201
+    }
+
+    expect omer.client.delete(omer.seat_of("omer")).status() == 204
+    expect hasan.peek().people.size == 199
+    refusal = seat(master, sheet, "newcomer")
+    expect refusal.status() == 409 and refusal.text_at("error") == "too_many_people"
+    expect seat(master, sheet, "omer").status() == 201
+
+    expect ayse.client.delete(ayse.seat_of("ayse")).status() == 204
+    expect seat(master, sheet, "newcomer").status() == 201
+    for name in ["ayse", "latecomer"] {
+      expect seat(master, sheet, name).text_at("error") == "too_many_people"
+    }
   })
 }
