@@ -139,5 +139,5 @@ Only tested:
 - That an upload is saved whole through crashes, disk faults and races.
 - That outsiders learn nothing from the other routes.
 - The rest of a download, such as its people and a correction's attempts, and the pages of a list.
-- The limits on size, apart from a member's 10,000 sheets. test/run.stet sends the longest strokes and uploads to the built server.
+- The limits on size. test/run.stet sends the longest strokes and uploads to the built server.
 - That wholly erased strokes and a letter's past moves add little to the work of each draw, erasure or correction (src/effort.tests).

@@ -101,3 +101,18 @@ test "someone who used their own room still counts toward the 200 after leaving,
     }
   })
 }
+
+test "a member starts 10,000 sheets, and no more" {
+  set_time_limit(5m)
+  with_server(() => {
+    (hasan, ayse) = (sign_up("hasan"), sign_up("ayse"))
+    _ = start_sheet(ayse, ["hasan"])  // He's on this one, but didn't start it.
+    for _ in 0..10_000 {
+      expect hasan.post("/sheets", `{"title":"Alif"}`).status() == 201
+    }
+
+    refusal = hasan.post("/sheets", `{"title":"Alif"}`)
+    expect refusal.status() == 409 and refusal.text_at("error") == "too_many_sheets"
+    expect ayse.post("/sheets", `{"title":"Alif"}`).status() == 201
+  })
+}
