@@ -7,7 +7,7 @@ An HTTP service where apprentices and a master share a sheet of pen strokes. Tab
     stet build
     tmp/main
 
-It listens on `HOST`:`PORT` (127.0.0.1:8080), and saves its data in the folder `DATA` (data/). Sheets are also held in memory.
+It listens on `HOST`:`PORT` (127.0.0.1:8080), and saves its data in the folder `DATA` (data/). Sheets are also held in memory. The fullest one downloads as about 140 MB, so give the service at least 1 GB. If too many such downloads overlap, some get 429, 503 or 507, and have to be tried again.
 
 **Set `INVITATION` before strangers can reach the service.** It's a secret phrase of 16 to 200 characters, which each new member has to send. Without it anyone may sign up, hold up the studio's uploads and fill its memory. Wrong tries aren't limited, so choose a phrase that can't be guessed. Setting or changing it leaves the accounts that exist.
 
@@ -139,5 +139,5 @@ Only tested:
 - That an upload is saved whole through crashes, disk faults and races.
 - That outsiders learn nothing from the other routes.
 - The rest of a download, such as its people and a correction's attempts, and the pages of a list.
-- The limits on size. test/run.stet sends the longest strokes and uploads to the built server.
+- The limits on size. test/run.stet sends the longest strokes and uploads to the built server, and downloads a sheet that 200 people have filled.
 - That wholly erased strokes and a letter's past moves add little to the work of each draw, erasure or correction (src/effort.tests).

@@ -2,7 +2,7 @@
 part faithful
 
 import json { Json }
-import server/http { Request, SignedIn }
+import server/http { Request, Response, SignedIn }
 import server/verbs { Verbs }
 import ./access { Participant }
 import ./dots { Dots, Measure }
@@ -13,10 +13,16 @@ import ./room { Room }
 import ./sheets { Person }
 import ./state { database, SheetId, State }
 
-pub fn add_routes(edit router: http.Router<Text>) { router.read("GET /sheets/:sheet", get_sheet) }
+pub fn add_routes(edit router: http.Router<Text>) {
+  // The fullest sheet is 140 MB of JSON, and takes nearly all of the usual 256 MiB to write.
+  router.with(http.Options { memory: 512 << 20 }, group => {
+    group.read("GET /sheets/:sheet", get_sheet)
+  })
+}
 
-fn get_sheet(caller: SignedIn<Text>, request: Request, sheet: Str) -> SheetView {
-  database.read(request, state => sheet_for(state, sheet, caller.id))
+// The JSON is written inside the read, where it can take its time without holding up a core.
+fn get_sheet(caller: SignedIn<Text>, request: Request, sheet: Str) -> Response {
+  database.read(request, state => http.json_of(200, sheet_for(state, sheet, caller.id)))
 }
 
 pub fn sheet_for(state: State, sheet: Str, caller: Str) -> SheetView {

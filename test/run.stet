@@ -1,9 +1,11 @@
 // Runs the built server on real sockets and files. It fills a sheet with the longest strokes, sends
 // the longest upload and the longest erasure, and expects the same sheet after a kill. It also
-// expects a sheet with a long past to take ordinary uploads within their limit on CPU time.
+// expects a sheet with a long past to take ordinary uploads within their limit on CPU time, and the
+// fullest sheet to download.
 import exec
 import json { Json }
 import settings
+import tasks
 import unix
 import web
 
@@ -38,7 +40,8 @@ fn upload(api: web.Client, sheet: Str, number: Int, seen: Int, edits: [Text]) {
 }
 
 fn download(api: web.Client, sheet: Str) -> Text {
-  api.request("/sheets/{sheet}", web.Request { max_body: 64 << 20 }).body.utf8_lossy()
+  api.request("/sheets/{sheet}", web.Request { max_body: 256 << 20, timeout: 60s }).body
+    .utf8_lossy()
 }
 
 // A line that's 999.9 dots long.
@@ -66,10 +69,11 @@ fn erase(points: List<(Int, Int)>, radius: Int = 50) -> Text {
     .finish()
 }
 
-fn correct(row: Int) -> Text {
-  span = `{"part":{"from":0,"to":9999},"target":7}`
-  spans = List.filled(20, span).join(",")
-  "\{\"type\":\"correct\",\"id\":\"c{row}\",\"stroke\":\"s{row}\",\"spans\":[{spans}]\}"
+// It has the longest note, and 20 spans that run to the position `end`.
+fn correct(id: Str, stroke: Str, end: Int) -> Text {
+  spans = List.filled(20, "\{\"part\":\{\"from\":0,\"to\":{end}\},\"target\":7\}").join(",")
+  details = "\"note\":\"{`\u0001`.repeat(2_000)}\",\"spans\":[{spans}]"
+  "\{\"type\":\"correct\",\"id\":\"{id}\",\"stroke\":\"{stroke}\",{details}\}"
 }
 
 // Ayşe is its apprentice.
@@ -110,18 +114,70 @@ fn erase_a_much_moved_letter(hasan: web.Client, ayse: web.Client) {
   }
 }
 
+// A stroke whose points take the most digits.
+fn draw_in_corner(id: Str, count: Size) -> Text {
+  draw(id, id, List.filled(count, (-1_000_000, -1_000_000)))
+}
+
+// 200 people use all of their room, in the ways that make a download longest.
+fn download_the_fullest_sheet(hasan: web.Client) {
+  sheet = hasan.post_json<Started>("/sheets", `{"title":"Full"}`).id
+  pupils = List.filled_by(199, i => join("pupil{i}"))
+  for i in 0..199 {
+    named = json.object().put("name", "pupil{i}").finish()
+    _ = hasan.post_json<Started>("/sheets/{sheet}/apprentices", named)
+  }
+
+  // Each of the apprentices' uploads takes 10,000. The first 50 fill the shared room.
+  comb = draw("comb", "comb", [(-1_000_000, -1_000_000), (-700_007, -1_000_000)])
+  cuts = List.filled_by(199, i => erase([(-999_000 + i * 1000, -1_000_000)]))
+  upload(pupils[0], sheet, 1, 0, [comb] + cuts + [draw_in_corner("rest", 4_963)])
+  for i in 1..50 {
+    upload(pupils[i], sheet, 1, 0, [draw_in_corner("s{i}", 9_960)])
+  }
+
+  for i, pupil in pupils {
+    sent = if i < 50 { 1 } else { 0 }
+    for n in 1..=2 {
+      upload(pupil, sheet, sent + n, 0, [draw_in_corner("own{i}-{n}", 9_960)])
+    }
+  }
+
+  // Each correction shows its stroke and that stroke's pieces again.
+  for number in 1..=19 {
+    upload(hasan, sheet, number, 50, List.filled_by(50, i => correct("c{number}-{i}", "comb", 1)))
+  }
+
+  upload(hasan, sheet, 20, 50, List.filled_by(47, i => correct("c{i}", "s1", 9_959)))
+  upload(hasan, sheet, 21, 50, [draw_in_corner("model", 9_600)])
+
+  _ = tasks.map([hasan, pupils[0], pupils[198]], reader => {
+    shown = download(reader, sheet)
+    if not shown.contains(`"room":{"shared":0,"own":0}`) { panic("the sheet isn't full") }
+    on_layers = 200 + 1 + 49 + 199 * 2 + 1
+    if shown.count(`"points"`) != on_layers + 950 * 200 + 47 { panic("a piece is missing") }
+  })
+}
+
 fn main() {
   var server = start()
   (hasan, ayse) = (join("hasan"), join("ayse"))
   practice_on_one_spot(hasan)
   erase_a_much_moved_letter(hasan, ayse)
+  download_the_fullest_sheet(hasan)
 
   sheet = start_sheet(hasan)
   for row in 0..stroke_count {
     upload(ayse, sheet, row + 1, 0, [draw("s{row}", "s{row}", row_of_points(row))])
   }
 
-  upload(hasan, sheet, 1, stroke_count, List.filled_by(stroke_count, row => correct(row)))
+  upload(
+    hasan,
+    sheet,
+    1,
+    stroke_count,
+    List.filled_by(stroke_count, row => correct("c{row}", "s{row}", max_points - 1)),
+  )
 
   // Each stroke gets 25 gaps of a dot each, and then the first is rubbed out.
   cuts = List.filled_by(max_edits, i => erase([
