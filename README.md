@@ -109,6 +109,7 @@ Proved of every route, and also checked at each save (src/state.stet):
 - No letter is removed, and no move up to the sheet's revision is rewritten. The revision never goes back, and each new letter, move, stroke and correction carries its real author and the sheet's new revision.
 - A new mark joins the letter that it corrects, and any other stroke joins a letter on its own layer.
 - An upload that was taken is never forgotten, and is recorded only for its sender.
+- Nobody uses up another's own room, and own room is never refilled.
 
 Proved of signing up (src/accounts.stet and src/main.stet):
 - Only `POST /join` makes an account, and if the service has a phrase, only after reading exactly that phrase from the request. Reading `INVITATION`, and keeping it out of replies and logs, are only tested.
@@ -118,18 +119,20 @@ Proved of an upload that's taken (`accept` in src/uploads.stet):
 - Each of its strokes, corrections and marks is saved as it was sent, against where the tablet showed the letter. It adds no other ink. Each letter ends where its last move put it.
 - If it has only moves, each piece, mark and original in the download before it is in the download after it, moved just as far as its letter. Each awaiting correction still awaits, with the same measurements (src/moving.stet).
 - Sending its number again changes nothing, and is accepted exactly when the upload has the same digest. That other edits have another digest is only tested.
+- It never overdraws its sender's room, and takes from their own only once the shared room is gone. If it has only draws and moves, it takes exactly what they cost. What an erasure or a correction costs is only tested.
 
 These trust the tablet to report `seen` and `layers` truly, and to show a download as described above.
 
 Proved of what's accepted:
 - A draw, a move or a correction passes its own checks exactly when it's valid (src/effects.stet).
-- A tablet's next upload is taken if it's all valid moves and the sheet has room. That other valid uploads are taken is only tested.
+- A tablet's next upload is taken if it's all valid moves and its sender has room. That other valid uploads are taken is only tested.
+- An upload of draws and moves that fits its sender's room is never refused as `sheet_full`. For one with an erasure or a correction, that's only tested.
 
 Proved of a download (src/faithful.stet), before it's written as JSON:
 - The layers have every stroke with ink and no other, each where its letter is now. `letters` has every letter with that offset. `awaiting` has every open correction and no other.
 - Anyone on the sheet can fetch any of its corrections. It comes with every point of its original stroke, however much was erased, and with the pieces and marks that are left. Its `ink` agrees with those pieces.
 - Each span has the part and target that the master gave. Its `now` is measured on just the ink that's left of it, with the stroke's own pen.
-- `last_uploads` has the highest number taken from each of the caller's tablets.
+- `last_uploads` has the highest number taken from each of the caller's tablets, and `room` is what the caller has left.
 - Someone who isn't on a sheet gets the same 404 from its three GET routes, whatever it holds and whether or not it exists (src/privacy.stet). That says nothing of timing.
 
 Only tested:
@@ -139,5 +142,5 @@ Only tested:
 - That an upload is saved whole through crashes, disk faults and races.
 - That outsiders learn nothing from the other routes.
 - The rest of a download, such as its people and a correction's attempts, and the pages of a list.
-- The limits on size. test/run.stet sends the longest strokes and uploads to the built server, and downloads a sheet that 200 people have filled.
+- The limits on size, such as a member's 10,000 sheets and a sheet's 200 people. test/run.stet sends the longest strokes and uploads to the built server, and downloads a sheet that 200 people have filled.
 - That wholly erased strokes and a letter's past moves add little to the work of each draw, erasure or correction (src/effort.tests).

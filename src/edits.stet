@@ -50,6 +50,11 @@ pub fn apply(edit state: State, edit shown: Screen, editor: Editor, change: Edit
   claim if succeeds { editor.was_fair(old state, state) }
   claim if succeeds { attaches_strokes(old state, state, editor.who.sheet) }
 
+  // It says how much room it took, and leaves refusing that to its caller.
+  claim if succeeds { result >= 20 }
+  claim if succeeds and change.known_cost() is some(cost) { result == cost }
+  claim if fails e { e.code != "sheet_full" }
+
   // Only a move changes where the tablet shows a letter, and `shown` keeps up.
   claim if succeeds {
     every letter: Text {

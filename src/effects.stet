@@ -68,6 +68,15 @@ pub spec fn keeps_strokes(before: State, after: State) -> Bool {
   }
 }
 
+// The room that it takes, unless that depends on what's on the sheet.
+pub spec fn Edit.known_cost(self) -> Int? {
+  match self {
+    :draw(new) => 20 + new.points.size
+    :move(_) => 20
+    :erase(_) | :correct(_) => none
+  }
+}
+
 // Whether the edit names a new stroke or mark by this id.
 pub spec fn Edit.adds_stroke(self, id: Str) -> Bool {
   match self {

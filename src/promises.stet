@@ -31,6 +31,30 @@ pub spec fn Arrival.room(self) -> Int {
   room.shared_left(@before, @who) + room.own_left(@before, @who)
 }
 
+pub spec fn Arrival.has_known_cost(self) -> Bool {
+  every change in @upload.edits { change.known_cost() is not none }
+}
+
+// The room that it takes with its first `count` edits, if their costs are known.
+pub spec fn Arrival.cost(self, count: Int) -> Int {
+  if count <= 0 { return 20 }
+  @cost(count - 1) + (@upload.edits.get(count - 1)?.known_cost() else 0)
+}
+
+pub proof fn cost_grows(arrival: Arrival, fewer: Int, more: Int) {
+  require fewer <= more
+  decreases more - fewer
+  claim arrival.cost(fewer) <= arrival.cost(more)
+
+  if fewer < more { cost_grows(arrival, fewer, more - 1) }
+}
+
+// It took no more room than its sender had, and their own only once the shared room was gone.
+pub spec fn Arrival.has_used_shared_first(self, after: State) -> Bool {
+  (shared, own) = (room.shared_left(after, @who), room.own_left(after, @who))
+  shared >= 0 and shared + own >= 0 and (shared == 0 or own == room.own_left(@before, @who))
+}
+
 // Its edits are all valid moves, made on a real revision, and its sender has room for them.
 pub spec fn Arrival.has_valid_moves(self) -> Bool {
   sheet = @before.sheets.row(@who.sheet) else return false

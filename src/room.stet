@@ -35,6 +35,8 @@ pub spec fn own_left(state: State, who: Participant) -> Int {
 }
 
 pub fn left_for(state: State, who: Participant) -> Room {
+  claim result.shared == shared_left(state, who) and result.own == own_left(state, who)
+
   sheet = state.sheet_of(who.sheet)
   if who.role is :master {
     return Room { shared: 0, own: for_master - sheet.used_by_master }
@@ -46,6 +48,10 @@ pub fn left_for(state: State, who: Participant) -> Room {
 
 // The shared room goes first.
 pub fn Room.use_up(edit self, amount: Int) {
+  claim succeeds == (amount <= old @shared + old @own)
+  claim if succeeds { @shared + @own == old @shared + old @own - amount }
+  claim if succeeds { @shared == max(old @shared - amount, 0) }
+
   if amount > @shared + @own {
     fail error.conflict("this sheet is full", code: "sheet_full")
   }
@@ -56,14 +62,31 @@ pub fn Room.use_up(edit self, amount: Int) {
 }
 
 pub fn set_left(edit state: State, who: Participant, left: Room) {
+  claim shared_left(state, who) == (if who.role is :master { 0 } else { left.shared })
+  claim own_left(state, who) == left.own
+
   var sheet = state.sheet_of(who.sheet)
   if who.role is :master {
     sheet.used_by_master = for_master - left.own
   } else {
     sheet.used_by_apprentices = for_all_apprentices - left.shared
-    used = per_apprentice - left.own
-    if used > 0 { state.own_room_used.put(who.key(who.member), used) }
+    if left.own != left_for(state, who).own {
+      state.own_room_used.put(who.key(who.member), per_apprentice - left.own)
+    }
   }
 
   state.sheets.put(who.sheet, sheet)
+}
+
+// Nobody else's own room has changed, and theirs hasn't grown, which is what `State.rules` asks.
+pub spec fn is_fair(before: State, after: State, who: Participant) -> Bool {
+  (who.role is :master
+      or after.sheets.row(who.sheet)?.used_by_master
+        == before.sheets.row(who.sheet)?.used_by_master)
+    and every key: (Text, Text) {
+      after.own_room_used.row(key) == before.own_room_used.row(key)
+        or (key == (who.sheet, who.member)
+          and after.own_room_used.row(key) is some(used)
+          and used > (before.own_room_used.row(key) else 0))
+    }
 }

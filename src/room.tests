@@ -61,6 +61,32 @@ test "the master has 500,000, and none of the apprentices' room" {
   expect room_of(state, "ayse") == Room { shared: 500_000, own: 20_000 }
 }
 
+test "each kind of edit is taken in just the room that it needs, and in no less" {
+  (member, change, cost) = each(
+    ("ayse", draw("ba", [(0, 0), (0, 1), (0, 2)]), 43),
+    ("ayse", move("alif", (1, 1)), 40),
+    ("ayse", erase([(0, 450)]), 45),
+    ("ayse", erase([(0, 0), (0, 900)]), 40),
+    ("hasan", correct("long", "alif", [(0, 0)]), 63),
+  )
+
+  spare = each(0, -1)
+  var state = lesson(used_by_apprentices: 500_000 - 42 - each(0, 10, 30))
+  expect send(edit state, "omer", [draw("alif", [(0, 0), (0, 900)])]) is none
+  shared = room_of(state, member).shared
+  set_left(edit state, access.admit(state, "sheet", member), Room {
+    shared,
+    own: cost + spare - shared,
+  })
+
+  if spare < 0 {
+    expect send(edit state, member, [change]) == "sheet_full"
+  } else {
+    expect send(edit state, member, [change]) is none
+    expect room_of(state, member) == Room { shared: 0, own: 0 }
+  }
+}
+
 test "a stroke can be cut into 200 pieces, and no more" {
   var state = lesson()
   cuts = List.filled_by<Edit>(199, i => erase([(0, (i + 1) * 1000)]))

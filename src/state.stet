@@ -194,6 +194,10 @@ pub State is saved_state.Stored {
     own_room = own_room_used.all_changes(before.own_room_used, ((sheet, member), was, now) => {
       member == user and seats.has((sheet, user)) and now is some(used) and used > (was else 0)
     })
+      and sheets.all_changes(before.sheets, (sheet, was, now) => {
+        (earlier, used) = (was?.used_by_master else 0, now?.used_by_master else 0)
+        used == earlier or (used > earlier and after.has_master(sheet, user))
+      })
 
     kept_own_room = tx.keeps_rule("own room is used by its owner, and never refilled", own_room)
     proved require kept_own_room

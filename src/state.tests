@@ -304,3 +304,10 @@ test "own room is used by its owner, and never refilled" {
 
   expect not is_allowed_from(used, user_id, state => state.own_room_used.remove(("sheet", "ayse")))
 }
+
+test "the master's own room is used by him, and never refilled" {
+  (user_id, amount, is_fair) = each(("hasan", 1, true), ("hasan", -1, false), ("ayse", 1, false))
+  expect is_fair == is_allowed(user_id, state => {
+    _ = state.sheets.update("sheet", sheet => { sheet.used_by_master += amount })
+  })
+}

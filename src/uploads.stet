@@ -64,6 +64,15 @@ pub fn accept(edit state: State, who: Participant, upload: Upload) {
   claim if is_taken { arrival.has_corrected(state, upload.edits.size) }
   claim if is_taken { arrival.has_added_no_more(state, upload.edits.size) }
 
+  // It's refused for room only if it doesn't fit, and uses just what it needs.
+  spec cost = arrival.cost(upload.edits.size)
+  claim if fails e and e.code == "sheet_full" and arrival.has_known_cost() { cost > arrival.room() }
+  claim if is_taken and arrival.has_known_cost() {
+    room.shared_left(state, who) + room.own_left(state, who) == arrival.room() - cost
+  }
+
+  claim if is_taken { arrival.has_used_shared_first(state) }
+
   key = (who.sheet, who.member, upload.tablet, upload.number)
   receipt = receipt_for(upload)
   if state.receipts.get(key) is some(first) {
@@ -102,6 +111,15 @@ fn apply_edits(edit state: State, who: Participant, upload: Upload) {
   claim if succeeds { arrival.has_corrected(state, upload.edits.size) }
   claim if succeeds { arrival.has_added_no_more(state, upload.edits.size) }
 
+  spec cost = arrival.cost(upload.edits.size)
+  claim if fails e and e.code == "sheet_full" and arrival.has_known_cost() { cost > arrival.room() }
+  claim if succeeds and arrival.has_known_cost() {
+    room.shared_left(state, who) + room.own_left(state, who) == arrival.room() - cost
+  }
+
+  claim if succeeds { arrival.has_used_shared_first(state) }
+  claim if succeeds { room.is_fair(old state, state, who) }
+
   var sheet = state.sheet_of(who.sheet)
   if upload.seen > sheet.revision {
     fail error.conflict("the sheet has no such revision yet", code: "unknown_revision")
@@ -131,6 +149,15 @@ fn apply_edits(edit state: State, who: Participant, upload: Upload) {
       left.shared + left.own == arrival.room() - room.per_item * (1 + index)
     }
 
+    invariant if arrival.has_known_cost() {
+      left.shared + left.own == arrival.room() - arrival.cost(index)
+    }
+
+    invariant left.shared >= 0 and left.shared + left.own >= 0
+    invariant if who.role is :master { left.shared == 0 }
+    invariant left.own <= room.own_left(old state, who)
+    invariant left.shared == 0 or left.own == room.own_left(old state, who)
+
     invariant arrival.has_moved(state, index)
     invariant if arrival.only_moves() { edits.keeps_ink(old state, state) }
     invariant arrival.has_cut(state, index)
@@ -142,6 +169,8 @@ fn apply_edits(edit state: State, who: Participant, upload: Upload) {
       change is :move(moved) and moved.is_valid(old state, who, editor.sight)
     }
 
+    proof promises.cost_grows(arrival, index + 1, upload.edits.size)
+    prove if arrival.has_valid_moves() { room.per_item <= left.shared + left.own }
     left.use_up(edits.apply(edit state, edit shown, editor, change)) catch e {
       fail error.with_field(e, "edits[{index}]")
     }

@@ -85,6 +85,8 @@ pub SpanView is Json { writes_null = true }
 
 pub fn show_sheet(state: State, who: Participant) -> SheetView {
   claim are_last_uploads(result.last_uploads, state, who)
+  claim result.room.shared == room.shared_left(state, who)
+  claim result.room.own == room.own_left(state, who)
   claim are_letters(result.letters, state, who.sheet)
   claim are_layers(result.layers, state, who.sheet)
   claim are_awaiting(result.awaiting, state, who.sheet)
