@@ -61,6 +61,8 @@ pub fn Room.use_up(edit self, amount: Int) {
   @own -= amount - from_shared
 }
 
+// An apprentice who has used none of their own room gets no row, so their place is freed if they
+// leave.
 pub fn set_left(edit state: State, who: Participant, left: Room) {
   claim shared_left(state, who) == (if who.role is :master { 0 } else { left.shared })
   claim own_left(state, who) == left.own

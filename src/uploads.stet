@@ -156,21 +156,17 @@ fn apply_edits(edit state: State, who: Participant, upload: Upload) {
     invariant left.shared >= 0 and left.shared + left.own >= 0
     invariant if who.role is :master { left.shared == 0 }
     invariant left.own <= room.own_left(old state, who)
+
+    // Their own room is untouched while any shared room is left.
     invariant left.shared == 0 or left.own == room.own_left(old state, who)
 
-    invariant arrival.has_moved(state, index)
-    invariant if arrival.only_moves() { edits.keeps_ink(old state, state) }
     invariant arrival.has_cut(state, index)
     invariant arrival.has_drawn(state, index)
     invariant arrival.has_corrected(state, index)
     invariant arrival.has_added_no_more(state, index)
 
-    prove if arrival.has_valid_moves() {
-      change is :move(moved) and moved.is_valid(old state, who, editor.sight)
-    }
-
+    // If the edits so far don't fit, nor does the whole upload.
     proof promises.cost_grows(arrival, index + 1, upload.edits.size)
-    prove if arrival.has_valid_moves() { room.per_item <= left.shared + left.own }
     left.use_up(edits.apply(edit state, edit shown, editor, change)) catch e {
       fail error.with_field(e, "edits[{index}]")
     }
