@@ -1,7 +1,7 @@
 # Notes
 
 ## Open questions about the spec
-- **Should wrong invitations be limited?** Each gets 403, however many came before, so a stranger can guess as fast as the service answers. For now README.md says to choose a phrase that can't be guessed.
+None.
 
 ## Rules that must always hold
 1. My eraser removes only ink that I could see, at the place where I saw it. It takes all of that which I may erase, and the ink never comes back.
@@ -14,10 +14,13 @@
 8. A letter and its earlier moves are kept, and no work is backdated, so my late edits can be read against what I saw.
 9. When an invitation is set, nobody gets an account without it.
 10. Nobody else's work uses up my own room, and an upload that fits the room I have is never refused as `sheet_full`.
+11. An attempt that the master's tablet hadn't downloaded is never counted as answered, however late his reply arrives.
+12. My attempt is never lost. Whoever erases or moves it, I can see its original, with the same `drawn` and `off`.
 
 ## Other rules
 - `INVITATION` is a phrase of 16 to 200 characters. If it's set to anything else, even to nothing, the service says why and doesn't start. The phrase appears in no reply or log, and changing it affects no account or token.
 - While it's set, a sign-up without exactly that `invitation` gets 403 `not_invited`, whatever its name and password. While it isn't, any `invitation` is ignored. Logging in needs none.
+- Wrong invitations aren't limited. Each gets 403, however many came before.
 - The sheet is shared, so apprentices may erase and move each other's ink.
 - A letter is the strokes that are uploaded under one letter id. It moves as a whole, so the pieces of a cut stroke can't be moved apart.
 - A sheet has no edge. Marks go wherever their letter goes, even out of sight, and it can be moved back.
@@ -29,12 +32,18 @@
 - A stroke joins only a letter on its author's own layer. The master draws over an apprentice's letter by correcting it, and may correct a model letter too.
 - A correction of a stroke that was erased meanwhile is accepted, and so is an attempt at a correction that was closed meanwhile.
 - Nothing but the master's closing takes a correction off the awaiting list: not an attempt, a span that meets its target, or erasing its stroke or its marks. It can't be reopened or reworded, and its marks stay on the sheet.
-- A stroke that's wholly erased is left out of the layers, and out of a correction's marks and attempts. The ends of a cut are shown rounded to whole units, and measures are rounded to hundredths of a dot.
+- Closing an open correction raises the sheet's revision by 1, and takes no room.
+- A correction's list of attempts is in order of arrival, and then of an upload's edits. Attempts that were saved before there was such a list go by id within one upload, and start unanswered.
+- An attempt's `parts` has one part for each of its correction's spans. Any other count gets `wrong_parts`, and so does any `parts` without `attempt_at`, even an empty one.
+- Without `parts`, each end of a span lies at the same share of the attempt's length as of the corrected stroke's, both as first drawn. It's the earliest such position, rounded to 6 places. If either stroke has no length, or the part comes out empty, the span isn't measured.
+- Only the master's `again` answers an attempt, and an answered one stays so. It answers all those at its correction up to the upload's `seen`, erased or not. It's taken even if it answers none, or the correction is closed.
+- A closed correction is nobody's turn. An open one is the master's while any attempt is unanswered, even an erased one or a leaver's, and otherwise the apprentice's. The list of sheets counts these, and stays quick when its sheets are full.
+- A stroke that's wholly erased is left out of the layers, and out of a correction's own `marks` and `attempts`. The ends of a cut are shown rounded to whole units, and measures are rounded to hundredths of a dot.
 - A master adds any member by name, without asking them. An apprentice who leaves loses all access, and their ink stays. The master can't leave, and sheets and accounts can't be deleted.
 - Coordinates and offsets are within ±1,000,000, so ink that's moved beyond that has to be moved back to be erased. A pen's width or an eraser's radius is 1 to 100,000. An id is 1 to 64 letters, digits, `-` or `_`.
-- An upload has at most 1 MiB and 1,000 edits. One that needs over a second of CPU time gets 422, and has to be split. A line has at most 10,000 points, and a stroke can be cut into 200 pieces, counting everyone's cuts. A correction has at most 100 marks, 20 spans and a note of 2,000 characters.
+- An upload has at most 1 MiB and 1,000 edits. One that needs over a second of CPU time gets 422, and has to be split. A line has at most 10,000 points, and a stroke can be cut into 200 pieces, counting everyone's cuts. A correction has at most 100 marks, 20 spans and a note of 2,000 characters. An `again`'s note has the same limit.
 - A member starts at most 10,000 sheets. A sheet has at most 200 people and 1,000 corrections. Someone who has used any of their own room still counts, once, after leaving, and so can always be added again.
-- A sheet's apprentices share room for 500,000 points. Each also has 20,000 of their own there, for all their tablets together, and the master has 500,000. An upload, an edit or a mark counts as 20 more, a new piece as 5, and a correction counts its stroke's points again.
+- A sheet's apprentices share room for 500,000 points. Each also has 20,000 of their own there, for all their tablets together, and the master has 500,000. An upload, an edit or a mark counts as 20 more, a new piece as 5, and a correction counts its stroke's points again. Each of an attempt's `parts` counts as 1, and so does each character of an `again`'s note.
 - An upload uses the shared room first, and takes only what doesn't fit from its sender's own. If the two together are too little, it gets `sheet_full` and uses nothing. A repeat uses nothing. A full sheet's corrections can still be closed.
 - Nothing refills room: not erasing, nor leaving and being added again. A sheet that was saved before apprentices had their own room keeps its count of shared room, and each one's own starts whole.
 - The fullest sheet still downloads.
