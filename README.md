@@ -53,7 +53,7 @@ call $hasan $sheet/corrections/c1/close '{}'
 | `POST /sheets/:sheet/uploads` | Takes a tablet's edits, and replies 204 |
 | `GET /sheets/:sheet` | The `revision`, the caller's `last_uploads` and `room`, `people`, `letters`, `layers`, and the corrections `awaiting` an attempt |
 | `GET /sheets/:sheet/corrections`, `…/corrections/:id` | Corrections, including closed ones |
-| `POST /sheets/:sheet/corrections/:id/close` | The master closes one |
+| `POST /sheets/:sheet/corrections/:id/close` | The master closes one, which raises the sheet's `revision` by 1 if it was open |
 
 A list takes `?limit=` and `?from=`, which is the last page's `next`. A refusal has an `error` code and a `message`, and its `field` names the edit at fault.
 

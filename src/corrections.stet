@@ -63,6 +63,11 @@ fn close_correction(caller: SignedIn<Text>, request: Request, sheet: Str, id: St
     if correction.closed_at is none {
       correction.closed_at = tx.now
       state.corrections.put(master.key(id), correction)
+
+      // A tablet can then tell that a download which still has it open is stale.
+      var revised = state.sheet_of(master.sheet)
+      revised.revision += 1
+      state.sheets.put(master.sheet, revised)
     }
 
     http.empty(204)

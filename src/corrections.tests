@@ -50,6 +50,18 @@ test "a closed correction can still be seen, and closing it again changes nothin
   })
 }
 
+test "closing an open correction raises the revision by 1, and takes no room" {
+  with_server(() => {
+    (hasan, ayse) = corrected_lesson()
+    before = hasan.peek()
+    expect ayse.close("long").status() == 403 and hasan.peek() == before
+    for _ in 0..2 {
+      expect hasan.close("long").status() == 204
+      expect hasan.peek().revision == before.revision + 1 and hasan.peek().room == before.room
+    }
+  })
+}
+
 test "an attempt needs a correction that its tablet showed, even if that has since been closed" {
   with_server(() => {
     var (hasan, ayse) = corrected_lesson()

@@ -13,7 +13,7 @@ fn is_id(text: Str) -> Bool {
   1 <= text.size <= 64 and text.bytes.all(c => c.is_letter() or c.is_digit() or c is '-' | '_')
 }
 
-// The number of uploads that a sheet has taken.
+// A sheet's rises by 1 with each upload that it takes, and each correction that's closed.
 pub type Revision = Int where 0 <= it
 
 pub data Tablet { member: MemberId, name: Id }

@@ -179,6 +179,13 @@ pub State is saved_state.Stored {
       tx.keeps_rule("a correction starts open, and is closed for good", closed_once)
     proved require kept_closed_once
 
+    closing_revises = corrections.all_changes(before.corrections, ((sheet, _), was, now) => {
+      now?.closed_at == was?.closed_at or new_revision(before, after, sheet) is not none
+    })
+
+    kept_closing_revises = tx.keeps_rule("closing brings a new revision", closing_revises)
+    proved require kept_closing_revises
+
     receipts_stay = receipts.all_old_rows(before.receipts, _ => false)
     kept_receipts_stay = tx.keeps_rule("an upload is never forgotten", receipts_stay)
     proved require kept_receipts_stay

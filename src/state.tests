@@ -236,9 +236,8 @@ test "only the master changes a correction" {
   expect may_add("hasan", add_correction)
   expect not may_add("ayse", add_correction)
 
-  closed = Correction { ..correction, closed_at: Moment.epoch() }
-  expect is_allowed("hasan", state => state.corrections.put(("sheet", "long"), closed))
-  expect not is_allowed("ayse", state => state.corrections.put(("sheet", "long"), closed))
+  expect is_allowed("hasan", state => set_closed_at(edit state, Moment.epoch()))
+  expect not is_allowed("ayse", state => set_closed_at(edit state, Moment.epoch()))
 }
 
 test "a correction is kept with its stroke" {
@@ -252,6 +251,7 @@ test "a correction is kept with its stroke" {
 }
 
 fn set_closed_at(edit state: State, closed_at: Moment?) {
+  set_revision(edit state, state.revision_of("sheet") + 1)
   state.corrections.put(("sheet", "long"), Correction { ..correction, closed_at })
 }
 
@@ -267,6 +267,12 @@ test "a correction starts open, and is closed for good" {
   set_closed_at(edit closed, earlier)
   expect not is_allowed_from(closed, "hasan", state => set_closed_at(edit state, none))
   expect not is_allowed_from(closed, "hasan", state => set_closed_at(edit state, now))
+}
+
+test "closing brings a new revision" {
+  closed = Correction { ..correction, closed_at: Moment.epoch() }
+  expect may_add("hasan", (state, _) => state.corrections.put(("sheet", "long"), closed))
+  expect not is_allowed("hasan", state => state.corrections.put(("sheet", "long"), closed))
 }
 
 fn put_receipt(edit state: State, member: Str, number: Int) {
