@@ -53,6 +53,7 @@ call $hasan $sheet/corrections/c1/close '{}'
 | `POST /sheets/:sheet/uploads` | Takes a tablet's edits, and replies 204 |
 | `GET /sheets/:sheet` | The `revision`, the caller's `last_uploads` and `room`, `people`, `letters`, `layers`, and the corrections `awaiting` an attempt |
 | `GET /sheets/:sheet/corrections`, `…/corrections/:id` | Corrections, including closed ones |
+| `GET /sheets/:sheet/corrections/:id/attempts` | Every attempt at one, erased or not, in order of arrival |
 | `POST /sheets/:sheet/corrections/:id/close` | The master closes one, which raises the sheet's `revision` by 1 if it was open |
 
 A list takes `?limit=` and `?from=`, which is the last page's `next`. A refusal has an `error` code and a `message`, and its `field` names the edit at fault.
@@ -97,6 +98,10 @@ Don't go by which uploads were answered. One whose reply was lost may be in the 
 ### Corrections
 
 A correction comes with the `pieces` that are left of its part, whether that `ink` is `whole`, `cut` or `erased`, the `original` stroke, its `marks` and its `attempts`. Each span has its measure as `drawn` and `now`, which is null once its ink is gone. A dot is the width of the corrected stroke's pen. `straight` is the distance from the span's first ink to its last, and `along` is the length of the ink itself.
+
+### Attempts
+
+A correction's own `attempts` has just the ids of those with ink. Its list of attempts has them all, each with its `id`, `author`, `letter` and `pen_width`, and with `ink`, `pieces` and `original` as for a correction of the whole stroke.
 
 ## What's proved, and what's tested
 

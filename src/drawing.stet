@@ -134,6 +134,11 @@ pub data Stroke {
   drawn_at: Offset,
   ink: Ink,
   correction: Id? = none,  // the one that this is a mark of, or an attempt at
+  edit_index: Int = 0,     // where its `draw` came in its upload, or 0 if that wasn't saved
+}
+
+pub fn Stroke.attempt_at(self) -> Id? {
+  if @layer is :corrections { none } else { @correction }
 }
 
 pub fn Stroke.has_ink(self) -> Bool { not @ink.pieces.is_empty() }

@@ -45,8 +45,14 @@ pub data Correct {
 pub data Editor { who: read Participant, sight: Sight, stamp: Stamp }
   where stamp.tablet == sight.tablet and stamp.tablet.member == who.member
 
-// Returns how much of the sheet's room the edit took.
-pub fn apply(edit state: State, edit shown: Screen, editor: Editor, change: Edit) -> Int {
+// `index` is the edit's place in its upload. Returns how much of the sheet's room the edit took.
+pub fn apply(
+  edit state: State,
+  edit shown: Screen,
+  editor: Editor,
+  change: Edit,
+  index: Int,
+) -> Int {
   claim if succeeds { editor.was_fair(old state, state) }
   claim if succeeds { attaches_strokes(old state, state, editor.who.sheet) }
 
@@ -107,7 +113,7 @@ pub fn apply(edit state: State, edit shown: Screen, editor: Editor, change: Edit
 
   match change {
     :draw(stroke) => {
-      draw_stroke(edit state, edit shown, editor, stroke)
+      draw_stroke(edit state, edit shown, editor, stroke, index)
       room.per_item + stroke.points.size
     }
     :move(moved) => {
@@ -128,7 +134,7 @@ pub fn apply(edit state: State, edit shown: Screen, editor: Editor, change: Edit
 }
 
 // The first stroke that names a letter starts it.
-fn draw_stroke(edit state: State, edit shown: Screen, editor: Editor, new: Draw) {
+fn draw_stroke(edit state: State, edit shown: Screen, editor: Editor, new: Draw, edit_index: Int) {
   claim succeeds == new.is_valid(old state, editor.who, editor.sight)
   claim if succeeds { editor.was_fair(old state, state) }
   claim if succeeds { attaches_strokes(old state, state, editor.who.sheet) }
@@ -160,6 +166,7 @@ fn draw_stroke(edit state: State, edit shown: Screen, editor: Editor, new: Draw)
     ink: Ink(line.whole()),
     line,
     correction: new.attempt_at,
+    edit_index,
   }
 
   shown.add(new.id, stroke)

@@ -11,6 +11,7 @@ import server/http
 import server/members
 import server/saved_state
 import ./accounts
+import ./attempts
 import ./corrections
 import ./invitation
 import ./moving
@@ -31,6 +32,7 @@ fn add_routes(edit router: http.Router<Text>) {
   uploads.add_routes(edit router)
   views.add_routes(edit router)
   corrections.add_routes(edit router)
+  attempts.add_routes(edit router)
   router.health("/healthz", () => true)
 }
 

@@ -81,7 +81,7 @@ test "an apprentice who was dismissed can't tell what's been done on the sheet s
     his = Device { client: hasan, sheet, seen: 1 }
     secret = his.next_upload([correct("long", "alif", [(0, 700)]), draw("ba", [(0, 0)])])
     _ = worlds.secretly(owner: hasan, outsiders: [ayse], () => his.post(secret))
-    worlds.also_get(["{sheet}/corrections/long"])
+    worlds.also_get(["{sheet}/corrections/long", "{sheet}/corrections/long/attempts"])
 
     // On the sheet, this would be refused for its revision in one world, and its id in the other.
     hers.seen = 2

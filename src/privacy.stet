@@ -1,13 +1,18 @@
 // Proves that someone who isn't on a sheet learns nothing by asking for it. Nothing calls this
 // code.
 import error
+import ./attempts
 import ./corrections
 import ./sheets { PageWanted }
 import ./state { State }
 import ./views
 
 // Every GET route that names a sheet. Add a case for each new one.
-pub type Get = sheet | corrections(PageWanted) | correction(id: Text)
+pub type Get =
+  | sheet
+  | corrections(PageWanted)
+  | correction(id: Text)
+  | attempts(id: Text, wanted: PageWanted)
 
 // They get one fixed refusal, whatever is on the sheet and whether or not it exists.
 pub fn outsider_learns_nothing(state: State, sheet: Str, caller: Str, get: Get) -> ProofOnly<Bool>
@@ -28,5 +33,6 @@ fn ask(state: State, sheet: Str, caller: Str, get: Get) {
     :sheet => _ = views.sheet_for(state, sheet, caller)
     :corrections(wanted) => _ = corrections.list_for(state, sheet, caller, wanted)
     :correction(id) => _ = corrections.one_for(state, sheet, caller, id)
+    :attempts(id, wanted) => _ = attempts.list_for(state, sheet, caller, id, wanted)
   }
 }

@@ -1,8 +1,10 @@
 // Helpers for the tests that run the real server on a simulated network, disk and clock.
 import json
 import server/scenarios { Reply, TestClient, anonymous, as_user }
-import ./drawing { Id, Layer, Offset, Revision }
+import ./attempts { AttemptList }
+import ./drawing { Id, Layer, Offset, Revision, Span }
 import ./edits { Correct, Draw, Edit, Erase, Mark, Move }
+import ./ink { Position, Stretch }
 import ./polyline { Points }
 import ./uploads { Edits, Upload }
 import ./views { CorrectionView, SheetView }
@@ -79,6 +81,14 @@ pub fn Device.correction(self, id: Str) -> CorrectionView {
   json.decode<CorrectionView>(@client.get("{@sheet}/corrections/{id}").body)
 }
 
+pub fn Device.get_attempts(self, correction: Str, query: Str = "") -> Reply {
+  @client.get("{@sheet}/corrections/{correction}/attempts{query}")
+}
+
+pub fn Device.attempts(self, correction: Str, query: Str = "") -> AttemptList {
+  json.decode<AttemptList>(@get_attempts(correction, query).body)
+}
+
 // The path that dismisses them.
 pub fn Device.seat_of(self, name: Str) -> Text {
   person = @peek().people.first_where(it => it.name == name) else panic("they aren't on the sheet")
@@ -93,6 +103,23 @@ pub fn start_lesson() -> (Device, Device, Device) {
   sheet = start_sheet(hasan, ["ayse", "omer"])
   (Device { client: hasan, sheet }, Device { client: ayse, sheet }, Device { client: omer, sheet })
 }
+
+// Ayşe's stroke s1 is 9 dots tall. Hasan's correction c1 asks for 7, and for 3 in its second half.
+// Everyone has downloaded both.
+pub fn lesson_with_spans() -> (Device, Device, Device) {
+  var (hasan, ayse, omer) = start_lesson()
+  ayse.send([draw("s1", [(0, 0), (0, 900)])])
+  _ = hasan.download()
+  spans: List<Span> = [
+    Span { part: stretch(0, 1), target: 7 },
+    Span { part: stretch(0.5, 1), target: 3 },
+  ]
+  hasan.send([:correct(Correct { id: "c1", stroke: "s1", spans })])
+  _ = (hasan.download(), ayse.download(), omer.download())
+  (hasan, ayse, omer)
+}
+
+pub fn stretch(from: Position, to: Position) -> Stretch { Stretch { from, to } }
 
 // A stroke with a pen that's 100 wide, in a letter of the same id unless another is given.
 pub fn draw(id: Id, points: Points, letter: Id? = none) -> Edit {

@@ -29,11 +29,17 @@ pub SeatIndexes is store.Indexes<(SheetId, MemberId), Seat> {
   fn add_keys(edit self, key: (SheetId, MemberId), _seat: Seat) { @member.add(key.1) }
 }
 
-pub data StrokeIndexes { correction: store.Index<(SheetId, Text)> }
+pub data StrokeIndexes {
+  correction: store.Index<(SheetId, Text)>,
+  attempt: store.Index<(SheetId, Text, Int, Int)>,  // by correction, in order of arrival
+}
 
 pub StrokeIndexes is store.Indexes<(SheetId, Text), Stroke> {
   fn add_keys(edit self, key: (SheetId, Text), stroke: Stroke) {
     if stroke.correction is some(id) { @correction.add((key.0, id)) }
+    if stroke.attempt_at() is some(id) {
+      @attempt.add((key.0, id, stroke.made.revision, stroke.edit_index))
+    }
   }
 }
 

@@ -167,7 +167,7 @@ fn apply_edits(edit state: State, who: Participant, upload: Upload) {
 
     // If the edits so far don't fit, nor does the whole upload.
     proof promises.cost_grows(arrival, index + 1, upload.edits.size)
-    left.use_up(edits.apply(edit state, edit shown, editor, change)) catch e {
+    left.use_up(edits.apply(edit state, edit shown, editor, change, index)) catch e {
       fail error.with_field(e, "edits[{index}]")
     }
   }

@@ -58,7 +58,7 @@ pub data StrokeView {
 // Its points are where they are on the sheet now.
 pub data Piece { from: Position, to: Position, points: List<(Int, Int)> }
 
-// How much is left of the part that a correction is about.
+// How much is left of an attempt, or of the part that a correction is about.
 pub type InkLeft = whole | cut | erased
 
 pub data CorrectionView {
@@ -248,7 +248,7 @@ pub fn show_correction(
     pen_width: stroke.pen_width,
     note: correction.note,
     part: correction.part,
-    ink: if left.is_empty() { :erased } else if left == [correction.part] { :whole } else { :cut },
+    ink: ink_left(left, correction.part),
     pieces: left.map(part => show_piece(stroke, part, offset)),
     original: stroke.placed(stroke.line.points, offset),
     marks,
@@ -256,6 +256,10 @@ pub fn show_correction(
     attempts,
     closed_at: correction.closed_at,
   }
+}
+
+pub fn ink_left(pieces: [Stretch], part: Stretch) -> InkLeft {
+  if pieces.is_empty() { :erased } else if pieces == [part] { :whole } else { :cut }
 }
 
 fn show_spans(stroke: Stroke, spans: [Span]) -> List<SpanView> {
@@ -285,7 +289,7 @@ fn show_stroke(id: Str, stroke: Stroke, offset: Offset) -> StrokeView {
   }
 }
 
-fn show_piece(stroke: Stroke, part: Stretch, offset: Offset) -> Piece {
+pub fn show_piece(stroke: Stroke, part: Stretch, offset: Offset) -> Piece {
   claim result.shows(stroke, part, offset)
 
   points = stroke.placed(stroke.line.points_of(part), offset)
