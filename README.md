@@ -103,6 +103,10 @@ A correction comes with the `pieces` that are left of its part, whether that `in
 
 A correction's own `attempts` has just the ids of those with ink. Its list of attempts has them all, each with its `id`, `author`, `letter` and `pen_width`, and with `ink`, `pieces` and `original` as for a correction of the whole stroke.
 
+An attempt has one of its own `spans` for each of the correction's, with the same `target`. Its `part`, `drawn` and `now` are on the attempt, in dots of the attempt's pen. `off` is `drawn` minus `target`, both `straight` and `along`.
+
+**Where a span lies on the attempt is a guess.** Each end is put at the same share of the attempt's length as it had of the corrected stroke's. If either stroke has no length, or the part comes out empty, then `part`, `drawn`, `now` and `off` are null.
+
 ## What's proved, and what's tested
 
 The proofs are about requests that don't panic or run out of time. They assume that the store works as documented.

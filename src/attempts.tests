@@ -1,6 +1,7 @@
 import server/scenarios
+import ./edits { Correct, Erase }
 import ./main { with_server }
-import ./scenes { Device, attempt, correct, erase, lesson_with_spans, move }
+import ./scenes { Device, attempt, correct, draw, erase, lesson_with_spans, move, stretch }
 
 with scenarios
 
@@ -54,5 +55,32 @@ test "the list gets 404 for an outsider, and for a correction that doesn't exist
     stranger = Device { ..ayse, client: scenes.sign_up("stranger") }
     expect stranger.get_attempts("c1").status() == 404
     expect ayse.get_attempts("nothing").status() == 404
+  })
+}
+
+test "an attempt is measured against the corrected stroke as it was first drawn" {
+  with_server(() => {
+    var (_, ayse, _) = lesson_with_spans()
+    ayse.send([erase([(0, 0), (0, each(300, 900))]), move("s1", (70, 70)), z])
+    expect ayse.get_attempts("c1").json_at("attempts.0.spans.1")
+      == `{"part":{"from":1.400000,"to":2.000000},"target":3.00,`
+        + `"drawn":{"straight":3.60,"along":3.60},"now":{"straight":3.60,"along":3.60},`
+        + `"off":{"straight":0.60,"along":0.60}}`
+  })
+}
+
+test "a span has only its target if either stroke has no length" {
+  with_server(() => {
+    var (hasan, ayse, _) = lesson_with_spans()
+    spans: List<Span> = [Span { part: stretch(0, 1), target: 7 }]
+    hasan.send([draw("point", [(0, 0)]), :correct(Correct { id: "c2", stroke: "point", spans })])
+    _ = ayse.download()
+    ayse.send([
+      attempt("dot", at: "c1", points: [(5000, 0)]),
+      attempt("line", at: "c2", points: [(0, 0), (0, 700)]),
+    ])
+
+    expect ayse.get_attempts(each("c1", "c2")).json_at("attempts.0.spans.0")
+      == `{"part":null,"target":7.00,"drawn":null,"now":null,"off":null}`
   })
 }

@@ -1,6 +1,6 @@
 // Where an eraser crosses a line. An eraser is a disc that's dragged along a line of its own, and
 // it takes the places where the middle of a stroke passes under it.
-import ./ink { Position, Stretch }
+import ./ink { Stretch, position }
 import ./polyline { Bounds, Polyline, Vector }
 
 pub type Radius = Int where 1 <= it <= 100_000
@@ -64,11 +64,6 @@ fn add_gap(edit gaps: List<Stretch>, gap: Stretch) {
   } else {
     gaps.push(gap)
   }
-}
-
-fn position(segment: Int, fraction: F64) -> Position {
-  millionths = (fraction * 1e6).round().to_int(0, 1_000_000) else panic("a share is within 0 to 1")
-  Position.units(segment * 1_000_000 + millionths)
 }
 
 // A part of a segment, which runs from 0 to 1.

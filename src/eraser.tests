@@ -71,7 +71,7 @@ test "an eraser takes just the places within its radius" (
       t = F64(percent) / 100.0
       (x, y) = (F64(ax + shift.0) + F64(bx - ax) * t, F64(ay + shift.1) + F64(by - ay) * t)
       distance = distance_to_path(x, y, path)
-      at = Position.units(index * 1_000_000 + percent * 10_000)
+      at = ink.Position.units(index * 1_000_000 + percent * 10_000)
       is_erased = found.any(gap => gap.from <= at < gap.to)
       expect if is_erased {
         distance <= F64(radius) + slack

@@ -7,6 +7,11 @@ import server/store
 // third and its fourth.
 pub type Position = Decimal(6) where 0 <= it <= 1_000_000
 
+pub fn position(segment: Int, fraction: F64) -> Position {
+  millionths = (fraction * 1e6).round().to_int(0, 1_000_000) else panic("a share is within 0 to 1")
+  Position.units(segment * 1_000_000 + millionths)
+}
+
 // The positions from `from` up to `to`, which isn't included.
 pub data Stretch { from: Position, to: Position } where from < to
 pub Stretch is Json

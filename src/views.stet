@@ -266,7 +266,7 @@ fn show_spans(stroke: Stroke, spans: [Span]) -> List<SpanView> {
   spans.map(span => show_span(stroke, span))
 }
 
-fn show_span(stroke: Stroke, span: Span) -> SpanView {
+pub fn show_span(stroke: Stroke, span: Span) -> SpanView {
   SpanView {
     part: span.part,
     target: span.target,
