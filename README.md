@@ -68,7 +68,7 @@ Any other 4xx saves nothing, and leaves the number free. Split an upload that ge
 
 | `type` | Fields (? is optional) | What it does |
 |-|-|-|
-| `draw` | `id`, `letter`, `pen_width`, `points`, `attempt_at`? | Adds a stroke to a letter, which it starts if it's new. An apprentice's goes on the layer `practice`, and the master's on `model`. `attempt_at` names the correction that it answers |
+| `draw` | `id`, `letter`, `pen_width`, `points`, `attempt_at`?, `parts`? | Adds a stroke to a letter, which it starts if it's new. An apprentice's goes on the layer `practice`, and the master's on `model`. `attempt_at` names the correction that it's an attempt at, and `parts` says where that correction's spans lie on it |
 | `move` | `letter`, `offset` | Puts the letter at `offset` from where it was begun, with its corrections |
 | `erase` | `points`, `radius`, `layers` | Drags an eraser along `points`, over the `layers` that were showing |
 | `correct` | `id`, `stroke`, `part`?, `note`?, `marks`?, `spans`? | The master corrects a stroke or a `part` of it. `marks` go on the layer `corrections`. Each span has a `part`, and a `target` in dots |
@@ -105,7 +105,9 @@ A correction's own `attempts` has just the ids of those with ink. Its list of at
 
 An attempt has one of its own `spans` for each of the correction's, with the same `target`. Its `part`, `drawn` and `now` are on the attempt, in dots of the attempt's pen. `off` is `drawn` minus `target`, both `straight` and `along`.
 
-**Where a span lies on the attempt is a guess.** Each end is put at the same share of the attempt's length as it had of the corrected stroke's. If either stroke has no length, or the part comes out empty, then `part`, `drawn`, `now` and `off` are null.
+**Without `parts`, where a span lies on the attempt is a guess.** Each end is put at the same share of the attempt's length as it had of the corrected stroke's. If either stroke has no length, or the part comes out empty, then `part`, `drawn`, `now` and `off` are null.
+
+The guess suits a span of the whole stroke, or an attempt with the same proportions. Send `parts` whenever the tablet knows better: when the attempt was drawn in the other direction or from another starting place, or when one part of it was made longer or shorter against the rest, as a correction often asks. Give one part for each span, in order. Another count, or `parts` without `attempt_at`, gets 400 `wrong_parts`, and a part past the stroke's end gets 400 `off_stroke`.
 
 ## What's proved, and what's tested
 

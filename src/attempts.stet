@@ -93,6 +93,10 @@ fn show_attempt(
 
 // `spans` lie on the stroke that was `corrected`.
 fn measure(attempt: Stroke, corrected: Ruler, spans: [Span]) -> List<AttemptSpan> {
+  if attempt.parts is some(parts) {
+    return List.filled_by(spans.size, i => measure_part(attempt, parts[i], spans[i].target))
+  }
+
   own = Ruler(attempt.line)
   spans.map(span => measure_part(attempt, own.matching(corrected, span.part), span.target))
 }

@@ -1,5 +1,6 @@
 import server/scenarios
-import ./edits { Correct, Erase }
+import ./edits { Correct, Draw }
+import ./ink { Position }
 import ./main { with_server }
 import ./scenes { Device, attempt, correct, draw, erase, lesson_with_spans, move, stretch }
 
@@ -82,5 +83,50 @@ test "a span has only its target if either stroke has no length" {
 
     expect ayse.get_attempts(each("c1", "c2")).json_at("attempts.0.spans.0")
       == `{"part":null,"target":7.00,"drawn":null,"now":null,"off":null}`
+  })
+}
+
+test "an attempt's own parts are measured in place of the guess, even on a lone point" {
+  with_server(() => {
+    var (_, ayse, _) = lesson_with_spans()
+    parts: List<Stretch> = [stretch(0.2, 1), stretch(0, 0.1)]
+    ayse.send([
+      attempt("line", at: "c1", points: [(0, 0), (0, 1000)], parts: parts),
+      attempt("dot", at: "c1", points: [(0, 0)], parts: parts),
+    ])
+
+    [line, dot] = ayse.attempts("c1").attempts else panic("there are two")
+    expect line.spans.filter_map(span => span.part) == parts
+    expect line.spans.filter_map(span => span.off?.along) == [1, -2]
+    expect dot.spans.filter_map(span => span.off?.along) == [-7, -3]
+  })
+}
+
+test "an attempt has one part for each span, and each lies on its stroke" {
+  with_server(() => {
+    var (_, ayse, _) = lesson_with_spans()
+    (count, to, at, code) = each(
+      (0, Position(1), some("c1"), "wrong_parts"),
+      (1, 1, "c1", "wrong_parts"),
+      (21, 1, "c1", "wrong_parts"),
+      (0, 1, none, "wrong_parts"),
+      (2, 1, none, "wrong_parts"),
+      (2, 1.000001, "c1", "off_stroke"),
+    )
+
+    before = ayse.peek()
+    parts = List.filled(count, stretch(0, to))
+    sent = Draw {
+      id: "z",
+      letter: "z",
+      pen_width: 100,
+      points: [(0, 0), (0, 700)],
+      attempt_at: at,
+      parts,
+    }
+
+    refusal = ayse.try_send([b, :draw(sent)])
+    expect refusal.status() == 400 and refusal.text_at("error") == code
+    expect refusal.text_at("field") == "edits[1]" and ayse.peek() == before
   })
 }

@@ -133,8 +133,9 @@ pub data Stroke {
   line: Polyline,
   drawn_at: Offset,
   ink: Ink,
-  correction: Id? = none,  // the one that this is a mark of, or an attempt at
-  edit_index: Int = 0,     // where its `draw` came in its upload, or 0 if that wasn't saved
+  correction: Id? = none,        // the one that this is a mark of, or an attempt at
+  edit_index: Int = 0,           // where its `draw` came in its upload, or 0 if that wasn't saved
+  parts: List<Stretch>? = none,  // where an attempt's tablet said that its correction's spans lie
 }
 
 pub fn Stroke.attempt_at(self) -> Id? {

@@ -19,8 +19,17 @@ import ./state { SheetId, State }
 pub type Edit = draw(Draw) | move(Move) | erase(Erase) | correct(Correct)
 pub Edit is Json { tag = :member("type") }
 
-// `attempt_at` is the correction that the stroke answers.
-pub data Draw { id: Id, letter: Id, pen_width: PenWidth, points: Points, attempt_at: Id? = none }
+// `attempt_at` is the correction that the stroke is an attempt at, and `parts` says where that
+// correction's spans lie on it. An upload is known by the digest of its JSON, which leaves out a
+// none. So a new field has to default to none, or an older upload wouldn't be known as a repeat.
+pub data Draw {
+  id: Id,
+  letter: Id,
+  pen_width: PenWidth,
+  points: Points,
+  attempt_at: Id? = none,
+  parts: List<Stretch>? = none,
+}
 
 pub data Move { letter: Id, offset: Offset }
 
@@ -114,7 +123,7 @@ pub fn apply(
   match change {
     :draw(stroke) => {
       draw_stroke(edit state, edit shown, editor, stroke, index)
-      room.per_item + stroke.points.size
+      room.per_item + stroke.points.size + (stroke.parts?.size else 0)
     }
     :move(moved) => {
       move_letter(edit state, editor, moved)
@@ -141,7 +150,12 @@ fn draw_stroke(edit state: State, edit shown: Screen, editor: Editor, new: Draw,
   claim if succeeds { keeps_strokes(old state, state) }
   claim if succeeds and editor.sees(old shown, old state) { editor.sees(shown, state) }
 
-  if new.attempt_at is some(id) { check_attempt(state, editor, id) }
+  if new.attempt_at is some(id) {
+    check_attempt(state, editor, id, new.parts)
+  } else if new.parts is not none {
+    fail wrong_parts()
+  }
+
   layer = editor.who.own_layer()
   letter_key = editor.who.key(new.letter)
   if not state.letters.has(letter_key) {
@@ -167,6 +181,11 @@ fn draw_stroke(edit state: State, edit shown: Screen, editor: Editor, new: Draw,
     line,
     correction: new.attempt_at,
     edit_index,
+    parts: new.parts,
+  }
+
+  if new.parts is some(parts) {
+    for part in parts { check_is_on(stroke, part) }
   }
 
   shown.add(new.id, stroke)
@@ -174,13 +193,14 @@ fn draw_stroke(edit state: State, edit shown: Screen, editor: Editor, new: Draw,
 }
 
 // The correction may have been closed while the apprentice was offline. The attempt still counts.
-fn check_attempt(state: State, editor: Editor, id: Str) {
+fn check_attempt(state: State, editor: Editor, id: Str, parts: List<Stretch>?) {
   if editor.who.role is :master {
     fail error.forbidden("only an apprentice makes an attempt", code: "apprentice_only")
   }
 
   correction = state.corrections.get(editor.who.key(id)) else fail unknown_id()
   if not editor.sight.includes(correction.made) { fail unknown_id() }
+  if parts is some(given) and given.size != correction.spans.size { fail wrong_parts() }
 }
 
 // If two tablets move a letter, it ends up where the later upload put it.
@@ -353,6 +373,10 @@ pub fn mark_id(correction: Id, index: Int) -> Text { "{correction}.{index}" }
 fn check_is_on(stroke: Stroke, part: Stretch) {
   end = stroke.line.segment_count()
   error.check(part.to <= stroke.line.whole().to, "the stroke ends at {end}", code: "off_stroke")
+}
+
+fn wrong_parts() -> error.Error {
+  error.bad_request("only an attempt has parts, one for each span", code: "wrong_parts")
 }
 
 fn wrong_layer() -> error.Error {

@@ -15,6 +15,7 @@ pub spec fn Draw.is_saved_as(self, stroke: Stroke, who: Participant) -> Bool {
     and stroke.pen_width == @pen_width
     and stroke.letter == @letter
     and stroke.correction == @attempt_at
+    and stroke.parts == @parts
     and stroke.layer == if who.role is :master { Layer.model } else { Layer.practice }
 }
 
@@ -71,7 +72,7 @@ pub spec fn keeps_strokes(before: State, after: State) -> Bool {
 // The room that it takes, unless that depends on what's on the sheet.
 pub spec fn Edit.known_cost(self) -> Int? {
   match self {
-    :draw(new) => 20 + new.points.size
+    :draw(new) => 20 + new.points.size + (new.parts?.size else 0)
     :move(_) => 20
     :erase(_) | :correct(_) => none
   }
@@ -108,6 +109,11 @@ spec fn Draw.is_valid(self, state: State, who: Participant, sight: Sight) -> Boo
   state.strokes.row((who.sheet, @id)) is none
     and (if state.letters.row((who.sheet, @letter)) is some(letter) {
       sight.includes(letter.made) and letter.layer == who.own_layer()
+    })
+    and (if @parts is some(parts) {
+      @attempt_at is some(id)
+        and state.corrections.row((who.sheet, id))?.spans.size == parts.size
+        and every part in parts { part.to.units <= max(@points.size - 1, 1) * 1_000_000 }
     })
     and if @attempt_at is some(id) {
       who.role is :apprentice

@@ -138,6 +138,6 @@ pub fn correct(id: Id, stroke: Id, mark: Points) -> Edit {
   :correct(Correct { id, stroke, note: "Too long", marks: [Mark { pen_width: 30, points: mark }] })
 }
 
-pub fn attempt(id: Id, at: Id, points: Points) -> Edit {
-  :draw(Draw { id, letter: id, pen_width: 100, points, attempt_at: at })
+pub fn attempt(id: Id, at: Id, points: Points, parts: List<Stretch>? = none) -> Edit {
+  :draw(Draw { id, letter: id, pen_width: 100, points, attempt_at: at, parts })
 }
