@@ -72,6 +72,7 @@ Any other 4xx saves nothing, and leaves the number free. Split an upload that ge
 | `move` | `letter`, `offset` | Puts the letter at `offset` from where it was begun, with its corrections |
 | `erase` | `points`, `radius`, `layers` | Drags an eraser along `points`, over the `layers` that were showing |
 | `correct` | `id`, `stroke`, `part`?, `note`?, `marks`?, `spans`? | The master corrects a stroke or a `part` of it. `marks` go on the layer `corrections`. Each span has a `part`, and a `target` in dots |
+| `again` | `correction`, `note`? | The master asks for one more attempt, which answers those that his tablet had downloaded |
 
 - Points are `[x, y]` in whole numbers, where the tablet showed them. Choose a fine unit, such as a hundredth of a millimeter.
 - Send one `move` for a whole drag, since each edit uses up some of the sheet's room.
@@ -108,6 +109,8 @@ An attempt has one of its own `spans` for each of the correction's, with the sam
 **Without `parts`, where a span lies on the attempt is a guess.** Each end is put at the same share of the attempt's length as it had of the corrected stroke's. If either stroke has no length, or the part comes out empty, then `part`, `drawn`, `now` and `off` are null.
 
 The guess suits a span of the whole stroke, or an attempt with the same proportions. Send `parts` whenever the tablet knows better: when the attempt was drawn in the other direction or from another starting place, or when one part of it was made longer or shorter against the rest, as a correction often asks. Give one part for each span, in order. Another count, or `parts` without `attempt_at`, gets 400 `wrong_parts`, and a part past the stroke's end gets 400 `off_stroke`.
+
+An attempt is `answered` once the master sends `again` for its correction with a `seen` that includes it, even if it was erased by then. Reading the list doesn't count as downloading, since it has no `revision`. A correction's `replies` has the note of each `again` in order of arrival, with "" for none.
 
 ## What's proved, and what's tested
 

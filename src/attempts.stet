@@ -5,7 +5,7 @@ import server/http { Request, SignedIn }
 import server/verbs { Verbs }
 import ./access
 import ./dots { Dots, Measure }
-import ./drawing { MemberId, Span, Stroke, Target }
+import ./drawing { MemberId, Offset, Span, Stroke, Target }
 import ./ink { Stretch }
 import ./ruler { Ruler }
 import ./sheets { PageWanted }
@@ -25,6 +25,7 @@ pub data AttemptView {
   letter: Text,
   pen_width: Int,
   spans: List<AttemptSpan>,  // one for each of the correction's
+  answered: Bool,
   ink: InkLeft,
   pieces: List<Piece>,
   original: List<(Int, Int)>,  // the whole stroke as it was drawn, placed where its letter is now
@@ -55,36 +56,30 @@ pub fn list_for(state: State, sheet: Str, caller: Str, id: Str, wanted: PageWant
   who = access.admit(state, sheet, caller)
   correction = error.found(state.corrections.get(who.key(id)))
   corrected = Ruler(state.stroke_of(who.sheet, correction.stroke).line)
-  page = state.strokes
-    .all_by(it => it.attempt)
-    .under(who.key(id))
-    .page(wanted.from, wanted.limit, ((_, attempt_id), attempt) => {
-      show_attempt(
-        state,
-        who.sheet,
-        attempt_id,
-        attempt,
-        measure(attempt, corrected, correction.spans),
-      )
-    })
+  attempts = state.strokes.all_by(it => it.attempt).under(who.key(id))
+  page = attempts.page(wanted.from, wanted.limit, ((_, attempt_id), attempt) => {
+    spans = measure(attempt, corrected, correction.spans)
+    answered = state.is_answered(who.sheet, id, attempt.made.revision)
+    show_attempt(attempt_id, attempt, state.offset_of(who.sheet, attempt.letter), spans, answered)
+  })
 
   AttemptList { attempts: page.items, next: page.next }
 }
 
 fn show_attempt(
-  state: State,
-  sheet: Str,
   id: Str,
   attempt: Stroke,
+  offset: Offset,
   take spans: List<AttemptSpan>,
+  answered: Bool,
 ) -> AttemptView {
-  offset = state.offset_of(sheet, attempt.letter)
   AttemptView {
     id,
     author: attempt.made.tablet.member,
     letter: attempt.letter,
     pen_width: attempt.pen_width,
     spans,
+    answered,
     ink: views.ink_left(attempt.ink.pieces, attempt.line.whole()),
     pieces: attempt.ink.pieces.map(part => views.show_piece(attempt, part, offset)),
     original: attempt.placed(attempt.line.points, offset),

@@ -2,7 +2,7 @@ import server/scenarios
 import ./edits { Correct, Draw }
 import ./ink { Position }
 import ./main { with_server }
-import ./scenes { Device, attempt, correct, draw, erase, lesson_with_spans, move, stretch }
+import ./scenes { Device, again, attempt, correct, draw, erase, lesson_with_spans, move, stretch }
 
 with scenarios
 
@@ -128,5 +128,50 @@ test "an attempt has one part for each span, and each lies on its stroke" {
     refusal = ayse.try_send([b, :draw(sent)])
     expect refusal.status() == 400 and refusal.text_at("error") == code
     expect refusal.text_at("field") == "edits[1]" and ayse.peek() == before
+  })
+}
+
+fn answers_of(list: AttemptList) -> List<Bool> { list.attempts.map(shown => shown.answered) }
+
+test "a late reply answers only what its tablet had downloaded, and takes back no answer" {
+  with_server(() => {
+    var (hasan, ayse, omer) = lesson_with_spans()
+    var spare = Device { ..hasan, name: "spare", sent: 0 }
+    ayse.send([z])
+    _ = hasan.download()
+    omer.send([b])
+    hasan.send([again("c1", "Still long"), again("c1")])
+    expect answers_of(ayse.attempts("c1")) == [true, false]
+
+    spare.send([again("c1", "Go on")])
+    expect answers_of(ayse.attempts("c1")) == [true, false]
+    expect ayse.peek().awaiting[0].replies == ["Still long", "", "Go on"]
+  })
+}
+
+test "a reply is to one correction, which its own tablet may have just made" {
+  with_server(() => {
+    var (hasan, ayse, _) = lesson_with_spans()
+    ayse.send([z])
+    _ = hasan.download()
+    hasan.send([correct("c10", "s1", [(0, 0)]), again("c10", "And thinner")])
+    expect answers_of(ayse.attempts("c1")) == [false] and ayse.correction("c1").replies == []
+    expect ayse.correction("c10").replies == ["And thinner"]
+    expect hasan.try_send([again("nothing")]).text_at("error") == "unknown_id"
+    expect ayse.try_send([again(each("c1", "nothing"))]).text_at("error") == "master_only"
+  })
+}
+
+test "a reply's note has up to 2,000 characters, and takes 1 of room for each" {
+  with_server(() => {
+    (hasan, _, _) = lesson_with_spans()
+    before = hasan.peek().room.own
+    body = json.encode(hasan.next_upload([again("c1", "NOTE")]))
+    for (count, status) in [(2_001, 400), (2_000, 204)] {
+      sent = body.replace("NOTE", "ş".repeat(count))
+      expect hasan.client.post("{hasan.sheet}/uploads", sent).status() == status
+    }
+
+    expect hasan.peek().room.own == before - 2_040
   })
 }

@@ -172,3 +172,6 @@ pub data Correction {
   spans: Spans,
   closed_at: Moment? = none,
 }
+
+// The master's "once more". It answers the attempts at its correction up to the revision `seen`.
+pub data Reply { seen: Revision, note: Note }

@@ -7,7 +7,8 @@ import json { Json }
 import ./access { Participant }
 import ./dots { PenWidth }
 import ./drawing {
-  Correction, Id, Layer, Letter, Note, Offset, Placement, Revision, Sight, Spans, Stamp, Stroke,
+  Correction, Id, Layer, Letter, Note, Offset, Placement, Reply, Revision, Sight, Spans, Stamp,
+  Stroke,
 }
 import ./eraser { Eraser, Radius }
 import ./ink { Ink, Position, Stretch }
@@ -16,7 +17,7 @@ import ./room
 import ./screen { Screen }
 import ./state { SheetId, State }
 
-pub type Edit = draw(Draw) | move(Move) | erase(Erase) | correct(Correct)
+pub type Edit = draw(Draw) | move(Move) | erase(Erase) | correct(Correct) | again(Again)
 pub Edit is Json { tag = :member("type") }
 
 // `attempt_at` is the correction that the stroke is an attempt at, and `parts` says where that
@@ -49,6 +50,8 @@ pub data Correct {
   marks: Marks = [],
   spans: Spans = [],
 }
+
+pub data Again { correction: Id, note: Note = "" }
 
 // Who made an upload's edits, what they could see, and the stamp that their work gets.
 pub data Editor { who: read Participant, sight: Sight, stamp: Stamp }
@@ -139,6 +142,10 @@ pub fn apply(
       original = state.stroke_of(editor.who.sheet, correction.stroke).line.points
       room.per_item + original.size + correction.marks.sum(mark => room.per_item + mark.points.size)
     }
+    :again(again) => {
+      add_reply(edit state, editor, again, index)
+      room.per_item + again.note.char_count()
+    }
   }
 }
 
@@ -198,9 +205,14 @@ fn check_attempt(state: State, editor: Editor, id: Str, parts: List<Stretch>?) {
     fail error.forbidden("only an apprentice makes an attempt", code: "apprentice_only")
   }
 
+  correction = seen_correction(state, editor, id)
+  if parts is some(given) and given.size != correction.spans.size { fail wrong_parts() }
+}
+
+fn seen_correction(state: State, editor: Editor, id: Str) -> Correction {
   correction = state.corrections.get(editor.who.key(id)) else fail unknown_id()
   if not editor.sight.includes(correction.made) { fail unknown_id() }
-  if parts is some(given) and given.size != correction.spans.size { fail wrong_parts() }
+  correction
 }
 
 // If two tablets move a letter, it ends up where the later upload put it.
@@ -365,6 +377,14 @@ fn add_marks(edit state: State, edit shown: Screen, editor: Editor, new: Correct
     shown.add(id, drawn)
     state.strokes.insert(editor.who.key(id), drawn)
   }
+}
+
+// It changes no attempt, so it takes no longer for answering many.
+fn add_reply(edit state: State, editor: Editor, again: Again, index: Int) {
+  editor.who.check_is_master()
+  _ = seen_correction(state, editor, again.correction)
+  key = (editor.who.sheet, again.correction, editor.stamp.revision, index)
+  state.replies.insert(key, Reply { seen: editor.sight.seen, note: again.note })
 }
 
 // An Id has no dot, so no tablet can have taken this one.

@@ -2,8 +2,8 @@
 import json
 import server/scenarios { Reply, TestClient, anonymous, as_user }
 import ./attempts { AttemptList }
-import ./drawing { Id, Layer, Offset, Revision, Span }
-import ./edits { Correct, Draw, Edit, Erase, Mark, Move }
+import ./drawing { Id, Layer, Note, Offset, Revision, Span }
+import ./edits { Again, Correct, Draw, Edit, Erase, Mark, Move }
 import ./ink { Position, Stretch }
 import ./polyline { Points }
 import ./uploads { Edits, Upload }
@@ -141,3 +141,5 @@ pub fn correct(id: Id, stroke: Id, mark: Points) -> Edit {
 pub fn attempt(id: Id, at: Id, points: Points, parts: List<Stretch>? = none) -> Edit {
   :draw(Draw { id, letter: id, pen_width: 100, points, attempt_at: at, parts })
 }
+
+pub fn again(correction: Id, note: Note = "") -> Edit { :again(Again { correction, note }) }

@@ -1,7 +1,7 @@
 // The stored data, and the rules that every change to it has to pass.
 import server/saved_state { Tx }
 import server/store
-import ./drawing { Correction, Layer, Letter, MemberId, Offset, Revision, Stroke }
+import ./drawing { Correction, Layer, Letter, MemberId, Offset, Reply, Revision, Stroke }
 
 pub type SheetId = Text
 pub type Title = Text where 1 <= it.char_count() <= 200
@@ -43,6 +43,15 @@ pub StrokeIndexes is store.Indexes<(SheetId, Text), Stroke> {
   }
 }
 
+// A reply's sheet and correction, the revision that it brought, and its place in its upload.
+pub type ReplyKey = (SheetId, Text, Int, Int)
+
+pub data ReplyIndexes { seen: store.Index<(SheetId, Text, Int)> }
+
+pub ReplyIndexes is store.Indexes<ReplyKey, Reply> {
+  fn add_keys(edit self, key: ReplyKey, reply: Reply) { @seen.add((key.0, key.1, reply.seen)) }
+}
+
 // An upload that was taken, which is kept for good so that it's known however late it's sent again.
 pub data Receipt { digest: [u8; 32] }
 
@@ -52,6 +61,7 @@ pub data State {
   letters: store.Table<(SheetId, Text), Letter> = store.Table(),
   strokes: store.Table<(SheetId, Text), Stroke, store.InMemory, StrokeIndexes> = store.Table(),
   corrections: store.Table<(SheetId, Text), Correction> = store.Table(),
+  replies: store.Table<ReplyKey, Reply, store.InMemory, ReplyIndexes> = store.Table(),
   // by sheet, member, tablet and the tablet's number for the upload
   receipts: store.Table<(SheetId, MemberId, Text, Int), Receipt> = store.Table(),
   // An apprentice has a row once they've used any of their own room, and it outlasts their seat.
@@ -67,7 +77,7 @@ pub State is saved_state.Stored {
 
   fn rules(before: State, after: State, edit tx: Tx) {
     // A new table won't compile until it's listed here.
-    State { sheets, seats, letters, strokes, corrections, receipts, own_room_used } = after
+    State { sheets, seats, letters, strokes, corrections, replies, receipts, own_room_used } = after
     user = tx.user_id
 
     master_stays =
@@ -192,6 +202,22 @@ pub State is saved_state.Stored {
     kept_closing_revises = tx.keeps_rule("closing brings a new revision", closing_revises)
     proved require kept_closing_revises
 
+    master_replies = replies.all_changes(before.replies, ((sheet, _, _, _), was, _) => {
+      was is none and after.has_master(sheet, user)
+    })
+
+    kept_master_replies = tx.keeps_rule("only the master replies, and for good", master_replies)
+    proved require kept_master_replies
+
+    // Otherwise an attempt that's still to come would be answered as it arrived.
+    replies_follow = replies.all_changes(before.replies, ((sheet, _, revision, _), _, now) => {
+      reply = now else return true
+      reply.seen <= before.revision_of(sheet) and new_revision(before, after, sheet) == revision
+    })
+
+    kept_replies_follow = tx.keeps_rule("a reply comes after all that it answers", replies_follow)
+    proved require kept_replies_follow
+
     receipts_stay = receipts.all_old_rows(before.receipts, _ => false)
     kept_receipts_stay = tx.keeps_rule("an upload is never forgotten", receipts_stay)
     proved require kept_receipts_stay
@@ -244,6 +270,12 @@ pub fn State.is_attached(self, sheet: Str, stroke: Stroke) -> Bool {
   correction = @corrections.get((sheet, stroke.correction else return false)) else return false
   @strokes.read((sheet, correction.stroke), corrected => corrected.letter == stroke.letter)
     else false
+}
+
+// Whether the master has answered the attempts at a correction that arrived in `revision`.
+pub fn State.is_answered(self, sheet: Str, correction: Str, revision: Int) -> Bool {
+  replies = @replies.all_by(it => it.seen).under((sheet, correction))
+  not replies.from((sheet, correction, revision)).limit(1).keys().is_empty()
 }
 
 fn State.revision_of(self, sheet: Str) -> Revision { @sheets.get(sheet)?.revision else 0 }

@@ -275,6 +275,33 @@ test "closing brings a new revision" {
   expect not is_allowed("hasan", state => state.corrections.put(("sheet", "long"), closed))
 }
 
+fn put_reply(edit state: State, revision: Int, seen: Revision) {
+  state.replies.put(("sheet", "long", revision, 0), Reply { seen, note: "" })
+}
+
+test "only the master replies, and for good" {
+  expect may_add("hasan", (state, _) => put_reply(edit state, 2, seen: 1))
+  expect not may_add("ayse", (state, _) => put_reply(edit state, 2, seen: 1))
+
+  var replied = lesson()
+  put_reply(edit replied, 2, seen: 1)
+  expect not is_allowed_from(
+    replied,
+    "hasan",
+    state => state.replies.remove(("sheet", "long", 2, 0)),
+  )
+  expect not is_allowed_from(replied, "hasan", state => {
+    set_revision(edit state, 2)
+    put_reply(edit state, 2, seen: 0)
+  })
+}
+
+test "a reply comes after all that it answers" {
+  expect not may_add("hasan", (state, _) => put_reply(edit state, 2, seen: 2))
+  expect not may_add("hasan", (state, _) => put_reply(edit state, 1, seen: 0))
+  expect not is_allowed("hasan", state => put_reply(edit state, 1, seen: 0))
+}
+
 fn put_receipt(edit state: State, member: Str, number: Int) {
   state.receipts.put(("sheet", member, "tablet", number), Receipt { digest: [1; 32] })
 }

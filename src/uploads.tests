@@ -1,7 +1,7 @@
 import tasks
 import server/scenarios { day, kill, set_disk_fault, start, wait }
 import ./main { with_server }
-import ./scenes { Device, attempt, correct, draw, erase, move, start_lesson }
+import ./scenes { Device, again, attempt, correct, draw, erase, move, start_lesson }
 
 with scenarios
 
@@ -209,6 +209,7 @@ test "a stranger or a dismissed apprentice can't read the sheet or send any kind
       move("alif", (1, 1)),
       erase([(0, 0)]),
       correct("thin", "alif", [(0, 0)]),
+      again("long"),
     ]
 
     for outsider in [ayse, Device { ..ayse, client: scenes.sign_up("stranger"), sent: 0 }] {

@@ -74,6 +74,7 @@ pub data CorrectionView {
   marks: List<StrokeView>,
   spans: List<SpanView>,
   attempts: List<Text>,  // the ids of the strokes that were drawn in answer
+  replies: List<Text>,   // the note of each `again`, in order of arrival
   closed_at: Moment?,
 }
 
@@ -254,6 +255,7 @@ pub fn show_correction(
     marks,
     spans: show_spans(stroke, correction.spans),
     attempts,
+    replies: state.replies.all().under(who.key(id)).values().map(reply => reply.note),
     closed_at: correction.closed_at,
   }
 }
