@@ -100,6 +100,8 @@ Don't go by which uploads were answered. One whose reply was lost may be in the 
 
 A correction comes with the `pieces` that are left of its part, whether that `ink` is `whole`, `cut` or `erased`, the `original` stroke, its `marks` and its `attempts`. Each span has its measure as `drawn` and `now`, which is null once its ink is gone. A dot is the width of the corrected stroke's pen. `straight` is the distance from the span's first ink to its last, and `along` is the length of the ink itself.
 
+Its `turn` is `nobody` once it's closed. Until then it's `master` while any attempt is unanswered, even an erased one, and otherwise `apprentice`.
+
 ### Attempts
 
 A correction's own `attempts` has just the ids of those with ink. Its list of attempts has them all, each with its `id`, `author`, `letter` and `pen_width`, and with `ink`, `pieces` and `original` as for a correction of the whole stroke.

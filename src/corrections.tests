@@ -1,6 +1,6 @@
 import server/scenarios { wait }
 import ./main { with_server }
-import ./scenes { Device, attempt, correct, draw, erase, start_lesson }
+import ./scenes { Device, again, attempt, correct, draw, erase, start_lesson }
 
 with scenarios
 
@@ -77,5 +77,21 @@ test "an attempt needs a correction that its tablet showed, even if that has sin
     ayse.send([attempt("second", at: "long", points: [(2000, 0)])])
     expect ayse.correction("long").attempts == ["second"]
     expect ayse.correction("long").closed_at is not none
+  })
+}
+
+test "it's the master's turn while any attempt is unanswered, even an erased one or a leaver's" {
+  with_server(() => {
+    var (hasan, ayse) = corrected_lesson()
+    _ = ayse.download()
+    expect hasan.correction("long").turn is :apprentice  // His marks aren't attempts.
+    ayse.send([attempt("second", at: "long", points: [(2000, 0)]), erase([(2000, 0)])])
+    expect ayse.client.delete(ayse.seat_of("ayse")).status() == 204
+    hasan.send([again("long")])
+    expect hasan.download().awaiting.map(each => each.turn) == [:master, :apprentice]
+
+    hasan.send([again("long")])
+    expect hasan.correction("long").turn is :apprentice
+    expect hasan.close("long").status() == 204 and hasan.correction("long").turn is :nobody
   })
 }

@@ -175,3 +175,6 @@ pub data Correction {
 
 // The master's "once more". It answers the attempts at its correction up to the revision `seen`.
 pub data Reply { seen: Revision, note: Note }
+
+// Whom a correction waits for.
+pub type Turn = master | apprentice | nobody

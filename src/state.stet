@@ -1,7 +1,7 @@
 // The stored data, and the rules that every change to it has to pass.
 import server/saved_state { Tx }
 import server/store
-import ./drawing { Correction, Layer, Letter, MemberId, Offset, Reply, Revision, Stroke }
+import ./drawing { Correction, Layer, Letter, MemberId, Offset, Reply, Revision, Stroke, Turn }
 
 pub type SheetId = Text
 pub type Title = Text where 1 <= it.char_count() <= 200
@@ -276,6 +276,16 @@ pub fn State.is_attached(self, sheet: Str, stroke: Stroke) -> Bool {
 pub fn State.is_answered(self, sheet: Str, correction: Str, revision: Int) -> Bool {
   replies = @replies.all_by(it => it.seen).under((sheet, correction))
   not replies.from((sheet, correction, revision)).limit(1).keys().is_empty()
+}
+
+pub fn State.turn_of(self, sheet: Str, correction: Str) -> Turn {
+  if @corrections.read((sheet, correction), it => it.closed_at is none) != true { return :nobody }
+
+  // A reply that answers the latest attempt answers all the others too.
+  attempts = @strokes.all_by(it => it.attempt).under((sheet, correction))
+  [latest] = attempts.reversed().limit(1).keys() else return :apprentice
+  revision = @strokes.read(latest, it => it.made.revision) else panic("the index has it")
+  if @is_answered(sheet, correction, revision) { :apprentice } else { :master }
 }
 
 fn State.revision_of(self, sheet: Str) -> Revision { @sheets.get(sheet)?.revision else 0 }

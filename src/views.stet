@@ -6,7 +6,7 @@ import server/http { Request, Response, SignedIn }
 import server/verbs { Verbs }
 import ./access { Participant }
 import ./dots { Dots, Measure }
-import ./drawing { Correction, Layer, MemberId, Offset, Span, Stroke }
+import ./drawing { Correction, Layer, MemberId, Offset, Span, Stroke, Turn }
 import ./ink { Ink, Position, Stretch }
 import ./polyline { Point }
 import ./room { Room }
@@ -75,6 +75,7 @@ pub data CorrectionView {
   spans: List<SpanView>,
   attempts: List<Text>,  // the ids of the strokes that were drawn in answer
   replies: List<Text>,   // the note of each `again`, in order of arrival
+  turn: Turn,
   closed_at: Moment?,
 }
 
@@ -256,6 +257,7 @@ pub fn show_correction(
     spans: show_spans(stroke, correction.spans),
     attempts,
     replies: state.replies.all().under(who.key(id)).values().map(reply => reply.note),
+    turn: state.turn_of(who.sheet, id),
     closed_at: correction.closed_at,
   }
 }
