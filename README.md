@@ -47,7 +47,7 @@ call $hasan $sheet/corrections/c1/close '{}'
 |-|-|
 | `POST /join`, `POST /login` | Take a `name` and a `password`, and return a `token`. `POST /logout` ends it. If `INVITATION` is set, joining also takes that `invitation`, or gets 403 `not_invited` |
 | `POST /sheets` | Starts a sheet with a `title`. The caller is its master |
-| `GET /sheets` | The caller's sheets, newest first |
+| `GET /sheets` | The caller's sheets, newest first. Each has `waiting`, such as `{"master": 2, "apprentice": 5}`, which counts its open corrections by `turn` |
 | `POST /sheets/:sheet/apprentices` | The master adds a member by `name` |
 | `DELETE /sheets/:sheet/apprentices/:member` | The master dismisses an apprentice, or they leave |
 | `POST /sheets/:sheet/uploads` | Takes a tablet's edits, and replies 204 |

@@ -7,6 +7,7 @@ import ./access
 import ./sheets { PageWanted }
 import ./state { State, database }
 import ./views { CorrectionView }
+import ./waiting
 
 pub fn add_routes(edit router: http.Router<Text>) {
   router.read("GET /sheets/:sheet/corrections", list_corrections)
@@ -63,6 +64,7 @@ fn close_correction(caller: SignedIn<Text>, request: Request, sheet: Str, id: St
     if correction.closed_at is none {
       correction.closed_at = tx.now
       state.corrections.put(master.key(id), correction)
+      waiting.update(edit state, master.sheet, id)
 
       // A tablet can then tell that a download which still has it open is stale.
       var revised = state.sheet_of(master.sheet)

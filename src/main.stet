@@ -20,6 +20,7 @@ import ./sheets
 import ./state { database }
 import ./uploads
 import ./views
+import ./waiting
 
 // Only `accounts.join` makes an account, and it claims to ask for the invitation first.
 claim never uses members.sign_up_by_name except [accounts.join]
@@ -52,6 +53,7 @@ fn main() {
   // Check the settings first, since opening the data may upgrade it, and that can't be undone.
   http_config.validate(host)
   with saved_state.Store = database.open(), settings.Given = settings.give(required_invitation) {
+    waiting.catch_up()
     cores.each(config.core_count(port), _ => {
       http.serve(
         host,

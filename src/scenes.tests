@@ -1,6 +1,6 @@
 // Helpers for the tests that run the real server on a simulated network, disk and clock.
 import json
-import server/scenarios { Reply, TestClient, anonymous, as_user }
+import server/scenarios { Call, Reply, TestClient, anonymous, as_user }
 import ./attempts { AttemptList }
 import ./drawing { Id, Layer, Note, Offset, Revision, Span }
 import ./edits { Again, Correct, Draw, Edit, Erase, Mark, Move }
@@ -52,9 +52,11 @@ pub fn Device.next_upload(self, changes: Edits) -> Upload {
   Upload { tablet: @name, number: @sent + 1, seen: @seen, edits: changes }
 }
 
-pub fn Device.post(self, upload: Upload) -> Reply {
-  @client.post("{@sheet}/uploads", json.encode(upload))
+pub fn Device.upload_request(self, upload: Upload) -> Call {
+  @client.new_request("POST", "{@sheet}/uploads", json.encode(upload))
 }
+
+pub fn Device.post(self, upload: Upload) -> Reply { @upload_request(upload).send() }
 
 pub fn Device.try_send(edit self, changes: Edits) -> Reply {
   reply = @post(@next_upload(changes))
@@ -87,6 +89,17 @@ pub fn Device.get_attempts(self, correction: Str, query: Str = "") -> Reply {
 
 pub fn Device.attempts(self, correction: Str, query: Str = "") -> AttemptList {
   json.decode<AttemptList>(@get_attempts(correction, query).body)
+}
+
+// How many corrections wait for the master and for an apprentice, going by the list of sheets.
+pub fn Device.waiting(self) -> (Int, Int) {
+  listed = @client.get("/sheets")
+  var index = 0
+  while @sheet != "/sheets/{listed.text_at("sheets.{index}.id")}" { index += 1 }
+  (
+    listed.int_at("sheets.{index}.waiting.master"),
+    listed.int_at("sheets.{index}.waiting.apprentice"),
+  )
 }
 
 // The path that dismisses them.

@@ -6,6 +6,7 @@ import server/verbs { Verbs }
 import ./access { Role }
 import ./drawing { MemberId }
 import ./state { database, Seat, Sheet, SheetId, State, Title }
+import ./waiting { Waiting }
 
 const max_sheets_per_member = 10_000
 const max_people_per_sheet = 200
@@ -38,7 +39,8 @@ type PageSize = Int where 1 <= it <= 200
 pub data PageWanted { from: Text = "", limit: PageSize = 50 }
 pub PageWanted is http.Query
 
-data SheetList { sheets: List<SheetSummary>, next: Text? }
+data ListedSheet { id: SheetId, title: Text, role: Role, waiting: Waiting }
+data SheetList { sheets: List<ListedSheet>, next: Text? }
 SheetList is Json { writes_null = true }
 
 fn list_sheets(caller: SignedIn<Text>, request: Request, wanted: PageWanted) -> SheetList {
@@ -46,7 +48,8 @@ fn list_sheets(caller: SignedIn<Text>, request: Request, wanted: PageWanted) -> 
     seats = state.seats.all_with_key(it => it.member, caller.id).reversed()
     page = seats.page(wanted.from, wanted.limit, ((id, member), _) => {
       sheet = state.sheet_of(id)
-      SheetSummary { id, title: sheet.title, role: access.role_on(sheet, member) }
+      role = access.role_on(sheet, member)
+      ListedSheet { id, title: sheet.title, role, waiting: waiting.count(state, id) }
     })
 
     SheetList { sheets: page.items, next: page.next }

@@ -43,6 +43,14 @@ pub StrokeIndexes is store.Indexes<(SheetId, Text), Stroke> {
   }
 }
 
+pub data CorrectionIndexes { open: store.Index<SheetId> }
+
+pub CorrectionIndexes is store.Indexes<(SheetId, Text), Correction> {
+  fn add_keys(edit self, key: (SheetId, Text), correction: Correction) {
+    if correction.closed_at is none { @open.add(key.0) }
+  }
+}
+
 // A reply's sheet and correction, the revision that it brought, and its place in its upload.
 pub type ReplyKey = (SheetId, Text, Int, Int)
 
@@ -60,8 +68,11 @@ pub data State {
   seats: store.Table<(SheetId, MemberId), Seat, store.InMemory, SeatIndexes> = store.Table(),
   letters: store.Table<(SheetId, Text), Letter> = store.Table(),
   strokes: store.Table<(SheetId, Text), Stroke, store.InMemory, StrokeIndexes> = store.Table(),
-  corrections: store.Table<(SheetId, Text), Correction> = store.Table(),
+  corrections: store.Table<(SheetId, Text), Correction, store.InMemory, CorrectionIndexes> =
+    store.Table(),
   replies: store.Table<ReplyKey, Reply, store.InMemory, ReplyIndexes> = store.Table(),
+  // the corrections at which it's the master's turn
+  masters_turn: store.Table<(SheetId, Text), ()> = store.Table(),
   // by sheet, member, tablet and the tablet's number for the upload
   receipts: store.Table<(SheetId, MemberId, Text, Int), Receipt> = store.Table(),
   // An apprentice has a row once they've used any of their own room, and it outlasts their seat.
@@ -77,7 +88,18 @@ pub State is saved_state.Stored {
 
   fn rules(before: State, after: State, edit tx: Tx) {
     // A new table won't compile until it's listed here.
-    State { sheets, seats, letters, strokes, corrections, replies, receipts, own_room_used } = after
+    State {
+      sheets,
+      seats,
+      letters,
+      strokes,
+      corrections,
+      replies,
+      masters_turn,
+      receipts,
+      own_room_used,
+    } = after
+
     user = tx.user_id
 
     master_stays =
@@ -218,6 +240,25 @@ pub State is saved_state.Stored {
     kept_replies_follow = tx.keeps_rule("a reply comes after all that it answers", replies_follow)
     proved require kept_replies_follow
 
+    turns_counted = masters_turn.all_changes(
+      before.masters_turn,
+      ((sheet, id), _, _) => after.is_turn_counted(sheet, id),
+    )
+      and corrections.all_changes(
+        before.corrections,
+        ((sheet, id), _, _) => after.is_turn_counted(sheet, id),
+      )
+      and replies.all_changes(
+        before.replies,
+        ((sheet, id, _, _), _, _) => after.is_turn_counted(sheet, id),
+      )
+      and strokes.all_changes(before.strokes, ((sheet, _), was, now) => {
+        id = now?.attempt_at() else return true
+        was is not none or after.is_turn_counted(sheet, id)
+      })
+
+    tx.guard_rule("the count of turns keeps up", turns_counted)
+
     receipts_stay = receipts.all_old_rows(before.receipts, _ => false)
     kept_receipts_stay = tx.keeps_rule("an upload is never forgotten", receipts_stay)
     proved require kept_receipts_stay
@@ -286,6 +327,10 @@ pub fn State.turn_of(self, sheet: Str, correction: Str) -> Turn {
   [latest] = attempts.reversed().limit(1).keys() else return :apprentice
   revision = @strokes.read(latest, it => it.made.revision) else panic("the index has it")
   if @is_answered(sheet, correction, revision) { :apprentice } else { :master }
+}
+
+pub fn State.is_turn_counted(self, sheet: Str, correction: Str) -> Bool {
+  @masters_turn.has((sheet, correction)) == (@turn_of(sheet, correction) is :master)
 }
 
 fn State.revision_of(self, sheet: Str) -> Revision { @sheets.get(sheet)?.revision else 0 }

@@ -302,6 +302,40 @@ test "a reply comes after all that it answers" {
   expect not is_allowed("hasan", state => put_reply(edit state, 1, seen: 0))
 }
 
+fn add_attempt(edit state: State, made: Stamp) {
+  state.strokes.put(("sheet", "new"), Stroke { ..stroke_on(:practice), made, correction: "long" })
+}
+
+test "the count of turns keeps up" {
+  is_counted = each(true, false)
+  expect not is_allowed("ayse", state => state.masters_turn.put(("sheet", "long"), ()))
+  expect is_counted == may_add("ayse", (state, made) => {
+    add_attempt(edit state, made)
+    if is_counted { state.masters_turn.put(("sheet", "long"), ()) }
+  })
+
+  var attempted = lesson()
+  add_attempt(edit attempted, stamp)
+  attempted.masters_turn.put(("sheet", "long"), ())
+  expect not is_allowed_from(
+    attempted,
+    "omer",
+    state => state.masters_turn.remove(("sheet", "long")),
+  )
+
+  is_closed = each(true, false)
+  expect is_counted == is_allowed_from(attempted, "hasan", state => {
+    set_revision(edit state, 2)
+    if is_closed {
+      set_closed_at(edit state, Moment.epoch())
+    } else {
+      put_reply(edit state, 2, seen: 1)
+    }
+
+    if is_counted { state.masters_turn.remove(("sheet", "long")) }
+  })
+}
+
 fn put_receipt(edit state: State, member: Str, number: Int) {
   state.receipts.put(("sheet", member, "tablet", number), Receipt { digest: [1; 32] })
 }

@@ -11,6 +11,7 @@ import ./promises { Arrival }
 import ./room
 import ./screen { Screen }
 import ./state { database, Receipt, State }
+import ./waiting
 
 pub fn add_routes(edit router: http.Router<Text>) {
   router.with(http.Options { max_body: 1 << 20, cpu: 1s }, group => {
@@ -87,7 +88,18 @@ pub fn accept(edit state: State, who: Participant, upload: Upload) {
   }
 
   apply_edits(edit state, who, upload)
+  update_turns(edit state, who, upload.edits)
   state.receipts.insert(key, receipt)
+}
+
+fn update_turns(edit state: State, who: Participant, changes: [Edit]) {
+  for change in changes {
+    match change {
+      :draw(new) => if new.attempt_at is some(id) { waiting.update(edit state, who.sheet, id) }
+      :again(again) => waiting.update(edit state, who.sheet, again.correction)
+      :move(_) | :erase(_) | :correct(_) => {}
+    }
+  }
 }
 
 fn receipt_for(upload: Upload) -> Receipt { Receipt { digest: sha256.sha256(json.encode(upload)) } }

@@ -18,7 +18,7 @@ const max_edits = 1_000
 const stroke_count = 40
 
 // Starts the server, and waits until it says that it's ready.
-fn start() -> exec.Child {
+pub fn start() -> exec.Child {
   program = settings.program("PROGRAM") else panic("PROGRAM isn't set")
   options = exec.Start { output: :pipe, error: :inherit, overrides: exec.any_environment() }
   :started(server) = exec.start(program, options) else panic("the server didn't start")
@@ -26,20 +26,30 @@ fn start() -> exec.Child {
   server
 }
 
-fn join(name: Str) -> web.Client {
+fn join(name: Str) -> web.Client { enter("/join", name, "a long password") }
+
+pub fn enter(path: Url, name: Str, password: Str) -> web.Client {
   url = settings.url("URL") else panic("URL isn't set")
   var api = web.Client { site: web.site(url) }
-  login = Login { name, password: "a long password" }
-  api.auth = web.bearer_from_secret(api.post_json<Joined>("/join", json.encode(login)).token, url)
+  login = Login { name, password }
+  api.auth = web.bearer_from_secret(api.post_json<Joined>(path, json.encode(login)).token, url)
   api
 }
 
-fn upload(api: web.Client, sheet: Str, number: Int, seen: Int, edits: [Text]) {
-  body = "\{\"tablet\":\"t\",\"number\":{number},\"seen\":{seen},\"edits\":[{edits.join(",")}]\}"
+pub fn upload(
+  api: web.Client,
+  sheet: Str,
+  number: Int,
+  seen: Int,
+  edits: [Text],
+  tablet: Str = "t",
+) {
+  sender = "\"tablet\":\"{tablet}\",\"number\":{number},\"seen\":{seen}"
+  body = "\{{sender},\"edits\":[{edits.join(",")}]\}"
   _ = api.post("/sheets/{sheet}/uploads", :bytes("application/json", body.bytes))
 }
 
-fn download(api: web.Client, sheet: Str) -> Text {
+pub fn download(api: web.Client, sheet: Str) -> Text {
   api.request("/sheets/{sheet}", web.Request { max_body: 256 << 20, timeout: 60s }).body
     .utf8_lossy()
 }
@@ -49,7 +59,7 @@ fn row_of_points(row: Int) -> List<(Int, Int)> {
   List.filled_by(max_points, i => (i * 10, row * 1000))
 }
 
-fn draw(id: Str, letter: Str, points: List<(Int, Int)>) -> Text {
+pub fn draw(id: Str, letter: Str, points: List<(Int, Int)>) -> Text {
   json.object()
     .put("type", "draw")
     .put("id", id)
@@ -57,6 +67,13 @@ fn draw(id: Str, letter: Str, points: List<(Int, Int)>) -> Text {
     .put("pen_width", 100)
     .put("points", points)
     .finish()
+}
+
+// Makes a `draw` an attempt.
+pub fn attempt(at: Str, drawn: Str) -> Text { "\{\"attempt_at\":\"{at}\",{drawn[1..]}" }
+
+pub fn again(correction: Str, note: Str = "") -> Text {
+  json.object().put("type", "again").put("correction", correction).put("note", note).finish()
 }
 
 fn erase(points: List<(Int, Int)>, radius: Int = 50) -> Text {

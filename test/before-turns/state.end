@@ -1,0 +1,2 @@
+
+245448781 8258 12 2 4580

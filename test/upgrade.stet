@@ -1,0 +1,67 @@
+// Runs the built server on the files in before-turns/, which it saved before it had turns. They
+// hold Ayşe's stroke s1 and Hasan's correction c1, as in `scenes.lesson_with_spans`, and
+// `old_upload`.
+import exec
+import io
+import json
+import web
+import ./run { again, attempt, download, draw, enter, upload }
+
+const old_files = embed "before-turns/"
+
+fn old_upload() -> List<Text> {
+  [
+    attempt("c1", draw("z", "z", [(1000, 0), (1000, 120), (1000, 720)])),
+    attempt("c1", draw("b", "b", [(3000, 0), (3000, 500)])),
+  ]
+}
+
+fn get(api: web.Client, path: Url) -> Text { api.request(path, web.Request {}).body.utf8_lossy() }
+
+// Panics unless the reply has each of these, in this order.
+fn check_has(reply: Str, parts: [Str]) {
+  var rest = reply
+  for part in parts {
+    rest = rest.cut_text(part).1 else panic("the reply lacks {part}")
+  }
+}
+
+fn measured(drawn: Str, off: Str) -> Text {
+  template =
+    `"drawn":{"straight":D,"along":D},"now":{"straight":D,"along":D},"off":{"straight":O,"along":O}`
+  template.replace("D", drawn).replace("O", off)
+}
+
+fn main() {
+  io.make_folders("data")
+  for (name, bytes) in old_files { io.save("data/{name}", bytes) }
+  server = run.start()
+  (hasan, ayse) =
+    (enter("/login", "hasan", "hasan password"), enter("/login", "ayse", "ayse password"))
+  sheets = get(ayse, "/sheets")
+  check_has(sheets, [`"waiting":{"master":1,"apprentice":0}`])
+
+  sheet: Text = json.parse(sheets).at("sheets").item(0).at("id").text()
+  before = download(ayse, sheet)
+  check_has(before, [`"room":{"shared":499893,"own":20000}`, `"replies":[],"turn":"master"`])
+  check_has(download(hasan, sheet), [`"room":{"shared":0,"own":499958}`])
+
+  attempts = get(ayse, "/sheets/{sheet}/corrections/c1/attempts")
+  check_has(attempts, [
+    `"id":"b"`,
+    measured("5.00", "-2.00"),
+    measured("2.50", "-0.50"),
+    `"answered":false`,
+    `"id":"z"`,
+    measured("7.20", "0.20"),
+    measured("3.60", "0.60"),
+    `"answered":false`,
+  ])
+
+  upload(ayse, sheet, 2, 2, old_upload(), tablet: "tablet")
+  if download(ayse, sheet) != before { panic("the repeat changed the sheet") }
+
+  upload(hasan, sheet, 1, 3, [again("c1")])
+  check_has(get(ayse, "/sheets"), [`"waiting":{"master":0,"apprentice":1}`])
+  _ = exec.stop(server, :term, 10s)
+}
