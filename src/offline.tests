@@ -5,14 +5,17 @@
 //
 // Every stroke runs down three cells of a grid, and an eraser rubs out cells of one row.
 import ./access
+import ./attempts
 import ./dots { Measure }
-import ./drawing { Id, Layer, Span }
-import ./edits { Correct, Draw, Edit, Erase, Mark, Move }
+import ./drawing { Id, Layer, Span, Turn }
+import ./edits { Again, Correct, Draw, Edit, Erase, Mark, Move }
 import ./ink { Stretch }
 import ./polyline { Points }
+import ./sheets { PageWanted }
 import ./state { Seat, Sheet, State }
 import ./uploads { Upload }
-import ./views
+import ./views { CorrectionView }
+import ./waiting { Waiting }
 
 table Who     | member: Str {
   master      | "hasan"
@@ -23,11 +26,13 @@ table Who     | member: Str {
 
 type Small = Int where 0 <= it <= 2
 
-// A `pick` chooses among the strokes in the tablet's picture.
+// A `pick` chooses among the strokes or the corrections in the tablet's picture.
 type Action =
   | begin_letter(column: Small, row: Small)
   | add_to_letter(pick: u8, column: Small, row: Small)
   | correct(pick: u8, column: Small, row: Small)
+  | attempt(pick: u8, column: Small, row: Small)
+  | again(pick: u8)
   | move(pick: u8, column: Small, row: Small)
   | erase(row: Small, first_column: Small, hidden: Layer?)
   | upload
@@ -40,15 +45,21 @@ type Loss = request | reply
 // Its column and row are counted from its letter's.
 data Bar { id: Id, letter: Id, layer: Layer, column: Int, row: Int, has_ink: [Bool; 3] = [true; 3] }
 
+data Attempt { id: Text, at: Text, is_answered: Bool = false }
+
 data Picture {
   letters: Map<Text, (Int, Int)> = Map(),
   bars: Map<Text, Bar> = Map(),
-  corrected: Map<Text, Text> = Map(),  // each correction's bar
+  corrected: Map<Id, Text> = Map(),  // each correction's bar
+  attempts: List<Attempt> = [],
+  replies: List<Again> = [],
 }
 
 type Effect =
   | added(Text, Bar)
-  | corrected(Text, Text, Bar)
+  | corrected(Id, Text, Bar)
+  | attempted(Text, Bar)
+  | replied(Again, answered: List<Text>)
   | moved(Text, (Int, Int))
   | rubbed(List<(Text, Int)>)
 
@@ -61,6 +72,16 @@ fn Picture.apply(edit self, effect: Effect) {
     :corrected(id, target, mark) => {
       @corrected[id] = target
       @bars["{id}.0"] = mark
+    }
+    :attempted(at, bar) => {
+      @apply(:added(bar.id, bar))
+      @attempts.push(Attempt { id: bar.id, at })
+    }
+    :replied(reply, answered) => {
+      @replies.push(reply)
+      for edit attempt in @attempts {
+        if answered.has(attempt.id) { attempt.is_answered = true }
+      }
     }
     :moved(letter, place) => @letters[letter] = place
     :rubbed(cells) => for (id, cell) in cells { @bars[id].has_ink[cell] = false }
@@ -80,6 +101,10 @@ fn Picture.new_bar(self, id: Id, letter: Id, layer: Layer, column: Int, row: Int
 fn Picture.pick(self, pick: u8, layers: [Layer]) -> Bar? {
   bars = @bars.values().filter(bar => layers.has(bar.layer))
   if bars.is_empty() { none } else { bars[Int(pick) % bars.size] }
+}
+
+fn Picture.pick_correction(self, pick: u8) -> Id? {
+  if @corrected.is_empty() { none } else { @corrected.keys()[Int(pick) % @corrected.size] }
 }
 
 fn down_from(column: Small, row: Small) -> Points {
@@ -106,6 +131,18 @@ fn Picture.act(self, is_master: Bool, action: Action, id: Id) -> (Edit, Effect)?
       spans: List<Span> = [Span { part: Stretch { from: 0, to: 1 }, target: 2 }]
       mark = @new_bar(id, target.letter, :corrections, column, row)
       (:correct(Correct { id, stroke: target.id, marks, spans }), :corrected(id, target.id, mark))
+    }
+    :attempt(pick, column, row) => {
+      if is_master { return none }
+      at = try @pick_correction(pick)
+      sent = Draw { id, letter: id, pen_width: 100, points: down_from(column, row), attempt_at: at }
+      (:draw(sent), :attempted(at, @new_bar(id, id, own, column, row)))
+    }
+    :again(pick) => {
+      if not is_master { return none }
+      reply = Again { correction: try @pick_correction(pick), note: id }
+      known = @attempts.filter(attempt => attempt.at == reply.correction)
+      (:again(reply), :replied(reply, known.map(attempt => attempt.id)))
     }
     :move(pick, column, row) => {
       letter = (try @pick(pick, [own, :practice])).letter
@@ -225,6 +262,41 @@ fn expect_same(state: State, picture: Picture) {
     (column, row) = picture.place_of(bar)
     expect correction.original == [(column * 100, row * 100), (column * 100, row * 100 + 300)]
     expect correction.spans[0].now == expected_measure(bar)
+    expect_same_attempts(state, picture, correction)
+  }
+
+  master = picture.corrected.count((id, _) => picture.turn_of(id) is :master)
+  expect waiting.count(state, "sheet")
+    == Waiting { master, apprentice: picture.corrected.size - master }
+}
+
+fn Picture.turn_of(self, correction: Str) -> Turn {
+  if @attempts.any(it => it.at == correction and not it.is_answered) {
+    :master
+  } else {
+    :apprentice
+  }
+}
+
+fn expect_same_attempts(state: State, picture: Picture, correction: CorrectionView) {
+  expect correction.turn == picture.turn_of(correction.id)
+  expect correction.replies
+    == picture.replies.filter(it => it.correction == correction.id).map<Text>(it => it.note)
+
+  listed =
+    attempts.list_for(state, "sheet", "omer", correction.id, PageWanted { limit: 200 }).attempts
+  expect listed.map(shown => Attempt {
+    id: shown.id,
+    at: correction.id,
+    is_answered: shown.answered,
+  }) == picture.attempts.filter(attempt => attempt.at == correction.id)
+
+  for shown in listed {
+    bar = picture.bars[shown.id]
+    (column, row) = picture.place_of(bar)
+    expect shown.original == [(column * 100, row * 100), (column * 100, row * 100 + 300)]
+    expect shown.spans[0].now == expected_measure(bar)
+    expect shown.spans[0].off == Measure { straight: 1, along: 1 }
   }
 }
 
@@ -284,6 +356,25 @@ test "however tablets go offline, the sheet is what their edits made of their ow
   steps: Steps,
 ) {
   _ = play(steps)
+}
+
+// Everyone has a correction in common too, and the master has downloaded one attempt at it.
+const first_attempt: List<(Who, Action)> = [
+  (:master, :correct(0, 0, 0)),
+  (:master, :upload),
+  (:ayse, :download),
+  (:ayses_spare, :download),
+  (:omer, :download),
+  (:omer, :attempt(0, 2, 0)),
+  (:omer, :upload),
+  (:master, :download),
+]
+
+test "however tablets go offline, a reply answers just the attempts in the master's own picture" (
+  steps: Steps,
+) {
+  shared = play(first_attempt + steps + [(:master, :again(0))])
+  expect shared.attempts[0].is_answered
 }
 
 // Generated steps seldom line up like this.
