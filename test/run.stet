@@ -1,7 +1,7 @@
 // Runs the built server on real sockets and files. It fills a sheet with the longest strokes, sends
 // the longest upload and the longest erasure, and expects the same sheet after a kill. It also
 // expects a sheet with a long past to take ordinary uploads within their limit on CPU time, and the
-// fullest sheet to download.
+// fullest sheet to download. Then the same people fill a sheet with attempts at one correction.
 import exec
 import json { Json }
 import settings
@@ -47,6 +47,10 @@ pub fn upload(
   sender = "\"tablet\":\"{tablet}\",\"number\":{number},\"seen\":{seen}"
   body = "\{{sender},\"edits\":[{edits.join(",")}]\}"
   _ = api.post("/sheets/{sheet}/uploads", :bytes("application/json", body.bytes))
+}
+
+pub fn get(api: web.Client, path: Url) -> Text {
+  api.request(path, web.Request {}).body.utf8_lossy()
 }
 
 pub fn download(api: web.Client, sheet: Str) -> Text {
@@ -136,14 +140,19 @@ fn draw_in_corner(id: Str, count: Size) -> Text {
   draw(id, id, List.filled(count, (-1_000_000, -1_000_000)))
 }
 
-// 200 people use all of their room, in the ways that make a download longest.
-fn download_the_fullest_sheet(hasan: web.Client) {
+fn start_largest_class(hasan: web.Client) -> Text {
   sheet = hasan.post_json<Started>("/sheets", `{"title":"Full"}`).id
-  pupils = List.filled_by(199, i => join("pupil{i}"))
   for i in 0..199 {
     named = json.object().put("name", "pupil{i}").finish()
     _ = hasan.post_json<Started>("/sheets/{sheet}/apprentices", named)
   }
+
+  sheet
+}
+
+// 200 people use all of their room, in the ways that make a download longest.
+fn download_the_fullest_sheet(hasan: web.Client, pupils: [web.Client]) {
+  sheet = start_largest_class(hasan)
 
   // Each of the apprentices' uploads takes 10,000. The first 50 fill the shared room.
   comb = draw("comb", "comb", [(-1_000_000, -1_000_000), (-700_007, -1_000_000)])
@@ -176,12 +185,55 @@ fn download_the_fullest_sheet(hasan: web.Client) {
   })
 }
 
+// One correction gets 16 of the longest attempts and 189,050 of the shortest. One reply answers
+// them all, and the master spends the rest of his room on the shortest replies and the longest.
+fn answer_the_most_attempts(hasan: web.Client, pupils: [web.Client]) {
+  sheet = start_largest_class(hasan)
+  upload(hasan, sheet, 1, 0, [draw("s", "s", row_of_points(0)), correct("c", "s", max_points - 1)])
+  for i, pupil in pupils {
+    var tries = List.filled_by(950, n => draw_in_corner("a{i}-{n}", 1))
+    if i < 16 {
+      tries.insert(0, draw("long{i}", "long{i}", row_of_points(i)))
+    }
+
+    upload(pupil, sheet, 1, 1, tries.map(drawn => attempt("c", drawn)))
+  }
+
+  if not get(hasan, "/sheets?limit=1").contains(`"waiting":{"master":1,"apprentice":0}`) {
+    panic("it should be the master's turn")
+  }
+
+  for number in 2..=13 {
+    upload(hasan, sheet, number, 200, List.filled(max_edits, again("c")))
+  }
+
+  for number in 14..=15 {
+    upload(hasan, sheet, number, 200, List.filled(59, again("c", "ş".repeat(2_000))))
+  }
+
+  correction = json.parse(
+    download(hasan, sheet).cut_text(`"awaiting":[`).1?.trim_suffix("]\}")
+      else panic("it has `awaiting`")
+  )
+  if correction.at("turn").text() != "apprentice" { panic("an attempt is unanswered") }
+  if correction.at("replies").item(12_117).text().size != 4_000 { panic("a reply is lost") }
+
+  page = json.parse(get(hasan, "/sheets/{sheet}/corrections/c/attempts?limit=200"))
+  first = page.at("attempts").item(0)
+  if not first.at("answered").bool()
+      or first.at("spans").item(19).at("off").at("along").float() != 992.9 {
+    panic("the first attempt is shown wrongly")
+  }
+}
+
 fn main() {
   var server = start()
   (hasan, ayse) = (join("hasan"), join("ayse"))
   practice_on_one_spot(hasan)
   erase_a_much_moved_letter(hasan, ayse)
-  download_the_fullest_sheet(hasan)
+  pupils = List.filled_by(199, i => join("pupil{i}"))
+  download_the_fullest_sheet(hasan, pupils)
+  answer_the_most_attempts(hasan, pupils)
 
   sheet = start_sheet(hasan)
   for row in 0..stroke_count {
