@@ -15,7 +15,7 @@ import ./ink { Ink, Position, Stretch }
 import ./polyline { Points, Polyline }
 import ./room
 import ./screen { Screen }
-import ./state { SheetId, State }
+import ./state { ReplyKey, SheetId, State }
 
 pub type Edit = draw(Draw) | move(Move) | erase(Erase) | correct(Correct) | again(Again)
 pub Edit is Json { tag = :member("type") }
@@ -116,11 +116,18 @@ pub fn apply(
     state.strokes.row((editor.who.sheet, new.id)) is some(stroke)
       and new.is_saved_as(stroke, editor.who)
       and editor.has_just_drawn(state, stroke)
+      and stroke.edit_index == index
   }
 
   claim if succeeds and change is :correct(new) { editor.has_just_corrected(state, new) }
   claim every id: Text {
     if succeeds and is_new_stroke(old state, state, editor.who.sheet, id) { change.adds_stroke(id) }
+  }
+
+  // Only `again` adds a reply, and it goes by what its tablet had downloaded.
+  claim if change is not :again(_) { identical(state.replies, (old state).replies) }
+  claim if succeeds and change is :again(again) {
+    editor.has_just_replied(old state, state, again, index)
   }
 
   match change {
@@ -381,6 +388,8 @@ fn add_marks(edit state: State, edit shown: Screen, editor: Editor, new: Correct
 
 // It changes no attempt, so it takes no longer for answering many.
 fn add_reply(edit state: State, editor: Editor, again: Again, index: Int) {
+  claim succeeds == again.is_valid(old state, editor.who, editor.sight)
+
   editor.who.check_is_master()
   _ = seen_correction(state, editor, again.correction)
   key = (editor.who.sheet, again.correction, editor.stamp.revision, index)

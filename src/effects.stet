@@ -59,6 +59,20 @@ spec fn Editor.has_marked(self, state: State, new: Correct, letter: Str, count: 
   }
 }
 
+spec fn Editor.has_just_replied(
+  self,
+  before: State,
+  after: State,
+  again: Again,
+  index: Int,
+) -> Bool {
+  key: ReplyKey = (@who.sheet, again.correction, @stamp.revision, index)
+  @who.role is :master
+    and before.replies.row(key) is none
+    and after.replies.row(key) == Reply { seen: @sight.seen, note: again.note }
+    and after.replies.differs_only_at(before.replies, key)
+}
+
 pub spec fn keeps_ink(before: State, after: State) -> Bool {
   identical(after.strokes, before.strokes) and identical(after.corrections, before.corrections)
 }
@@ -138,6 +152,12 @@ spec fn Correct.is_valid(self, state: State, who: Participant, sight: Sight) -> 
     and (every span in @spans { span.part.to <= end })
     and state.corrections.row((who.sheet, @id)) is none
     and state.corrections.count_under(who.sheet) < 1_000
+}
+
+spec fn Again.is_valid(self, state: State, who: Participant, sight: Sight) -> Bool {
+  who.role is :master
+    and state.corrections.row((who.sheet, @correction)) is some(correction)
+    and sight.includes(correction.made)
 }
 
 // All that any number of one upload's edits may do, which is why an upload passes `State.rules`.

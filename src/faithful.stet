@@ -30,7 +30,7 @@ spec fn StrokeView.shows(self, stroke: Stroke, offset: Offset) -> Bool {
     and are_pieces(@pieces, stroke, stroke.ink.pieces, offset)
 }
 
-spec fn are_pieces(pieces: [Piece], stroke: Stroke, parts: [Stretch], offset: Offset) -> Bool {
+pub spec fn are_pieces(pieces: [Piece], stroke: Stroke, parts: [Stretch], offset: Offset) -> Bool {
   pieces.size == parts.size
     and every index, part in parts { pieces[index].shows(stroke, part, offset) }
 }
@@ -42,7 +42,12 @@ spec fn Piece.shows(self, stroke: Stroke, part: Stretch, offset: Offset) -> Bool
     and are_placed(@points, points, stroke, offset)
 }
 
-spec fn are_placed(shown: [(Int, Int)], points: [Point], stroke: Stroke, offset: Offset) -> Bool {
+pub spec fn are_placed(
+  shown: [(Int, Int)],
+  points: [Point],
+  stroke: Stroke,
+  offset: Offset,
+) -> Bool {
   shown.size == points.size and every index, point in points {
     shown[index].0 == point.0 + offset.0 - stroke.drawn_at.0
       and shown[index].1 == point.1 + offset.1 - stroke.drawn_at.1
@@ -70,6 +75,7 @@ pub spec fn CorrectionView.is_true(self, state: State, sheet: Str) -> Bool {
     and @note == correction.note
     and @part == correction.part
     and @closed_at == correction.closed_at
+    and state.is_turn(sheet, @id, @turn)
     and known_spans(stroke, correction.spans) == @spans
     and are_spans(@spans, stroke, correction.spans)
     and are_placed(@original, stroke.line.points, stroke, offset)
@@ -148,9 +154,9 @@ spec fn are_last_uploads(numbers: Map<Text, Int>, state: State, who: Participant
 // Only claims call these four. They're optional so that a claim needn't know that they return.
 fn known_points(stroke: Stroke, part: Stretch) -> List<Point>? { stroke.line.points_of(part) }
 
-fn known_ink(stroke: Stroke, part: Stretch) -> Ink? { stroke.ink.within(part) }
+pub fn known_ink(stroke: Stroke, part: Stretch) -> Ink? { stroke.ink.within(part) }
 
-fn known_measure(stroke: Stroke, left: Ink) -> Measure?? {
+pub fn known_measure(stroke: Stroke, left: Ink) -> Measure?? {
   some(dots.measure(stroke.line, left, stroke.pen_width))
 }
 

@@ -1,10 +1,10 @@
 // What an upload has to do to a sheet, in the upload's own terms. None of this runs.
 // `uploads.accept` claims it, and the proof ties it to the code in edits.stet.
 import ./access { Participant }
-import ./drawing { Offset, Sight, Stroke, Tablet }
+import ./drawing { Offset, Reply, Sight, Stroke, Tablet }
 import ./ink { Position }
 import ./screen
-import ./state { State }
+import ./state { ReplyKey, State }
 import ./uploads { Upload }
 import ./edits
 import ./room
@@ -134,6 +134,7 @@ pub spec fn Arrival.has_drawn(self, after: State, count: Int) -> Bool {
     if @upload.edits.get(index) is some(:draw(new)) {
       after.strokes.row((@who.sheet, new.id)) is some(stroke)
         and new.is_saved_as(stroke, @who)
+        and stroke.edit_index == index
         and @has_landed(stroke, index, count)
     }
   }
@@ -162,6 +163,59 @@ pub spec fn Arrival.has_added_no_more(self, after: State, count: Int) -> Bool {
       any index in 0..count {
         @upload.edits.get(index) is some(change) and change.adds_stroke(id)
       }
+    }
+  }
+}
+
+// Each `again` in the first `count` edits is saved as a new reply, and no other reply has changed.
+pub spec fn Arrival.has_replied(self, after: State, count: Int) -> Bool {
+  revision = (@before.sheets.row(@who.sheet)?.revision else 0) + 1
+  every key: ReplyKey {
+    if key.3 < count
+        and @upload.edits.get(key.3) is some(:again(again))
+        and key.0 == @who.sheet
+        and key.1 == again.correction
+        and key.2 == revision {
+      @who.role is :master
+        and @before.replies.row(key) is none
+        and after.replies.row(key) == Reply { seen: @upload.seen, note: again.note }
+    } else {
+      after.replies.row(key) == @before.replies.row(key)
+    }
+  }
+}
+
+// Of the attempts that have come or are still to come, it answers just those that the master had
+// downloaded at a correction that he replies to. It takes back no answer.
+pub spec fn Arrival.has_answered_what_was_seen(self, after: State) -> Bool {
+  every sheet: Text {
+    every correction: Text {
+      every revision: Int {
+        after.has_reply_to(sheet, correction, revision)
+          == (@before.has_reply_to(sheet, correction, revision)
+            or (revision <= @upload.seen and @replies_to(sheet, correction)))
+      }
+    }
+  }
+}
+
+spec fn Arrival.replies_to(self, sheet: Str, correction: Str) -> Bool {
+  @who.role is :master
+    and sheet == @who.sheet
+    and any change in @upload.edits { change is :again(again) and again.correction == correction }
+}
+
+pub proof fn replies_answer_what_was_seen(arrival: Arrival, after: State) {
+  require arrival.has_replied(after, arrival.upload.edits.size)
+  require arrival.before.sheets.row(arrival.who.sheet) is some(was)
+    and was.revision < Int.max_value()
+  claim arrival.has_answered_what_was_seen(after)
+
+  revision = (arrival.before.sheets.row(arrival.who.sheet)?.revision else 0) + 1
+  prove every index, change in arrival.upload.edits {
+    if change is :again(again) {
+      after.replies.row((arrival.who.sheet, again.correction, revision, index))?.seen
+        == arrival.upload.seen
     }
   }
 }

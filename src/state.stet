@@ -315,11 +315,44 @@ pub fn State.is_attached(self, sheet: Str, stroke: Stroke) -> Bool {
 
 // Whether the master has answered the attempts at a correction that arrived in `revision`.
 pub fn State.is_answered(self, sheet: Str, correction: Str, revision: Int) -> Bool {
+  claim result == @has_reply_to(sheet, correction, revision)
+
   replies = @replies.all_by(it => it.seen).under((sheet, correction))
-  not replies.from((sheet, correction, revision)).limit(1).keys().is_empty()
+  [furthest] = replies.reversed().limit(1).keys() else return false
+  @replies.read(furthest, reply => revision <= reply.seen) else panic("the index has it")
+}
+
+// Whether one of the correction's replies came from a tablet that had downloaded `revision`.
+pub spec fn State.has_reply_to(self, sheet: Str, correction: Str, revision: Int) -> Bool {
+  any key: ReplyKey {
+    key.0 == sheet
+      and key.1 == correction
+      and @replies.row(key) is some(reply)
+      and reply.seen >= revision
+  }
+}
+
+spec fn State.has_unanswered(self, sheet: Str, correction: Str) -> Bool {
+  any id: Text {
+    @strokes.row((sheet, id)) is some(stroke)
+      and stroke.layer is not :corrections
+      and stroke.correction == correction
+      and not @has_reply_to(sheet, correction, stroke.made.revision)
+  }
+}
+
+pub spec fn State.is_turn(self, sheet: Str, correction: Str, turn: Turn) -> Bool {
+  is_open = @corrections.row((sheet, correction)) is some(found) and found.closed_at is none
+  match turn {
+    :nobody => not is_open
+    :master => is_open and @has_unanswered(sheet, correction)
+    :apprentice => is_open and not @has_unanswered(sheet, correction)
+  }
 }
 
 pub fn State.turn_of(self, sheet: Str, correction: Str) -> Turn {
+  claim @is_turn(sheet, correction, result)
+
   if @corrections.read((sheet, correction), it => it.closed_at is none) != true { return :nobody }
 
   // A reply that answers the latest attempt answers all the others too.

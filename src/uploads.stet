@@ -65,6 +65,10 @@ pub fn accept(edit state: State, who: Participant, upload: Upload) {
   claim if is_taken { arrival.has_corrected(state, upload.edits.size) }
   claim if is_taken { arrival.has_added_no_more(state, upload.edits.size) }
 
+  // Its replies are saved, and answer no attempt that its tablet hadn't downloaded.
+  claim if is_taken { arrival.has_replied(state, upload.edits.size) }
+  claim if is_taken { arrival.has_answered_what_was_seen(state) }
+
   // It's refused for room only if it doesn't fit, and uses just what it needs.
   spec cost = arrival.cost(upload.edits.size)
   claim if fails e and e.code == "sheet_full" and arrival.has_known_cost() { cost > arrival.room() }
@@ -90,6 +94,7 @@ pub fn accept(edit state: State, who: Participant, upload: Upload) {
   apply_edits(edit state, who, upload)
   update_turns(edit state, who, upload.edits)
   state.receipts.insert(key, receipt)
+  proof promises.replies_answer_what_was_seen(arrival, state)
 }
 
 fn update_turns(edit state: State, who: Participant, changes: [Edit]) {
@@ -110,6 +115,7 @@ fn apply_edits(edit state: State, who: Participant, upload: Upload) {
       and state.sheets.row(who.sheet) is some(now)
       and now.master == was.master
       and now.revision == was.revision + 1
+      and upload.seen <= was.revision
       and edits.are_fair(old state, state, who, now.revision)
       and edits.attaches_strokes(old state, state, who.sheet)
   }
@@ -122,6 +128,7 @@ fn apply_edits(edit state: State, who: Participant, upload: Upload) {
   claim if succeeds { arrival.has_drawn(state, upload.edits.size) }
   claim if succeeds { arrival.has_corrected(state, upload.edits.size) }
   claim if succeeds { arrival.has_added_no_more(state, upload.edits.size) }
+  claim if succeeds { arrival.has_replied(state, upload.edits.size) }
 
   spec cost = arrival.cost(upload.edits.size)
   claim if fails e and e.code == "sheet_full" and arrival.has_known_cost() { cost > arrival.room() }
@@ -176,6 +183,7 @@ fn apply_edits(edit state: State, who: Participant, upload: Upload) {
     invariant arrival.has_drawn(state, index)
     invariant arrival.has_corrected(state, index)
     invariant arrival.has_added_no_more(state, index)
+    invariant arrival.has_replied(state, index)
 
     // If the edits so far don't fit, nor does the whole upload.
     proof promises.cost_grows(arrival, index + 1, upload.edits.size)

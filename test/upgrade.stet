@@ -4,8 +4,7 @@
 import exec
 import io
 import json
-import web
-import ./run { again, attempt, download, draw, enter, upload }
+import ./run { again, attempt, download, draw, enter, get, upload }
 
 const old_files = embed "before-turns/"
 
@@ -15,8 +14,6 @@ fn old_upload() -> List<Text> {
     attempt("c1", draw("b", "b", [(3000, 0), (3000, 500)])),
   ]
 }
-
-fn get(api: web.Client, path: Url) -> Text { api.request(path, web.Request {}).body.utf8_lossy() }
 
 // Panics unless the reply has each of these, in this order.
 fn check_has(reply: Str, parts: [Str]) {
