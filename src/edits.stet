@@ -53,6 +53,16 @@ pub data Correct {
 
 pub data Again { correction: Id, note: Note = "" }
 
+// The correction that it makes, attempts or replies to.
+pub fn Edit.correction(self) -> Id? {
+  match self {
+    :draw(new) => new.attempt_at
+    :correct(new) => new.id
+    :again(again) => again.correction
+    :move(_) | :erase(_) => none
+  }
+}
+
 // Who made an upload's edits, what they could see, and the stamp that their work gets.
 pub data Editor { who: read Participant, sight: Sight, stamp: Stamp }
   where stamp.tablet == sight.tablet and stamp.tablet.member == who.member
@@ -122,6 +132,15 @@ pub fn apply(
   claim if succeeds and change is :correct(new) { editor.has_just_corrected(state, new) }
   claim every id: Text {
     if succeeds and is_new_stroke(old state, state, editor.who.sheet, id) { change.adds_stroke(id) }
+  }
+
+  claim every id: Text {
+    if succeeds and change.correction() != id {
+      identical(
+        state.corrections.row((editor.who.sheet, id)),
+        (old state).corrections.row((editor.who.sheet, id)),
+      )
+    }
   }
 
   // Only `again` adds a reply, and it goes by what its tablet had downloaded.

@@ -167,6 +167,14 @@ pub spec fn Arrival.has_added_no_more(self, after: State, count: Int) -> Bool {
   }
 }
 
+// No correction has changed but those that the first `count` edits name.
+pub spec fn Arrival.has_corrected_no_more(self, after: State, count: Int) -> Bool {
+  every id: Text {
+    identical(after.corrections.row((@who.sheet, id)), @before.corrections.row((@who.sheet, id)))
+      or any index in 0..count { @upload.edits.get(index)?.correction() == id }
+  }
+}
+
 // Each `again` in the first `count` edits is saved as a new reply, and no other reply has changed.
 pub spec fn Arrival.has_replied(self, after: State, count: Int) -> Bool {
   revision = (@before.sheets.row(@who.sheet)?.revision else 0) + 1

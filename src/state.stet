@@ -257,7 +257,8 @@ pub State is saved_state.Stored {
         was is not none or after.is_turn_counted(sheet, id)
       })
 
-    tx.guard_rule("the count of turns keeps up", turns_counted)
+    kept_turns_counted = tx.keeps_rule("the count of turns keeps up", turns_counted)
+    proved require kept_turns_counted
 
     receipts_stay = receipts.all_old_rows(before.receipts, _ => false)
     kept_receipts_stay = tx.keeps_rule("an upload is never forgotten", receipts_stay)
@@ -362,7 +363,13 @@ pub fn State.turn_of(self, sheet: Str, correction: Str) -> Turn {
   if @is_answered(sheet, correction, revision) { :apprentice } else { :master }
 }
 
+pub spec fn State.has_true_count(self, sheet: Str, correction: Str) -> Bool {
+  (@masters_turn.row((sheet, correction)) is not none) == @is_turn(sheet, correction, :master)
+}
+
 pub fn State.is_turn_counted(self, sheet: Str, correction: Str) -> Bool {
+  claim result == @has_true_count(sheet, correction)
+
   @masters_turn.has((sheet, correction)) == (@turn_of(sheet, correction) is :master)
 }
 

@@ -69,6 +69,9 @@ pub fn accept(edit state: State, who: Participant, upload: Upload) {
   claim if is_taken { arrival.has_replied(state, upload.edits.size) }
   claim if is_taken { arrival.has_answered_what_was_seen(state) }
 
+  // Each correction whose turn it may have changed is counted afresh.
+  claim if is_taken { waiting.keeps_up(old state, state) }
+
   // It's refused for room only if it doesn't fit, and uses just what it needs.
   spec cost = arrival.cost(upload.edits.size)
   claim if fails e and e.code == "sheet_full" and arrival.has_known_cost() { cost > arrival.room() }
@@ -92,19 +95,12 @@ pub fn accept(edit state: State, who: Participant, upload: Upload) {
   }
 
   apply_edits(edit state, who, upload)
-  update_turns(edit state, who, upload.edits)
+  waiting.update_all(
+    edit state,
+    upload.edits.filter_map(change => who.key(try change.correction())),
+  )
   state.receipts.insert(key, receipt)
   proof promises.replies_answer_what_was_seen(arrival, state)
-}
-
-fn update_turns(edit state: State, who: Participant, changes: [Edit]) {
-  for change in changes {
-    match change {
-      :draw(new) => if new.attempt_at is some(id) { waiting.update(edit state, who.sheet, id) }
-      :again(again) => waiting.update(edit state, who.sheet, again.correction)
-      :move(_) | :erase(_) | :correct(_) => {}
-    }
-  }
 }
 
 fn receipt_for(upload: Upload) -> Receipt { Receipt { digest: sha256.sha256(json.encode(upload)) } }
@@ -128,6 +124,7 @@ fn apply_edits(edit state: State, who: Participant, upload: Upload) {
   claim if succeeds { arrival.has_drawn(state, upload.edits.size) }
   claim if succeeds { arrival.has_corrected(state, upload.edits.size) }
   claim if succeeds { arrival.has_added_no_more(state, upload.edits.size) }
+  claim if succeeds { arrival.has_corrected_no_more(state, upload.edits.size) }
   claim if succeeds { arrival.has_replied(state, upload.edits.size) }
 
   spec cost = arrival.cost(upload.edits.size)
@@ -183,6 +180,7 @@ fn apply_edits(edit state: State, who: Participant, upload: Upload) {
     invariant arrival.has_drawn(state, index)
     invariant arrival.has_corrected(state, index)
     invariant arrival.has_added_no_more(state, index)
+    invariant arrival.has_corrected_no_more(state, index)
     invariant arrival.has_replied(state, index)
 
     // If the edits so far don't fit, nor does the whole upload.
