@@ -9,6 +9,8 @@ An HTTP service where apprentices and a master share a sheet of pen strokes. Tab
 
 It listens on `HOST`:`PORT` (127.0.0.1:8080), and saves its data in the folder `DATA` (data/). Sheets are also held in memory. The fullest one downloads as about 140 MB, so give the service at least 1 GB. If too many such downloads overlap, some get 429, 503 or 507, and have to be tried again.
 
+Its first start on data from before corrections had a `turn` saves whose turn each is, so it fails if the disk or the memory is full. Back up first, since the older build won't open the data afterward.
+
 **Set `INVITATION` before strangers can reach the service.** It's a secret phrase of 16 to 200 characters, which each new member has to send. Without it anyone may sign up, hold up the studio's uploads and fill its memory. Wrong tries aren't limited, so choose a phrase that can't be guessed. Setting or changing it leaves the accounts that exist.
 
 Here's a lesson with no invitation set, from another terminal:
@@ -126,6 +128,9 @@ Proved of every route, and also checked at each save (src/state.stet):
 - A new mark joins the letter that it corrects, and any other stroke joins a letter on its own layer.
 - An upload that was taken is never forgotten, and is recorded only for its sender.
 - Nobody uses up another's own room, and own room is never refilled.
+- Closing a correction brings a new revision. That it rises by just 1 is only tested.
+- Only the master replies. A reply is never changed or removed, and answers no attempt that arrives after it.
+- A correction is counted under its true turn after each change that makes, attempts, replies to or closes it. Adding those up as `waiting`, and counting older data, are only tested.
 
 Proved of signing up (src/accounts.stet and src/main.stet):
 - Only `POST /join` makes an account, and if the service has a phrase, only after reading exactly that phrase from the request. Reading `INVITATION`, and keeping it out of replies and logs, are only tested.
@@ -134,29 +139,41 @@ Proved of an upload that's taken (`accept` in src/uploads.stet):
 - A stroke loses exactly the ink that the upload's erasers passed over, if the tablet had downloaded or drawn it by then, the erasure named its layer, and the sender may erase it. It's cut where the tablet showed it, going by `seen` and the tablet's own moves, including earlier ones in that upload. Which places lie under an eraser is only tested.
 - Each of its strokes, corrections and marks is saved as it was sent, against where the tablet showed the letter. It adds no other ink. Each letter ends where its last move put it.
 - If it has only moves, each piece, mark and original in the download before it is in the download after it, moved just as far as its letter. Each awaiting correction still awaits, with the same measurements (src/moving.stet).
+- It answers exactly the attempts up to its `seen`, at the corrections to which it has the master's `again`, and takes back no answer. Each `again` is saved with its note.
 - Sending its number again changes nothing, and is accepted exactly when the upload has the same digest. That other edits have another digest is only tested.
-- It never overdraws its sender's room, and takes from their own only once the shared room is gone. If it has only draws and moves, it takes exactly what they cost. What an erasure or a correction costs is only tested.
+- It never overdraws its sender's room, and takes from their own only once the shared room is gone. If it has only draws, moves and replies, it takes exactly what they cost. What an erasure or a correction costs is only tested.
 
 These trust the tablet to report `seen` and `layers` truly, and to show a download as described above.
 
 Proved of what's accepted:
-- A draw, a move or a correction passes its own checks exactly when it's valid (src/effects.stet).
+- A draw, a move, a correction or a reply passes its own checks exactly when it's valid (src/effects.stet).
 - A tablet's next upload is taken if it's all valid moves and its sender has room. That other valid uploads are taken is only tested.
-- An upload of draws and moves that fits its sender's room is never refused as `sheet_full`. For one with an erasure or a correction, that's only tested.
+- An upload of draws, moves and replies that fits its sender's room is never refused as `sheet_full`. For one with an erasure or a correction, that's only tested.
 
 Proved of a download (src/faithful.stet), before it's written as JSON:
 - The layers have every stroke with ink and no other, each where its letter is now. `letters` has every letter with that offset. `awaiting` has every open correction and no other.
 - Anyone on the sheet can fetch any of its corrections. It comes with every point of its original stroke, however much was erased, and with the pieces and marks that are left. Its `ink` agrees with those pieces.
 - Each span has the part and target that the master gave. Its `now` is measured on just the ink that's left of it, with the stroke's own pen.
+- A correction's `turn` is as described above, going by all of its attempts, with or without ink.
 - `last_uploads` has the highest number taken from each of the caller's tablets, and `room` is what the caller has left.
-- Someone who isn't on a sheet gets the same 404 from its three GET routes, whatever it holds and whether or not it exists (src/privacy.stet). That says nothing of timing.
+- Someone who isn't on a sheet gets the same 404 from its four GET routes, whatever it holds and whether or not it exists (src/privacy.stet). That says nothing of timing.
+
+Proved of the list of attempts (src/attempts.stet), before it's written as JSON:
+- Anyone on the sheet can fetch it for any of the sheet's corrections.
+- An attempt is shown with every point of its original, where its letter is now, and with the pieces that are left. Its `ink` agrees with those pieces.
+- It's `answered` exactly when a reply to the correction has a `seen` that includes it.
+- It has a span for each of the correction's, with that target, and with its tablet's part if `parts` were sent. `drawn` is measured on all of the part and `now` on what's left, with the attempt's own pen, and `off` is `drawn` minus `target`.
+- Its spans don't depend on where a letter is, and erasing it changes only their `now`.
 
 Only tested:
 - Where an eraser cuts, against a plain distance test. The points along a piece, and the measures' values.
+- That the list has every attempt at its correction and no other, in order, and measures them against that correction.
+- The guess at where an attempt's spans lie, against exact arithmetic.
+- That data from before there were turns opens, with its attempts measured and its uploads still known (test/upgrade.stet).
 - That tablets which follow "Showing a download" agree with the service, against a model of four that go offline, lose uploads and replies, and get downloads late.
 - That each route passes on the real caller and what they sent.
 - That an upload is saved whole through crashes, disk faults and races.
 - That outsiders learn nothing from the other routes.
-- The rest of a download, such as its people and a correction's attempts, and the pages of a list.
-- The limits on size, such as a member's 10,000 sheets and a sheet's 200 people. test/run.stet sends the longest strokes and uploads to the built server, and downloads a sheet that 200 people have filled.
+- The rest of a download, such as its people and a correction's `attempts` and `replies`, and the pages of a list.
+- The limits on size, such as a member's 10,000 sheets and a sheet's 200 people. test/run.stet sends the longest strokes and uploads to the built server, downloads a sheet that 200 people have filled, and answers 189,000 attempts at one correction.
 - That wholly erased strokes and a letter's past moves add little to the work of each draw, erasure or correction (src/effort.tests).
