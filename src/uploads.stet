@@ -169,8 +169,6 @@ fn apply_edits(edit state: State, who: Participant, upload: Upload) {
       left.shared + left.own == arrival.room() - arrival.cost(index)
     }
 
-    invariant left.shared >= 0 and left.shared + left.own >= 0
-    invariant if who.role is :master { left.shared == 0 }
     invariant left.own <= room.own_left(old state, who)
 
     // Their own room is untouched while any shared room is left.
@@ -180,7 +178,8 @@ fn apply_edits(edit state: State, who: Participant, upload: Upload) {
     invariant arrival.has_drawn(state, index)
     invariant arrival.has_corrected(state, index)
     invariant arrival.has_added_no_more(state, index)
-    invariant arrival.has_corrected_no_more(state, index)
+
+    // Each reply has its edit's index in its key, so a later one never replaces it.
     invariant arrival.has_replied(state, index)
 
     // If the edits so far don't fit, nor does the whole upload.

@@ -25,11 +25,7 @@ pub fn update(edit state: State, sheet: Str, correction: Str) {
 pub fn update_all(edit state: State, corrections: [(SheetId, Text)]) {
   claim is_updated(old state, state, corrections)
 
-  for done, (sheet, correction) in corrections {
-    invariant is_updated(old state, state, corrections[..done])
-
-    update(edit state, sheet, correction)
-  }
+  for (sheet, correction) in corrections { update(edit state, sheet, correction) }
 }
 
 pub spec fn is_updated(before: State, after: State, corrections: [(SheetId, Text)]) -> Bool {
