@@ -1,11 +1,11 @@
 # Notes
 
 ## Open questions about the spec
-None.
+- Should a `clear` wipe more than an eraser may? Its ticket says "all of that letter's ink", but rules 1 and 2 outrank that. So it spares what its tablet hadn't downloaded or drawn, and an apprentice's spares the master's ink.
 
 ## Rules that must always hold
-1. My eraser removes only ink that I could see, at the place where I saw it. It takes all of that which I may erase, and the ink never comes back.
-2. An apprentice never erases the master's marks.
+1. My eraser removes only ink that I could see, at the place where I saw it. It takes all of that which I may erase, and the ink never comes back. The same goes for my `clear`, wherever its letter is by now.
+2. An apprentice never erases or clears the master's marks.
 3. Moving a letter leaves its measurements in dots unchanged, and its corrections go with it.
 4. A correction is never lost. If its stroke is erased, I can still see it with the original stroke.
 5. Only the master makes or closes a correction. It awaits an attempt until then, and stays closed.
@@ -16,6 +16,7 @@ None.
 10. Nobody else's work uses up my own room, and an upload that fits the room I have is never refused as `sheet_full`.
 11. An attempt that the master's tablet hadn't downloaded is never counted as answered, however late his reply arrives.
 12. My attempt is never lost. Whoever erases or moves it, I can see its original, with the same `drawn` and `off`.
+13. Clearing a letter never touches another letter's ink, however they overlap.
 
 ## Other rules
 - `INVITATION` is a phrase of 16 to 200 characters. If it's set to anything else, even to nothing, the service says why and doesn't start. The phrase appears in no reply or log, and changing it affects no account or token.
@@ -27,7 +28,9 @@ None.
 - A span lies on one stroke.
 - Using `last_uploads` is the tablet's duty. One that doesn't may erase in the wrong place, and the service can't tell.
 - An eraser takes the places where the middle of a stroke is within its radius. Grazing a stroke's edge doesn't cut it, and a lone point goes whole or not at all. A cut is rounded to a millionth of the way between two points.
-- An apprentice's eraser passes over the master's ink without an error. The master may erase or move anything.
+- An apprentice's eraser or `clear` passes over the master's ink without an error, even if she clears a model letter. The master may erase, clear or move anything.
+- A `clear` wipes its letter's strokes and marks from the `layers` that it names, however they've been cut, and they then count as erased. An attempt goes with the letter that it was drawn in. The letter stays, with its offset.
+- A `clear` of a letter that doesn't exist, or that its tablet hadn't seen, gets `unknown_id`. One with no ink to wipe is taken. It takes 20 of room however much it wipes, and never gets `too_many_pieces`.
 - If two tablets move a letter, the upload that arrives later wins.
 - A stroke joins only a letter on its author's own layer. The master draws over an apprentice's letter by correcting it, and may correct a model letter too.
 - A correction of a stroke that was erased meanwhile is accepted, and so is an attempt at a correction that was closed meanwhile.
@@ -45,5 +48,5 @@ None.
 - A member starts at most 10,000 sheets. A sheet has at most 200 people and 1,000 corrections. Someone who has used any of their own room still counts, once, after leaving, and so can always be added again.
 - A sheet's apprentices share room for 500,000 points. Each also has 20,000 of their own there, for all their tablets together, and the master has 500,000. An upload, an edit or a mark counts as 20 more, a new piece as 5, and a correction counts its stroke's points again. Each of an attempt's `parts` counts as 1, and so does each character of an `again`'s note.
 - An upload uses the shared room first, and takes only what doesn't fit from its sender's own. If the two together are too little, it gets `sheet_full` and uses nothing. A repeat uses nothing. A full sheet's corrections can still be closed.
-- Nothing refills room: not erasing, nor leaving and being added again. A sheet that was saved before apprentices had their own room keeps its count of shared room, and each one's own starts whole.
+- Nothing refills room: not erasing or clearing, nor leaving and being added again. A sheet that was saved before apprentices had their own room keeps its count of shared room, and each one's own starts whole.
 - The fullest sheet still downloads.
