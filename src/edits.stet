@@ -17,7 +17,14 @@ import ./room
 import ./screen { Screen }
 import ./state { ReplyKey, SheetId, State }
 
-pub type Edit = draw(Draw) | move(Move) | erase(Erase) | correct(Correct) | again(Again)
+pub type Edit =
+  | draw(Draw)
+  | move(Move)
+  | erase(Erase)
+  | clear(Clear)
+  | correct(Correct)
+  | again(Again)
+
 pub Edit is Json { tag = :member("type") }
 
 // `attempt_at` is the correction that the stroke is an attempt at, and `parts` says where that
@@ -37,6 +44,8 @@ pub data Move { letter: Id, offset: Offset }
 // `layers` are those that the tablet was showing. It has no default, so that leaving it out can't
 // erase a layer that was hidden.
 pub data Erase { points: Points, radius: Radius, layers: List<Layer> }
+
+pub data Clear { letter: Id, layers: List<Layer> }
 
 pub data Mark { pen_width: PenWidth, points: Points }
 pub type Marks = List<Mark> where it.size <= 100
@@ -59,7 +68,7 @@ pub fn Edit.correction(self) -> Id? {
     :draw(new) => new.attempt_at
     :correct(new) => new.id
     :again(again) => again.correction
-    :move(_) | :erase(_) => none
+    :move(_) | :erase(_) | :clear(_) => none
   }
 }
 
@@ -161,6 +170,10 @@ pub fn apply(
     }
     :erase(erasure) =>
       room.per_item + room.per_piece * erase_ink(edit state, shown, editor, erasure)
+    :clear(clear) => {
+      clear_letter(edit state, editor, clear)
+      room.per_item
+    }
     :correct(correction) => {
       add_correction(edit state, edit shown, editor, correction)
 
@@ -329,6 +342,25 @@ fn erase_ink(edit state: State, shown: Screen, editor: Editor, erasure: Erase) -
   }
 
   added
+}
+
+// Like an eraser, it spares the strokes that its tablet never had, and passes over what it may not
+// take.
+fn clear_letter(edit state: State, editor: Editor, clear: Clear) {
+  letter_key = editor.who.key(clear.letter)
+  made = state.letters.read(letter_key, letter => letter.made) else fail unknown_id()
+  if not editor.sight.includes(made) { fail unknown_id() }
+
+  layers = Layer.all.filter(layer => clear.layers.has(layer) and editor.who.may_change(layer))
+  for key in state.strokes.all_with_key(it => it.inked, letter_key).keys() {
+    is_exposed = state.strokes.read(key, stroke => {
+      layers.has(stroke.layer) and editor.sight.includes(stroke.made)
+    }) else panic("the index has it")
+
+    if is_exposed {
+      _ = state.strokes.update(key, stroke => { stroke.ink = Ink.empty() })
+    }
+  }
 }
 
 // The stroke may have been erased while the master was offline. The correction still counts, and is

@@ -87,7 +87,7 @@ pub spec fn keeps_strokes(before: State, after: State) -> Bool {
 pub spec fn Edit.known_cost(self) -> Int? {
   match self {
     :draw(new) => 20 + new.points.size + (new.parts?.size else 0)
-    :move(_) => 20
+    :move(_) | :clear(_) => 20
     :again(again) => 20 + again.note.char_count()
     :erase(_) | :correct(_) => none
   }
@@ -98,7 +98,7 @@ pub spec fn Edit.adds_stroke(self, id: Str) -> Bool {
   match self {
     :draw(new) => new.id == id
     :correct(new) => new.has_mark(id, new.marks.size)
-    :move(_) | :erase(_) | :again(_) => false
+    :move(_) | :erase(_) | :clear(_) | :again(_) => false
   }
 }
 

@@ -36,6 +36,8 @@ pub Ink is Equal
 
 pub fn Ink.new(whole: Stretch) -> Ink { Ink { pieces: [whole] } }
 
+pub fn Ink.empty() -> Ink { Ink { pieces: [] } }
+
 // Whether each of its pieces lies inside one of `other`'s.
 pub fn Ink.is_part_of(self, other: Ink) -> Bool {
   claim if result {

@@ -6,7 +6,9 @@ import server/two_worlds
 import ./drawing { Span }
 import ./edits { Correct, Mark }
 import ./ink { Stretch }
-import ./scenes { Device, again, attempt, correct, draw, erase, move, seat, sign_up, start_sheet }
+import ./scenes {
+  Device, again, attempt, clear, correct, draw, erase, move, seat, sign_up, start_sheet,
+}
 
 pub fn with_server(scene: fn()) { scenarios.run(main, scene) }
 
@@ -31,6 +33,7 @@ fn set_up_customer(name: Str) -> Customer {
   _ = tablet.download()
   tablet.send([attempt("second", at: "long", points: [(500, 0), (500, 700)])])
   tablet.send([attempt("third", at: "long", points: [(900, 0), (900, 700)], parts: [span.part])])
+  tablet.send([clear("third")])
   masters_tablet.send([again("long", "Still long")])
   leaver_id = seat(master, sheet, "{name}-3").text_at("id")
   Customer {

@@ -5,7 +5,7 @@ import ./drawing { Id }
 import ./edits { Edit }
 import ./main { with_server }
 import ./polyline { Point }
-import ./scenes { Device, correct, draw, erase, move, start_lesson }
+import ./scenes { Device, clear, correct, draw, erase, move, start_lesson }
 import ./state { Seat, Sheet }
 import ./uploads { Edits, Upload }
 
@@ -67,6 +67,7 @@ test "each kind of edit is taken in just the room that it needs, and in no less"
     ("ayse", move("alif", (1, 1)), 40),
     ("ayse", erase([(0, 450)]), 45),
     ("ayse", erase([(0, 0), (0, 900)]), 40),
+    ("ayse", clear("alif"), 40),
     ("hasan", correct("long", "alif", [(0, 0)]), 63),
   )
 

@@ -3,7 +3,7 @@ import json
 import server/scenarios { Call, Reply, TestClient, anonymous, as_user }
 import ./attempts { AttemptList }
 import ./drawing { Id, Layer, Note, Offset, Revision, Span }
-import ./edits { Again, Correct, Draw, Edit, Erase, Mark, Move }
+import ./edits { Again, Clear, Correct, Draw, Edit, Erase, Mark, Move }
 import ./ink { Position, Stretch }
 import ./polyline { Points }
 import ./uploads { Edits, Upload }
@@ -144,6 +144,10 @@ pub fn move(letter: Id, offset: Offset) -> Edit { :move(Move { letter, offset })
 // An eraser with a radius of 100.
 pub fn erase(points: Points, layers: [Layer] = Layer.all) -> Edit {
   :erase(Erase { points, radius: 100, layers: copy layers })
+}
+
+pub fn clear(letter: Id, layers: [Layer] = Layer.all) -> Edit {
+  :clear(Clear { letter, layers: copy layers })
 }
 
 // A correction of a whole stroke, with one mark.

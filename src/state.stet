@@ -32,10 +32,12 @@ pub SeatIndexes is store.Indexes<(SheetId, MemberId), Seat> {
 pub data StrokeIndexes {
   correction: store.Index<(SheetId, Text)>,
   attempt: store.Index<(SheetId, Text, Int, Int)>,  // by correction, in order of arrival
+  inked: store.Index<(SheetId, Text)>,              // by letter, while the stroke has ink
 }
 
 pub StrokeIndexes is store.Indexes<(SheetId, Text), Stroke> {
   fn add_keys(edit self, key: (SheetId, Text), stroke: Stroke) {
+    if stroke.has_ink() { @inked.add((key.0, stroke.letter)) }
     if stroke.correction is some(id) { @correction.add((key.0, id)) }
     if stroke.attempt_at() is some(id) {
       @attempt.add((key.0, id, stroke.made.revision, stroke.edit_index))

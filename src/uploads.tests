@@ -1,7 +1,7 @@
 import tasks
 import server/scenarios { day, kill, set_disk_fault, start, wait }
 import ./main { with_server }
-import ./scenes { Device, again, attempt, correct, draw, erase, move, start_lesson }
+import ./scenes { Device, again, attempt, clear, correct, draw, erase, move, start_lesson }
 
 with scenarios
 
@@ -208,6 +208,7 @@ test "a stranger or a dismissed apprentice can't read the sheet or send any kind
       attempt("second", at: "long", points: [(0, 0)]),
       move("alif", (1, 1)),
       erase([(0, 0)]),
+      clear("alif"),
       correct("thin", "alif", [(0, 0)]),
       again("long"),
     ]
