@@ -8,7 +8,7 @@ import ./access
 import ./attempts
 import ./dots { Measure }
 import ./drawing { Id, Layer, Span, Turn }
-import ./edits { Again, Correct, Draw, Edit, Erase, Mark, Move }
+import ./edits { Again, Clear, Correct, Draw, Edit, Erase, Mark, Move }
 import ./ink { Stretch }
 import ./polyline { Points }
 import ./sheets { PageWanted }
@@ -35,6 +35,7 @@ type Action =
   | again(pick: u8)
   | move(pick: u8, column: Small, row: Small)
   | erase(row: Small, first_column: Small, hidden: Layer?)
+  | clear(pick: u8, hidden: Layer?)
   | upload
   | upload_losing(Loss)
   | download
@@ -161,6 +162,20 @@ fn Picture.act(self, is_master: Bool, action: Action, id: Id) -> (Edit, Effect)?
 
       points: Points = [(first_column * 100, row * 100 + 50), (200, row * 100 + 50)]
       (:erase(Erase { points, radius: 50, layers }), :rubbed(cells))
+    }
+    :clear(pick, hidden) => {
+      letter = (try @pick(pick, Layer.all)).letter
+      layers = Layer.all.filter(layer => hidden != layer)
+      var cells = List<(Text, Int)>()
+      for bar_id, bar in @bars {
+        if bar.letter == letter
+            and layers.has(bar.layer)
+            and (is_master or bar.layer is :practice) {
+          for cell in 0..3 { cells.push((bar_id, cell)) }
+        }
+      }
+
+      (:clear(Clear { letter, layers }), :rubbed(cells))
     }
     :upload | :upload_losing(_) | :download | :slow_download => none
   }
@@ -393,6 +408,21 @@ test "whatever became of a tablet's move, its eraser cuts where it then shows th
 
   saw_omers_move = fate is not :upload_losing(:request) and download is :download
   expect shared.bars["e0"].has_ink == [saw_omers_move, not saw_omers_move, true]
+}
+
+test "a clear that's laid over a download spares a stroke that came with it" {
+  fate = each(Action.slow_download, :upload, :upload_losing(:request), :upload_losing(:reply))
+  shared = play([
+    (:omer, :add_to_letter(0, 0, 0)),
+    (:omer, :upload),
+    (:ayse, :clear(0, none)),
+    (:ayse, fate),
+    (:ayse, :download),
+    (:ayse, :erase(0, 0, none)),
+  ])
+
+  expect shared.bars["e0"].has_ink == [false, false, false]
+  expect shared.bars["e5"].has_ink == [false, true, true]
 }
 
 test "a tablet ignores a download that a later one overtook" {

@@ -192,6 +192,28 @@ test "whatever fails while tablets erase, move and correct one stroke at once, i
   })
 }
 
+test "whatever fails while tablets clear, move and add to one letter at once, it ends the same" {
+  with_server(() => {
+    var (hasan, ayse, omer) = start_lesson()
+    ayse.send([draw("alif", [(0, 0), (0, 1000)])])
+    _ = (hasan.download(), omer.download())
+    sends = [
+      (ayse, ayse.next_upload([clear("alif")])),
+      (omer, omer.next_upload([draw("dot", [(0, 50)], letter: "alif"), move("alif", (500, 0))])),
+      (hasan, hasan.next_upload([correct("long", "alif", [(0, 0), (0, 700)])])),
+    ]
+
+    replies = simulate(() => tasks.map(sends, ((tablet, upload)) => tablet.post(upload)))
+    for index, (tablet, upload) in sends {
+      if replies[index].end is not :status(204) { expect tablet.post(upload).status() == 204 }
+    }
+
+    expect ayse.ink_on(:practice) == [[(500, 50)]]
+    expect ayse.ink_on(:corrections) == [[(500, 0), (500, 700)]]
+    expect ayse.correction("long").ink is :erased and ayse.download().revision == 4
+  })
+}
+
 // The access test can't vary an upload, since its number works only once.
 test "a stranger or a dismissed apprentice can't read the sheet or send any kind of edit" {
   with_server(() => {
