@@ -14,7 +14,7 @@ data Joined is Json { token: Text }
 data Started is Json { id: Text }
 
 const max_points = 10_000
-const max_edits = 1_000
+pub const max_edits = 1_000
 const stroke_count = 40
 
 // Starts the server, and waits until it says that it's ready.
@@ -26,7 +26,7 @@ pub fn start() -> exec.Child {
   server
 }
 
-fn join(name: Str) -> web.Client { enter("/join", name, "a long password") }
+pub fn join(name: Str) -> web.Client { enter("/join", name, "a long password") }
 
 pub fn enter(path: Url, name: Str, password: Str) -> web.Client {
   url = settings.url("URL") else panic("URL isn't set")
@@ -59,7 +59,7 @@ pub fn download(api: web.Client, sheet: Str) -> Text {
 }
 
 // A line that's 999.9 dots long.
-fn row_of_points(row: Int) -> List<(Int, Int)> {
+pub fn row_of_points(row: Int) -> List<(Int, Int)> {
   List.filled_by(max_points, i => (i * 10, row * 1000))
 }
 
@@ -90,6 +90,11 @@ fn erase(points: List<(Int, Int)>, radius: Int = 50) -> Text {
     .finish()
 }
 
+pub fn clear(letter: Str) -> Text {
+  layers: List<Text> = ["practice", "model", "corrections"]
+  json.object().put("type", "clear").put("letter", letter).put("layers", layers).finish()
+}
+
 // It has the longest note, and 20 spans that run to the position `end`.
 fn correct(id: Str, stroke: Str, end: Int) -> Text {
   spans = List.filled(20, "\{\"part\":\{\"from\":0,\"to\":{end}\},\"target\":7\}").join(",")
@@ -98,7 +103,7 @@ fn correct(id: Str, stroke: Str, end: Int) -> Text {
 }
 
 // Ayşe is its apprentice.
-fn start_sheet(master: web.Client) -> Text {
+pub fn start_sheet(master: web.Client) -> Text {
   sheet = master.post_json<Started>("/sheets", `{"title":"Alif"}`).id
   _ = master.post_json<Started>("/sheets/{sheet}/apprentices", `{"name":"ayse"}`)
   sheet

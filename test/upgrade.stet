@@ -4,7 +4,7 @@
 import exec
 import io
 import json
-import ./run { again, attempt, download, draw, enter, get, upload }
+import ./run { again, attempt, clear, download, draw, enter, get, upload }
 
 const old_files = embed "before-turns/"
 
@@ -60,5 +60,9 @@ fn main() {
 
   upload(hasan, sheet, 1, 3, [again("c1")])
   check_has(get(ayse, "/sheets"), [`"waiting":{"master":0,"apprentice":1}`])
+
+  upload(ayse, sheet, 3, 3, [clear("z")], tablet: "tablet")
+  attempts_left = get(ayse, "/sheets/{sheet}/corrections/c1/attempts")
+  check_has(attempts_left, [`"id":"b"`, `"ink":"whole"`, `"id":"z"`, `"ink":"erased"`])
   _ = exec.stop(server, :term, 10s)
 }
