@@ -125,11 +125,17 @@ pub fn apply(
 
   claim if change is :move(_) { keeps_ink(old state, state) }
 
-  // Only an erasure changes a stroke.
-  claim if succeeds and change is not :erase(_) { keeps_strokes(old state, state) }
+  // Only an erasure or a clear changes a stroke.
+  claim if succeeds and change is not :erase(_) | :clear(_) { keeps_strokes(old state, state) }
   claim if succeeds and was_shown and change is :erase(erasure) {
     is_erased(old state, state, editor.who, editor.sight, erasure)
   }
+
+  claim if change is :clear(clear) {
+    succeeds == clear.is_valid(old state, editor.who, editor.sight)
+  }
+
+  claim if succeeds and change is :clear(clear) { editor.has_just_cleared(old state, state, clear) }
 
   claim if succeeds and change is :draw(new) {
     state.strokes.row((editor.who.sheet, new.id)) is some(stroke)
@@ -347,12 +353,29 @@ fn erase_ink(edit state: State, shown: Screen, editor: Editor, erasure: Erase) -
 // Like an eraser, it spares the strokes that its tablet never had, and passes over what it may not
 // take.
 fn clear_letter(edit state: State, editor: Editor, clear: Clear) {
+  claim succeeds == clear.is_valid(old state, editor.who, editor.sight)
+  claim if fails e { e.code == "unknown_id" }
+  claim if succeeds { editor.was_fair(old state, state) }
+  claim if succeeds { editor.has_just_cleared(old state, state, clear) }
+  claim identical(state, State { ..old state, strokes: state.strokes })
+
   letter_key = editor.who.key(clear.letter)
   made = state.letters.read(letter_key, letter => letter.made) else fail unknown_id()
   if not editor.sight.includes(made) { fail unknown_id() }
 
   layers = Layer.all.filter(layer => clear.layers.has(layer) and editor.who.may_change(layer))
-  for key in state.strokes.all_with_key(it => it.inked, letter_key).keys() {
+  inked = state.strokes.all_with_key(it => it.inked, letter_key).keys()
+  for done, key in inked {
+    invariant every other: (SheetId, Text) {
+      if inked[..done].has(other)
+          and (old state).strokes.row(other) is some(was)
+          and clear.wipes(was, editor.who, editor.sight) {
+        is_wiped(was, state.strokes.row(other))
+      } else {
+        identical(state.strokes.row(other), (old state).strokes.row(other))
+      }
+    }
+
     is_exposed = state.strokes.read(key, stroke => {
       layers.has(stroke.layer) and editor.sight.includes(stroke.made)
     }) else panic("the index has it")

@@ -143,6 +143,10 @@ pub spec fn Move.is_valid(self, state: State, who: Participant, sight: Sight) ->
     and (who.role is :master or letter.layer is :practice)
 }
 
+spec fn Clear.is_valid(self, state: State, who: Participant, sight: Sight) -> Bool {
+  state.letters.row((who.sheet, @letter)) is some(letter) and sight.includes(letter.made)
+}
+
 spec fn Correct.is_valid(self, state: State, who: Participant, sight: Sight) -> Bool {
   stroke = state.strokes.row((who.sheet, @stroke)) else return false
   end = stroke.line.whole().to
@@ -200,6 +204,32 @@ spec fn is_fair_stroke(was: Stroke?, now: Stroke, who: Participant, revision: Re
   who.may_change(now.layer) and match was {
     some(first) => now == Stroke { ..first, ink: now.ink } and now.ink.is_part_of(first.ink)
     none => now.made.is_of(who.member, revision)
+  }
+}
+
+spec fn Clear.wipes(self, stroke: Stroke, who: Participant, sight: Sight) -> Bool {
+  stroke.letter == @letter
+    and @layers.has(stroke.layer)
+    and sight.includes(stroke.made)
+    and who.may_change(stroke.layer)
+}
+
+spec fn is_wiped(was: Stroke, now: Stroke?) -> Bool {
+  now is some(stroke)
+    and stroke == Stroke { ..was, ink: stroke.ink }
+    and stroke.ink.pieces.is_empty()
+}
+
+// The strokes that it wipes have no ink left, and no other stroke on any sheet has changed.
+spec fn Editor.has_just_cleared(self, before: State, after: State, clear: Clear) -> Bool {
+  every key: (SheetId, Text) {
+    if key.0 == @who.sheet
+        and before.strokes.row(key) is some(was)
+        and clear.wipes(was, @who, @sight) {
+      is_wiped(was, after.strokes.row(key))
+    } else {
+      identical(after.strokes.row(key), before.strokes.row(key))
+    }
   }
 }
 

@@ -4,7 +4,7 @@ import ./access { Participant }
 import ./drawing { Offset, Reply, Sight, Stroke, Tablet }
 import ./ink { Position }
 import ./screen
-import ./state { ReplyKey, State }
+import ./state { ReplyKey, SheetId, State }
 import ./uploads { Upload }
 import ./edits
 import ./room
@@ -96,12 +96,15 @@ spec fn Arrival.may_erase(self, stroke: Stroke) -> Bool {
     and (@who.role is :master or stroke.layer is :practice)
 }
 
-// Whether one of the edits `from..to` erases this place on the stroke.
+// Whether one of the edits `from..to` erases or clears this place on the stroke.
 pub spec fn Arrival.erases(self, stroke: Stroke, at: Position, from: Int, to: Int) -> Bool {
   @may_erase(stroke) and any i in from..to {
-    @upload.edits.get(i) is some(:erase(erasure))
-      and erasure.layers.has(stroke.layer)
-      and erasure.passes_over(stroke, @shown_offset(stroke.letter, i), at)
+    match @upload.edits.get(i) {
+      some(:erase(erasure)) => erasure.layers.has(stroke.layer)
+        and erasure.passes_over(stroke, @shown_offset(stroke.letter, i), at)
+      some(:clear(clear)) => clear.layers.has(stroke.layer) and clear.letter == stroke.letter
+      else => false
+    }
   }
 }
 
@@ -115,6 +118,20 @@ pub spec fn Arrival.has_cut(self, after: State, count: Int) -> Bool {
       }
     }
   }
+}
+
+// Unless it has an erasure, each stroke in a letter that it doesn't clear is just as it was.
+pub spec fn Arrival.has_spared_other_letters(self, after: State) -> Bool {
+  (any change in @upload.edits { change is :erase(_) }) or every key: (SheetId, Text) {
+    if @before.strokes.row(key) is some(was) and not @clears(key.0, was.letter) {
+      identical(after.strokes.row(key), @before.strokes.row(key))
+    }
+  }
+}
+
+spec fn Arrival.clears(self, sheet: Str, letter: Str) -> Bool {
+  sheet == @who.sheet
+    and any change in @upload.edits { change is :clear(clear) and clear.letter == letter }
 }
 
 // The stroke that edit `index` added lies where the tablet then showed its letter, and has all of

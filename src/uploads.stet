@@ -56,8 +56,10 @@ pub fn accept(edit state: State, who: Participant, upload: Upload) {
   claim if is_taken { arrival.has_moved(state, upload.edits.size) }
   claim if succeeds and arrival.only_moves() { edits.keeps_ink(old state, state) }
 
-  // Its erasers take all the ink that their user saw under them and may erase, and no other.
+  // Its erasers and clears take all the ink that their user saw under them or in their letters, and
+  // may erase. They take no other.
   claim if is_taken { arrival.has_cut(state, upload.edits.size) }
+  claim if succeeds { arrival.has_spared_other_letters(state) }
 
   // Its strokes, corrections and marks are all saved as they were sent, where its tablet showed
   // them. It adds no other ink.
@@ -121,6 +123,7 @@ fn apply_edits(edit state: State, who: Participant, upload: Upload) {
   claim if succeeds { arrival.has_moved(state, upload.edits.size) }
   claim if succeeds and arrival.only_moves() { edits.keeps_ink(old state, state) }
   claim if succeeds { arrival.has_cut(state, upload.edits.size) }
+  claim if succeeds { arrival.has_spared_other_letters(state) }
   claim if succeeds { arrival.has_drawn(state, upload.edits.size) }
   claim if succeeds { arrival.has_corrected(state, upload.edits.size) }
   claim if succeeds { arrival.has_added_no_more(state, upload.edits.size) }
@@ -175,6 +178,7 @@ fn apply_edits(edit state: State, who: Participant, upload: Upload) {
     invariant left.shared == 0 or left.own == room.own_left(old state, who)
 
     invariant arrival.has_cut(state, index)
+    invariant arrival.has_spared_other_letters(state)
     invariant arrival.has_drawn(state, index)
     invariant arrival.has_corrected(state, index)
     invariant arrival.has_added_no_more(state, index)
