@@ -2,6 +2,7 @@
 
 ## Open questions about the spec
 - Should a `clear` wipe more than an eraser may? Its ticket says "all of that letter's ink", but rules 1 and 2 outrank that. So it spares what its tablet hadn't downloaded or drawn, and an apprentice's spares the master's ink.
+- Must one `clear` wipe a letter of any size? The limit on an upload's CPU time still applies, so a letter of more than some 50,000 strokes gets 422. One apprentice has room for under 25,000.
 
 ## Rules that must always hold
 1. My eraser removes only ink that I could see, at the place where I saw it. It takes all of that which I may erase, and the ink never comes back. The same goes for my `clear`, wherever its letter is by now.

@@ -1,6 +1,6 @@
 # Calligraphy Correction Sheet
 
-An HTTP service where apprentices and a master share a sheet of pen strokes. Tablets upload the strokes, moves, erasures and corrections that they made offline. The service cuts partly erased strokes, carries each correction with the pieces that are left, and measures its spans again in dots. It returns the layered sheet, with the corrections that await another attempt.
+An HTTP service where apprentices and a master share a sheet of pen strokes. Tablets upload the strokes, moves, erasures, clears and corrections that they made offline. The service cuts partly erased strokes, carries each correction with the pieces that are left, and measures its spans again in dots. It returns the layered sheet, with the corrections that await another attempt.
 
 ## Running it
 
@@ -73,10 +73,13 @@ Any other 4xx saves nothing, and leaves the number free. Split an upload that ge
 | `draw` | `id`, `letter`, `pen_width`, `points`, `attempt_at`?, `parts`? | Adds a stroke to a letter, which it starts if it's new. An apprentice's goes on the layer `practice`, and the master's on `model`. `attempt_at` names the correction that it's an attempt at, and `parts` says where that correction's spans lie on it |
 | `move` | `letter`, `offset` | Puts the letter at `offset` from where it was begun, with its corrections |
 | `erase` | `points`, `radius`, `layers` | Drags an eraser along `points`, over the `layers` that were showing |
+| `clear` | `letter`, `layers` | Wipes the letter's ink from `layers`, wherever it is by now and however it's been cut, and touches no other letter. The ink counts as erased. The letter stays, and can be moved, drawn in and cleared again |
 | `correct` | `id`, `stroke`, `part`?, `note`?, `marks`?, `spans`? | The master corrects a stroke or a `part` of it. `marks` go on the layer `corrections`. Each span has a `part`, and a `target` in dots |
 | `again` | `correction`, `note`? | The master asks for one more attempt, which answers those that his tablet had downloaded |
 
 - Points are `[x, y]` in whole numbers, where the tablet showed them. Choose a fine unit, such as a hundredth of a millimeter.
+- Like an eraser, a `clear` spares strokes and marks that its tablet hadn't downloaded or drawn, and an apprentice's passes over the master's ink. It's taken even if it wipes nothing. A letter that the tablet hasn't seen gets 409 `unknown_id`.
+- A `clear` takes 20 of room however much it wipes. It still has to fit an upload's second of CPU time, which is enough for some 50,000 strokes. A letter with more gets 422, until some of it has been erased.
 - Send one `move` for a whole drag, since each edit uses up some of the sheet's room.
 - The tablet chooses ids, which have to be unique on the sheet. UUIDs will do.
 - A part runs `from` one position `to` another along the stroke's original points: 0 is the first point, and 2.5 is halfway between the third and the fourth.
@@ -94,6 +97,7 @@ A download's `last_uploads`, such as `{"ipad": 2}`, gives the number of the last
 2. Start from the download, and lay over it, in order, just its uploads with a higher number and then its unsent edits.
    - Shift a stroke or a mark by as far as its letter has moved since it was drawn. Send its points unchanged.
    - Lay an erasure over as the parts of strokes that it took when it was made, and don't run the eraser again.
+   - Lay a `clear` over as the strokes and marks that it wiped when it was made, by leaving out all their pieces. Don't clear the letter again, since any that the download has newly brought to it stay.
 3. Ignore a download whose `revision` is lower than the one that it shows.
 
 Don't go by which uploads were answered. One whose reply was lost may be in the download, with someone else's move after it, and one that was answered while the download was on its way may not be.
@@ -136,19 +140,21 @@ Proved of signing up (src/accounts.stet and src/main.stet):
 - Only `POST /join` makes an account, and if the service has a phrase, only after reading exactly that phrase from the request. Reading `INVITATION`, and keeping it out of replies and logs, are only tested.
 
 Proved of an upload that's taken (`accept` in src/uploads.stet):
-- A stroke loses exactly the ink that the upload's erasers passed over, if the tablet had downloaded or drawn it by then, the erasure named its layer, and the sender may erase it. It's cut where the tablet showed it, going by `seen` and the tablet's own moves, including earlier ones in that upload. Which places lie under an eraser is only tested.
+- Its erasers take from a stroke exactly the ink that they passed over, if the tablet had downloaded or drawn it by then, the erasure named its layer, and the sender may erase it. It's cut where the tablet showed it, going by `seen` and the tablet's own moves, including earlier ones in that upload. Which places lie under an eraser is only tested.
+- Its clears take all the ink of their letters on the same terms, wherever those letters are and however they were cut. A stroke loses no ink but to its erasers and clears.
+- Unless it has an erasure, every stroke in a letter that it doesn't clear is just as it was.
 - Each of its strokes, corrections and marks is saved as it was sent, against where the tablet showed the letter. It adds no other ink. Each letter ends where its last move put it.
 - If it has only moves, each piece, mark and original in the download before it is in the download after it, moved just as far as its letter. Each awaiting correction still awaits, with the same measurements (src/moving.stet).
 - It answers exactly the attempts up to its `seen`, at the corrections to which it has the master's `again`, and takes back no answer. Each `again` is saved with its note.
 - Sending its number again changes nothing, and is accepted exactly when the upload has the same digest. That other edits have another digest is only tested.
-- It never overdraws its sender's room, and takes from their own only once the shared room is gone. If it has only draws, moves and replies, it takes exactly what they cost. What an erasure or a correction costs is only tested.
+- It never overdraws its sender's room, and takes from their own only once the shared room is gone. If it has only draws, moves, clears and replies, it takes exactly what they cost. What an erasure or a correction costs is only tested.
 
 These trust the tablet to report `seen` and `layers` truly, and to show a download as described above.
 
 Proved of what's accepted:
-- A draw, a move, a correction or a reply passes its own checks exactly when it's valid (src/effects.stet).
+- A draw, a move, a clear, a correction or a reply passes its own checks exactly when it's valid (src/effects.stet). A clear is valid whenever its tablet has seen its letter.
 - A tablet's next upload is taken if it's all valid moves and its sender has room. That other valid uploads are taken is only tested.
-- An upload of draws, moves and replies that fits its sender's room is never refused as `sheet_full`. For one with an erasure or a correction, that's only tested.
+- An upload of draws, moves, clears and replies that fits its sender's room is never refused as `sheet_full`. For one with an erasure or a correction, that's only tested.
 
 Proved of a download (src/faithful.stet), before it's written as JSON:
 - The layers have every stroke with ink and no other, each where its letter is now. `letters` has every letter with that offset. `awaiting` has every open correction and no other.
@@ -169,11 +175,11 @@ Only tested:
 - Where an eraser cuts, against a plain distance test. The points along a piece, and the measures' values.
 - That the list has every attempt at its correction and no other, in order, and measures them against that correction.
 - The guess at where an attempt's spans lie, against exact arithmetic.
-- That data from before there were turns opens, with its attempts measured and its uploads still known (test/upgrade.stet).
+- That data from before there were turns opens, with its attempts measured, its uploads still known and its letters ready to clear (test/upgrade.stet).
 - That tablets which follow "Showing a download" agree with the service, against a model of four that go offline, lose uploads and replies, and get downloads late.
 - That each route passes on the real caller and what they sent.
 - That an upload is saved whole through crashes, disk faults and races.
 - That outsiders learn nothing from the other routes.
 - The rest of a download, such as its people and a correction's `attempts` and `replies`, and the pages of a list.
-- The limits on size, such as a member's 10,000 sheets and a sheet's 200 people. test/run.stet sends the longest strokes and uploads to the built server, downloads a sheet that 200 people have filled, and answers 189,000 attempts at one correction.
-- That wholly erased strokes and a letter's past moves add little to the work of each draw, erasure or correction (src/effort.tests).
+- The limits on size, such as a member's 10,000 sheets and a sheet's 200 people. test/run.stet sends the longest strokes and uploads to the built server, downloads a sheet that 200 people have filled, and answers 189,000 attempts at one correction. test/clearing.stet clears 1,000 letters in one upload, and a letter of 490,000 points.
+- That wholly erased strokes and a letter's past moves add little to the work of each draw, erasure, clear or correction (src/effort.tests).
