@@ -1,0 +1,33 @@
+# Reviews
+
+## 2027-01-08, of 1265c3e
+
+One small bug, and one misleading sentence in README.md. All of this was seen on the built server.
+
+### What was tried
+- 786 random lessons (54,000 edits of every kind) from five tablets that go offline, against a separate model of ink, measures, attempts and turns. They all agreed.
+- Strangers on the sheet's routes, invitations, Turkish and Arabic names, odd numbers and text in JSON, and paging with the longest ids, the largest rows and another sheet's cursor.
+- Six senders at once, with repeats and four kills. Each upload was saved once. A second server on the same data doesn't start. A journal that's cut short stops the start after a clean stop, and after a kill it loses its tail, with a line in the log.
+- Sheets that 199 apprentices had filled, scrubs of 10,000 points over 450,000 points of ink, and 5,000 moves of one letter.
+
+### Bugs
+1. **Two erasures that meet exactly can leave a speck of ink.**
+   - Input: Ayşe draws `s`, [[0,0],[640,0]], with a pen of 100. Hasan corrects it, with a span from 0 to 1. She erases `practice` at [[-253,0]] and at [[347,0]], each with radius 300.
+   - Right answer: `s` is gone, the correction's `ink` is `erased`, and its span's `now` is null. The first eraser covers x from 0 to 47, and the second from 47 to 640. Rule 1 in NOTES.md says that an eraser takes all the ink under it. Rounding a cut to a millionth doesn't excuse it, since both cuts are at the same place.
+   - What it did: `s` stays on the layer, with a piece from 0.073437 to 0.073438 at [[47,0],[47,0]], which a tablet would draw as a dot. `ink` is `cut`, and `now` is 0.00.
+   - It's rare. It also happens where they meet at 57 or 67, but in none of 1,461 pairs with other lengths or radii. A third erasure or a `clear` removes the speck.
+2. **README.md said that an upload with `too_many_pieces` "is then taken without that edit".** The review's next commit rewords that.
+   - Input: Ömer cuts a stroke into 200 pieces. Ayşe, offline, uploads a `draw` and one more cut of that stroke.
+   - What it did: 409, and her `draw` wasn't saved. The tests expect that, and have her send it again without the erasure. A tablet that went by the sentence would have lost the rest of its upload.
+
+### For the owner to decide
+Each looks deliberate or is already described, but could hurt a user.
+- **Putting back an older copy of the data lets an eraser take ink that its user never saw.** Ayşe downloaded revision 2, and the data went back to revision 1. Her erasure got `unknown_revision` until Ömer drew a stroke, which made a new revision 2. It then got 204 and erased his stroke. README.md advises a backup, but doesn't say what tablets should do after it's restored.
+- **One apprentice can wipe another's work for good.** Ömer cleared Ayşe's letter with one edit. Only a corrected stroke or an attempt can still be viewed, and no download says who erased it.
+- **An apprentice can put the master's marks out of sight.** Ömer moved Ayşe's corrected letter to [1000000,1000000], and Hasan's mark went with it. It can be moved back.
+- **One apprentice can take all the shared room,** as Ömer did in 51 uploads. Ayşe then had 20,000 points. After those, her offline work got `sheet_full`, and so did a `clear`. Nothing refills a sheet.
+- **A long stroke costs the master its points at each correction.** He had room for just 49 corrections of a stroke of 9,960 points.
+- **Any member can fill the server's memory, and another's list of sheets.** Ömer filled 30 sheets of his own in 10 s, which took 270 MB, and he may start 10,000. He added Hasan to each without asking, so they came first in Hasan's list.
+- **Wrong invitations aren't slowed.** 3,000 guesses took 1.4 s.
+- **A guessed span looks like one that a tablet placed.** For a stroke redrawn exactly but backward, without `parts`, a span that met its target of 4 had `off.straight` -0.84. The list doesn't say that it guessed.
+- **Very many strokes come near an upload's second of CPU time.** A `clear` of 47,500 took about 1 s, and one of over 200,000 got 422. On a sheet of over 200,000 attempts, an erasure that touched nothing took 0.6 s.
