@@ -66,7 +66,7 @@ A list takes `?limit=` and `?from=`, which is the last page's `next`. A refusal 
 
 A repeat does nothing. So after no reply or a 5xx, either of which may have saved the upload, send it again unchanged. Do the same after a 408 or a 429, and after logging in on a 401.
 
-Any other 4xx saves nothing, and leaves the number free. Split an upload that gets 413 or 422, keeping its `seen`, and number the later ones after its parts. An erasure can get `too_many_pieces` because of cuts that its tablet never saw, and the upload is then taken without that edit.
+Any other 4xx saves nothing, and leaves the number free. Split an upload that gets 413 or 422, keeping its `seen`, and number the later ones after its parts. An erasure can get `too_many_pieces` because of cuts that its tablet never saw. Nothing is saved then either, so send the upload again without that edit.
 
 | `type` | Fields (? is optional) | What it does |
 |-|-|-|
@@ -122,19 +122,19 @@ An attempt is `answered` once the master sends `again` for its correction with a
 
 ## What's proved, and what's tested
 
-The proofs are about requests that don't panic or run out of time. They assume that the store works as documented.
+The proofs are about requests that don't panic, or run out of time or memory, so even a valid upload can get 413 or 422. They assume that the store works as documented, and that the data hasn't been put back to an older copy since a tablet downloaded it.
 
 Proved of every route, and also checked at each save (src/state.stet):
 - An apprentice never adds to, erases or reshapes the master's ink, and never moves a model letter. Moving a practice letter does move the marks on it.
 - Only the master makes or closes a correction, or changes who else is on the sheet. Only those on a sheet change it.
 - No stroke or correction is ever removed. A stroke can only lose ink. A correction starts open and can only be closed, once and for good.
-- No letter is removed, and no move up to the sheet's revision is rewritten. The revision never goes back, and each new letter, move, stroke and correction carries its real author and the sheet's new revision.
+- No letter is removed, and no saved move is rewritten. The revision never goes back, and each new letter, move, stroke and correction carries its real author and the sheet's new revision.
 - A new mark joins the letter that it corrects, and any other stroke joins a letter on its own layer.
 - An upload that was taken is never forgotten, and is recorded only for its sender.
 - Nobody uses up another's own room, and own room is never refilled.
 - Closing a correction brings a new revision. That it rises by just 1 is only tested.
 - Only the master replies. A reply is never changed or removed, and answers no attempt that arrives after it.
-- A correction is counted under its true turn after each change that makes, attempts, replies to or closes it. Adding those up as `waiting`, and counting older data, are only tested.
+- The saved record of whose turn it is stays right whenever a correction is made, attempted, replied to or closed. Adding those records up as `waiting`, and making them for older data, are only tested.
 
 Proved of signing up (src/accounts.stet and src/main.stet):
 - Only `POST /join` makes an account, and if the service has a phrase, only after reading exactly that phrase from the request. Reading `INVITATION`, and keeping it out of replies and logs, are only tested.
@@ -145,20 +145,20 @@ Proved of an upload that's taken (`accept` in src/uploads.stet):
 - Unless it has an erasure, every stroke in a letter that it doesn't clear is just as it was.
 - Each of its strokes, corrections and marks is saved as it was sent, against where the tablet showed the letter. It adds no other ink. Each letter ends where its last move put it.
 - If it has only moves, each piece, mark and original in the download before it is in the download after it, moved just as far as its letter. Each awaiting correction still awaits, with the same measurements (src/moving.stet).
-- It answers exactly the attempts up to its `seen`, at the corrections to which it has the master's `again`, and takes back no answer. Each `again` is saved with its note.
-- Sending its number again changes nothing, and is accepted exactly when the upload has the same digest. That other edits have another digest is only tested.
+- Each `again` is saved with its note, and answers all of its correction's attempts up to the upload's `seen`. No other attempt is answered, and no answer is taken back.
+- Sending its number again changes nothing, and is accepted exactly when the upload has the same hash as the first time. That different edits have different hashes is only tested.
 - It never overdraws its sender's room, and takes from their own only once the shared room is gone. If it has only draws, moves, clears and replies, it takes exactly what they cost. What an erasure or a correction costs is only tested.
 
 These trust the tablet to report `seen` and `layers` truly, and to show a download as described above.
 
 Proved of what's accepted:
-- A draw, a move, a clear, a correction or a reply passes its own checks exactly when it's valid (src/effects.stet). A clear is valid whenever its tablet has seen its letter.
+- A draw, a move, a clear, a correction or a reply passes its own checks exactly when it's valid (src/effects.stet). That means that its sender may make it, its tablet has seen what it refers to, its new id is free, and its parts fit the stroke and the spans. A correction also has to be within the sheet's 1,000. A clear only needs its tablet to have seen its letter.
 - A tablet's next upload is taken if it's all valid moves and its sender has room. That other valid uploads are taken is only tested.
 - An upload of draws, moves, clears and replies that fits its sender's room is never refused as `sheet_full`. For one with an erasure or a correction, that's only tested.
 
 Proved of a download (src/faithful.stet), before it's written as JSON:
 - The layers have every stroke with ink and no other, each where its letter is now. `letters` has every letter with that offset. `awaiting` has every open correction and no other.
-- Anyone on the sheet can fetch any of its corrections. It comes with every point of its original stroke, however much was erased, and with the pieces and marks that are left. Its `ink` agrees with those pieces.
+- Anyone on the sheet can fetch any of its corrections by id. Each comes with every point of its original stroke, however much was erased, and with the pieces and marks that are left. Its `ink` agrees with those pieces.
 - Each span has the part and target that the master gave. Its `now` is measured on just the ink that's left of it, with the stroke's own pen.
 - A correction's `turn` is as described above, going by all of its attempts, with or without ink.
 - `last_uploads` has the highest number taken from each of the caller's tablets, and `room` is what the caller has left.
@@ -173,13 +173,14 @@ Proved of the list of attempts (src/attempts.stet), before it's written as JSON:
 
 Only tested:
 - Where an eraser cuts, against a plain distance test. The points along a piece, and the measures' values.
-- That the list has every attempt at its correction and no other, in order, and measures them against that correction.
+- That everyone on a sheet can download it and list its corrections. The proofs say what a download holds, and not that it's given.
+- That the list of attempts has all of its correction's and no others, in order, and goes by that correction's spans and replies.
 - The guess at where an attempt's spans lie, against exact arithmetic.
 - That data from before there were turns opens, with its attempts measured, its uploads still known and its letters ready to clear (test/upgrade.stet).
 - That tablets which follow "Showing a download" agree with the service, against a model of four that go offline, lose uploads and replies, and get downloads late.
 - That each route passes on the real caller and what they sent.
 - That an upload is saved whole through crashes, disk faults and races.
 - That outsiders learn nothing from the other routes.
-- The rest of a download, such as its people and a correction's `attempts` and `replies`, and the pages of a list.
+- The rest of a download, such as its people, a correction's `attempts` and `replies`, and the `drawn` of a correction's own spans. The pages of a list.
 - The limits on size, such as a member's 10,000 sheets and a sheet's 200 people. test/run.stet sends the longest strokes and uploads to the built server, downloads a sheet that 200 people have filled, and answers 189,000 attempts at one correction. test/clearing.stet clears 1,000 letters in one upload, and a letter of 490,000 points.
 - That wholly erased strokes and a letter's past moves add little to the work of each draw, erasure, clear or correction (src/effort.tests).
