@@ -15,7 +15,7 @@ One small bug, and one misleading sentence in README.md. All of this was seen on
    - Input: Ayşe draws `s`, [[0,0],[640,0]], with a pen of 100. Hasan corrects it, with a span from 0 to 1. She erases `practice` at [[-253,0]] and at [[347,0]], each with radius 300.
    - Right answer: `s` is gone, the correction's `ink` is `erased`, and its span's `now` is null. The first eraser covers x from 0 to 47, and the second from 47 to 640. Rule 1 in NOTES.md says that an eraser takes all the ink under it. Rounding a cut to a millionth doesn't excuse it, since both cuts are at the same place.
    - What it did: `s` stays on the layer, with a piece from 0.073437 to 0.073438 at [[47,0],[47,0]], which a tablet would draw as a dot. `ink` is `cut`, and `now` is 0.00.
-   - It's rare. It also happens where they meet at 57 or 67, but in none of 1,461 pairs with other lengths or radii. A third erasure or a `clear` removes the speck.
+   - It's rare, since the two have to meet exactly, and most such pairs leave nothing. It also happens where they meet at 57 or 67. A third erasure or a `clear` removes the speck.
 2. **README.md said that an upload with `too_many_pieces` "is then taken without that edit".** The review's next commit rewords that.
    - Input: Ömer cuts a stroke into 200 pieces. Ayşe, offline, uploads a `draw` and one more cut of that stroke.
    - What it did: 409, and her `draw` wasn't saved. The tests expect that, and have her send it again without the erasure. A tablet that went by the sentence would have lost the rest of its upload.
