@@ -31,3 +31,29 @@ Each looks deliberate or is already described, but could hurt a user.
 - **Wrong invitations aren't slowed.** 3,000 guesses took 1.4 s.
 - **A guessed span looks like one that a tablet placed.** For a stroke redrawn exactly but backward, without `parts`, a span that met its target of 4 had `off.straight` -0.84. The list doesn't say that it guessed.
 - **Very many strokes come near an upload's second of CPU time.** A `clear` of 47,500 took about 1 s, and one of over 200,000 got 422. On a sheet of over 200,000 attempts, an erasure that touched nothing took 0.6 s.
+
+## 2027-01-08, a second review, of 5f6969a
+
+No new bug in the program, and two small slips in README.md. The speck above is still there. This review looked where the first didn't, on the built server. It didn't check again what README.md calls proved.
+
+### What was tried
+- Data from four older builds (e09690c, d9ce77b, 6670112 and 64b5c33), opened directly and through each in turn, after a clean stop and after a kill. Downloads kept all that they had, repeats were known, old attempts paged in order, and letters cleared. Going back to an older build was refused or did no harm.
+- 90 uploads at the edge of their second of CPU time. None of the 40 that got 422 was saved, and all the others were.
+- 1,225 downloads during uploads, replies, closes and dismissals. Each held whole uploads only, with the right `room` and `last_uploads`. Afterward, `revision` and `waiting` added up.
+- 7,920 single erasures on a coarse grid, full of ties and repeated points, against exact arithmetic. 500 measures that end in half a hundredth, and guessed spans that end at a repeated point of a long stroke.
+- A file that couldn't grow, and full memory. The refused upload was taken when it was sent again. With memory full, logging in, closing, dismissing and restarting still worked.
+- A `clear` of 4.5 million points, slow and stalled downloads, logging out and then a kill, idempotency keys, a repeat written as different JSON, overlong paths, a data folder behind a link, and the lesson in README.md.
+
+### Slips in README.md
+Both are under "Running it". The "fullest sheet" here has 199 apprentices who spent their room on attempts of one point, each in its own letter, with ids of 64 characters. The master added 999 corrections with the longest notes, of a stroke in 200 pieces.
+1. **It says that overlapping downloads get 429, 503 or 507, but one can get 500.** With `STET_MEMORY=1G`, eight people downloaded the fullest sheet at once. One got it, six got 503, and one got 500 `over_cpu`. A tablet that retries only the listed codes would give up.
+2. **It says that the fullest sheet is about 140 MB.** This one was 156 MB. It did download.
+
+### For the owner to decide
+- **If a tablet drops a refused upload, its next eraser can take the wrong ink.** Offline, Ayşe moved Ömer's `alif`, [[0,0],[0,900]], to [5000,0], and drew in its place. In her next upload she rubbed out her own stroke, at [0,450] with radius 100. The first upload got `sheet_full`. Her tablet dropped it and sent the second under the free number, which cut `alif` in two for good. README.md lets a tablet drop refused edits, but doesn't warn that those it has queued after them may then land elsewhere.
+- **The 1 GB in README.md doesn't allow for many other sheets.** With `STET_MEMORY=1G` and 25 other sheets of 440,000 points, the fullest sheet got 503 every time, with nobody else calling. It did so after a restart too, with 30. Uploads were still taken until the 66th sheet, and no sheet can be deleted. 2 GB cured it. Even with no such sheets, 1 GB let a second download of it cut off one that was being read at 1.5 MB a second.
+- **One erasure can use nearly all of the master's room.** Ömer drew 500 zigzags of 200 points on one spot. Hasan dragged an eraser straight through them, which took 497,540 of his 500,000. A `clear` of them afterward gave none back.
+- **Two apprentices who choose the same letter id can end up sharing a letter.** Ömer and Ayşe each began `be` offline, and her upload got `id_taken`. Sent again with the `seen` of a new download, it was taken into his letter, and her `clear` of `be` then wiped his stroke too. README.md asks for unique ids, but doesn't say to pick a new one after `id_taken`.
+- **A password can't be changed or reset, and a lost tablet can't be signed out from another.** There's no route for either, or for handing a sheet over. If the master can't log in, nobody can close his corrections.
+- **A leaver's work has no name.** After Ömer was dismissed, he was gone from `people`, which is the only place where a download names an `author`.
+- **Replacing the data folder while the service runs can lose an upload.** The next one got 204 and wasn't there after a restart. Those after it got 503. README.md doesn't say to stop the service before putting a backup back.
