@@ -1,8 +1,7 @@
 # Notes
 
 ## Open questions about the spec
-- Should a `clear` wipe more than an eraser may? Its ticket says "all of that letter's ink", but rules 1 and 2 outrank that. So it spares what its tablet hadn't downloaded or drawn, and an apprentice's spares the master's ink.
-- Must one `clear` wipe a letter of any size? The limit on an upload's CPU time still applies, so a letter of more than some 50,000 strokes gets 422. One apprentice has room for under 25,000.
+None.
 
 ## Rules that must always hold
 1. My eraser removes only ink that I could see, at the place where I saw it. It takes all of that which I may erase, and the ink never comes back. The same goes for my `clear`, wherever its letter is by now.
@@ -31,7 +30,7 @@
 - An eraser takes the places where the middle of a stroke is within its radius. Grazing a stroke's edge doesn't cut it, and a lone point goes whole or not at all. A cut is rounded to a millionth of the way between two points.
 - An apprentice's eraser or `clear` passes over the master's ink without an error, even if she clears a model letter. The master may erase, clear or move anything.
 - A `clear` wipes its letter's strokes and marks from the `layers` that it names, however they've been cut, and they then count as erased. An attempt goes with the letter that it was drawn in. The letter stays, with its offset.
-- A `clear` of a letter that doesn't exist, or that its tablet hadn't seen, gets `unknown_id`. One with no ink to wipe is taken. It takes 20 of room however much it wipes, and never gets `too_many_pieces`.
+- A `clear` of a letter that doesn't exist, or that its tablet hadn't seen, gets `unknown_id`. One with no ink to wipe is taken. It takes 20 of room however much it wipes, and never gets `too_many_pieces`. It wipes no more than an eraser may, and has to fit an upload's CPU time.
 - If two tablets move a letter, the upload that arrives later wins.
 - A stroke joins only a letter on its author's own layer. The master draws over an apprentice's letter by correcting it, and may correct a model letter too.
 - A correction of a stroke that was erased meanwhile is accepted, and so is an attempt at a correction that was closed meanwhile.
