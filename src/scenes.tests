@@ -4,6 +4,7 @@ import server/scenarios { Call, Reply, TestClient, anonymous, as_user }
 import ./attempts { AttemptList }
 import ./drawing { Id, Layer, Note, Offset, Revision, Span }
 import ./edits { Again, Clear, Correct, Draw, Edit, Erase, Mark, Move }
+import ./eraser { Radius }
 import ./ink { Position, Stretch }
 import ./polyline { Points }
 import ./uploads { Edits, Upload }
@@ -141,9 +142,8 @@ pub fn draw(id: Id, points: Points, letter: Id? = none) -> Edit {
 
 pub fn move(letter: Id, offset: Offset) -> Edit { :move(Move { letter, offset }) }
 
-// An eraser with a radius of 100.
-pub fn erase(points: Points, layers: [Layer] = Layer.all) -> Edit {
-  :erase(Erase { points, radius: 100, layers: copy layers })
+pub fn erase(points: Points, layers: [Layer] = Layer.all, radius: Radius = 100) -> Edit {
+  :erase(Erase { points, radius, layers: copy layers })
 }
 
 pub fn clear(letter: Id, layers: [Layer] = Layer.all) -> Edit {
