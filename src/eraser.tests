@@ -81,3 +81,73 @@ test "an eraser takes just the places within its radius" (
     }
   }
 }
+
+// Each of these, turned or mirrored, is a whole number long.
+table Slope | x: Int | y: Int | length: Int {
+  level     | 1      | 0      | 1
+  steep     | 3      | 4      | 5
+  shallow   | 12     | 5      | 13
+  diagonal  | 20     | 21     | 29
+}
+
+type Reach = Int where 1 <= it <= 3_000
+type Drag = Int where 0 <= it <= 3_000
+
+// An eraser whose edge passes through a given place. It's dragged `before` and `after` that place
+// along its edge, so that what cuts there is a disc, a band or the corner between them.
+data Touch {
+  slope: Slope,
+  is_turned: Bool,
+  is_mirrored: Bool,
+  reach: Reach,
+  before: Drag,
+  after: Drag,
+}
+
+// The eraser lies on the side of `place` that `toward` points to, unless it's alongside.
+fn Touch.eraser(self, place: Point, toward: (Int, Int)) -> Eraser? {
+  var (x, y) = if @is_turned { (@slope.y, @slope.x) } else { (@slope.x, @slope.y) }
+  if @is_mirrored { y = -y }
+  side = (x * toward.0 + y * toward.1).sign()
+  if side == 0 { return none }
+  (center_x, center_y) = (place.0 + side * x * @reach, place.1 + side * y * @reach)
+  path: Points = [
+    (center_x + y * @before, center_y - x * @before),
+    (center_x - y * @after, center_y + x * @after),
+  ]
+
+  Eraser { line: Polyline(path), radius: @slope.length * @reach }
+}
+
+type Stride = Int where -1_000 <= it <= 1_000
+type Step = Int where 1 <= it <= 638
+
+// Of a segment that's 640 steps long, every other step ends just halfway between two millionths.
+test "two erasers of any shape leave just the ink between their edges, to the nearest millionth" (
+  stride: (Stride, Stride),
+  step: Step,
+  first: Touch,
+  second: Touch,
+) {
+  (dx, dy) = stride
+  line = Polyline([(0, 0), (640 * dx, 640 * dy)])
+  for (from, to) in [(step, step), (step, step + 1), (step + 1, step + 1)] {
+    behind = first.eraser((from * dx, from * dy), toward: (-dx, -dy)) else return
+    ahead = second.eraser((to * dx, to * dy), toward: (dx, dy)) else return
+    [head] = behind.gaps_in(line, (0, 0)) else panic("it crosses the line once")
+    [tail] = ahead.gaps_in(line, (0, 0)) else panic("it crosses the line once")
+    expect head.to.units == (from * 1_000_000 + 320) / 640
+    expect tail.from.units == (to * 1_000_000 + 320) / 640
+  }
+}
+
+test "a millionth of the longest segment stays between two erasers" (x: Step) {
+  line = Polyline([(-1_000_000, 0), (1_000_000, 0)])
+  for from in [x, x + 1] {
+    [head, tail] = [from - 100, from + 102].flat_map(center => {
+      Eraser { line: Polyline([(center, 0)]), radius: 100 }.gaps_in(line, (0, 0))
+    }) else panic("each crosses the line once")
+
+    expect tail.from.units - head.to.units == 1
+  }
+}
