@@ -1,7 +1,7 @@
 # Notes
 
 ## Open questions about the spec
-None.
+- Must ink stay that's shorter than a millionth of the way between two points? The ticket says "however short", but a position has 6 decimal places. So a millionth always stays, and less may go with the erasures beside it. That's under one unit unless the two points are over 1,000,000 apart.
 
 ## Rules that must always hold
 1. My eraser removes only ink that I could see, at the place where I saw it. It takes all of that which I may erase, and the ink never comes back. The same goes for my `clear`, wherever its letter is by now.
@@ -27,7 +27,8 @@ None.
 - A sheet has no edge. Marks go wherever their letter goes, even out of sight, and it can be moved back.
 - A span lies on one stroke.
 - Using `last_uploads` is the tablet's duty. One that doesn't may erase in the wrong place, and the service can't tell.
-- An eraser takes the places where the middle of a stroke is within its radius. Grazing a stroke's edge doesn't cut it, and a lone point goes whole or not at all. A cut is rounded to a millionth of the way between two points.
+- An eraser takes the places where the middle of a stroke is within its radius. Grazing a stroke's edge doesn't cut it, and a lone point goes whole or not at all. A cut is rounded to the nearest millionth of the way between two points, and half a millionth rounds toward the stroke's end.
+- Erasures that meet exactly leave nothing between them, and no piece is dropped for being short. A cut that an older build saved keeps its rounding, so it can still leave a speck, which another erasure removes.
 - An apprentice's eraser or `clear` passes over the master's ink without an error, even if she clears a model letter. The master may erase, clear or move anything.
 - A `clear` wipes its letter's strokes and marks from the `layers` that it names, however they've been cut, and they then count as erased. An attempt goes with the letter that it was drawn in. The letter stays, with its offset.
 - A `clear` of a letter that doesn't exist, or that its tablet hadn't seen, gets `unknown_id`. One with no ink to wipe is taken. It takes 20 of room however much it wipes, and never gets `too_many_pieces`. It wipes no more than an eraser may, and has to fit an upload's CPU time.

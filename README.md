@@ -172,7 +172,7 @@ Proved of the list of attempts (src/attempts.stet), before it's written as JSON:
 - Its spans don't depend on where a letter is, and erasing it changes only their `now`.
 
 Only tested:
-- Where an eraser cuts, against a plain distance test. The points along a piece, and the measures' values.
+- Where an eraser cuts, against a plain distance test. That erasures which meet leave nothing between them, against exact arithmetic. The points along a piece, and the measures' values.
 - That everyone on a sheet can download it and list its corrections. The proofs say what a download holds, and not that it's given.
 - That the list of attempts has all of its correction's and no others, in order, and goes by that correction's spans and replies.
 - The guess at where an attempt's spans lie, against exact arithmetic.

@@ -1,6 +1,6 @@
 // Where an eraser crosses a line. An eraser is a disc that's dragged along a line of its own, and
 // it takes the places where the middle of a stroke passes under it.
-import ./ink { Stretch, position }
+import ./ink { Position, Stretch, position }
 import ./polyline { Bounds, Polyline, Vector }
 
 pub type Radius = Int where 1 <= it <= 100_000
@@ -26,7 +26,7 @@ pub fn Eraser.gaps_in(self, line: Polyline, shift: (Int, Int)) -> List<Stretch> 
     for sweep in sweeps {
       if not sweep.reach.meets(bounds) { continue }
       share = sweep.share_of(Vector.of_point(start), Vector.of_point(end)) else continue
-      gap = ink.between(position(index, share.low), position(index, share.high)) else continue
+      gap = ink.between(cut_at(index, share.low), cut_at(index, share.high)) else continue
       add_gap(edit gaps, gap)
       if share == whole_segment { break }
     }
@@ -34,6 +34,10 @@ pub fn Eraser.gaps_in(self, line: Polyline, shift: (Int, Int)) -> List<Stretch> 
 
   gaps
 }
+
+// A share that's halfway between two millionths may be a hair under that as a float. This rounds
+// them all up, so that ink which is a millionth long always stays.
+fn cut_at(segment: Int, share: F64) -> Position { position(segment, share + 1e-15) }
 
 // The eraser is moved and not the line, so that most lines' points are never read.
 fn Eraser.sweeps_near(self, line: Polyline, dx: Int, dy: Int) -> List<Sweep> {
@@ -66,7 +70,10 @@ fn add_gap(edit gaps: List<Stretch>, gap: Stretch) {
   }
 }
 
-// A part of a segment, which runs from 0 to 1.
+// A part of a segment, which runs from 0 to 1. Where two erasers meet exactly, both have to find
+// the same float, or a speck could stay between them. They can meet only where the square roots
+// below are whole numbers, so work out each end from exact terms, with one division as the last
+// step.
 data Share { low: F64, high: F64 }
 
 const whole_segment = Share { low: 0.0, high: 1.0 }
@@ -100,12 +107,17 @@ fn in_disc(start: Vector, step: Vector, radius: F64) -> Share? {
     return if start.length() <= radius { whole_segment } else { none }
   }
 
+  // Floats rule out most lines more quickly, and never one that touches the disc.
   off_line = step.cross(start)
-  room = radius * radius * step_squared - off_line * off_line
-  if room < 0.0 { return none }
-  (nearest, half) = (-start.dot(step) / step_squared, room.sqrt() / step_squared)
-  whole_segment.within(nearest - half, nearest + half)
+  if off_line * off_line > radius * radius * step_squared { return none }
+  room = wide(radius * radius) * wide(step_squared) - wide(off_line) * wide(off_line)
+  if room < 0 { return none }
+  (nearest, half) = (-start.dot(step), F64(room).sqrt())
+  whole_segment.within((nearest - half) / step_squared, (nearest + half) / step_squared)
 }
+
+// A float holds a product of two coordinates exactly, but not one of four.
+fn wide(whole: F64) -> i128 { whole.to_int() else panic("coordinates are bounded") }
 
 // `start` is measured from where the band's `axis` begins.
 fn in_band(start: Vector, step: Vector, axis: Vector, radius: F64) -> Share? {

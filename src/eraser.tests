@@ -104,12 +104,15 @@ data Touch {
   after: Drag,
 }
 
-// The eraser lies on the side of `place` that `toward` points to, unless it's alongside.
+// The eraser lies on the side of `place` that the step `toward` points to. There's none if it would
+// cover less than a millionth of 640 such steps, since its two cuts may then round to one place.
 fn Touch.eraser(self, place: Point, toward: (Int, Int)) -> Eraser? {
   var (x, y) = if @is_turned { (@slope.y, @slope.x) } else { (@slope.x, @slope.y) }
   if @is_mirrored { y = -y }
-  side = (x * toward.0 + y * toward.1).sign()
-  if side == 0 { return none }
+  (dx, dy) = toward
+  lean = x * dx + y * dy
+  if 2 * @reach * lean.abs() * 1_000_000 <= 640 * (dx * dx + dy * dy) { return none }
+  side = lean.sign()
   (center_x, center_y) = (place.0 + side * x * @reach, place.1 + side * y * @reach)
   path: Points = [
     (center_x + y * @before, center_y - x * @before),
