@@ -4,7 +4,7 @@ import ./access
 import ./drawing { Id }
 import ./edits { Edit }
 import ./main { with_server }
-import ./polyline { Point }
+import ./polyline { Coordinate, Point }
 import ./scenes { Device, clear, correct, draw, erase, move, start_lesson }
 import ./state { Seat, Sheet }
 import ./uploads { Edits, Upload }
@@ -199,4 +199,47 @@ test "whatever fails while tablets race for the last shared room, each upload is
     expect (shown_room(ayse), shown_room(omer)) is ((0, 19_936), (0, 19_958))
       | ((0, 19_916), (0, 19_978))
   })
+}
+
+// Each of its segments crosses y = 500 once.
+fn zigzag(id: Id, segments: Size) -> Edit {
+  draw(id, List.filled_by<Point>(segments + 1, i => (100 * i, i % 2 * 1000)))
+}
+
+fn drag(from: Coordinate, to: Coordinate) -> Edit {
+  erase([(from, 500), (to, 500)], [:practice], 10)
+}
+
+const zigzags: Edits = List.filled_by<Edit>(20, i => zigzag("z{i}", 100))
+
+test "an erasure may add 2,000 pieces" with scenarios {
+  with_server(() => {
+    var (hasan, _, omer) = start_lesson()
+    omer.send(zigzags)
+    _ = hasan.download()
+    hasan.send([drag(-100, 20_000)])
+    expect shown_room(hasan) == (0, 489_960) and hasan.ink_on(:practice).size == 2_020
+  })
+}
+
+test "an erasure that would add 2,001 pieces is refused, and is taken as two" with scenarios {
+  with_server(() => {
+    var (hasan, _, omer) = start_lesson()
+    omer.send(zigzags + [draw("bar", [(0, 0), (0, 1000)])])
+    before = hasan.download()
+    refusal = hasan.try_send([drag(-100, 20_000)])
+    expect refusal.status() == 409 and refusal.text_at("error") == "too_many_pieces"
+    expect refusal.text_at("field") == "edits[0]"
+    expect hasan.peek() == before and shown_room(hasan) == (0, 500_000)
+
+    hasan.send([drag(-100, 5_000), drag(5_000, 20_000)])
+    expect shown_room(hasan) == (0, 489_935)
+  })
+}
+
+test "the limit on an erasure holds for an apprentice, and ink that it wipes makes up for nothing" {
+  var state = lesson()
+  wiped = [draw("a", [(0, 500)]), draw("zz", [(0, 500)])]
+  expect send(edit state, "omer", zigzags + [zigzag("bar", 1)] + wiped) is none
+  expect send(edit state, "ayse", [drag(-100, 20_000)]) == "too_many_pieces"
 }
