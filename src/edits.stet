@@ -90,6 +90,7 @@ pub fn apply(
   // It says how much room it took, and leaves refusing that to its caller.
   claim if succeeds { result >= 20 }
   claim if succeeds and change.known_cost() is some(cost) { result == cost }
+  claim if succeeds and change is :erase(_) { result <= 10_020 }
   claim if fails e { e.code != "sheet_full" }
 
   // Only a move changes where the tablet shows a letter, and `shown` keeps up.

@@ -49,6 +49,13 @@ pub proof fn cost_grows(arrival: Arrival, fewer: Int, more: Int) {
   if fewer < more { cost_grows(arrival, fewer, more - 1) }
 }
 
+pub spec fn Arrival.only_erases(self) -> Bool {
+  every change in @upload.edits { change is :erase(_) }
+}
+
+// The least room that its sender may be left with after `count` erasures.
+pub spec fn Arrival.room_after_erasures(self, count: Int) -> Int { @room() - 20 - 10_020 * count }
+
 // It took no more room than its sender had, and their own only once the shared room was gone.
 pub spec fn Arrival.has_used_shared_first(self, after: State) -> Bool {
   (shared, own) = (room.shared_left(after, @who), room.own_left(after, @who))

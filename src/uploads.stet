@@ -83,6 +83,12 @@ pub fn accept(edit state: State, who: Participant, upload: Upload) {
 
   claim if is_taken { arrival.has_used_shared_first(state) }
 
+  // Whatever others have drawn, an erasure can't spend much of its sender's room.
+  claim if is_taken and arrival.only_erases() {
+    room.shared_left(state, who) + room.own_left(state, who)
+      >= arrival.room_after_erasures(upload.edits.size)
+  }
+
   key = (who.sheet, who.member, upload.tablet, upload.number)
   receipt = receipt_for(upload)
   if state.receipts.get(key) is some(first) {
@@ -136,6 +142,11 @@ fn apply_edits(edit state: State, who: Participant, upload: Upload) {
     room.shared_left(state, who) + room.own_left(state, who) == arrival.room() - cost
   }
 
+  claim if succeeds and arrival.only_erases() {
+    room.shared_left(state, who) + room.own_left(state, who)
+      >= arrival.room_after_erasures(upload.edits.size)
+  }
+
   claim if succeeds { arrival.has_used_shared_first(state) }
   claim if succeeds { room.is_fair(old state, state, who) }
 
@@ -170,6 +181,10 @@ fn apply_edits(edit state: State, who: Participant, upload: Upload) {
 
     invariant if arrival.has_known_cost() {
       left.shared + left.own == arrival.room() - arrival.cost(index)
+    }
+
+    invariant if arrival.only_erases() {
+      left.shared + left.own >= arrival.room_after_erasures(index)
     }
 
     invariant left.own <= room.own_left(old state, who)
