@@ -17,6 +17,7 @@
 11. An attempt that the master's tablet hadn't downloaded is never counted as answered, however late his reply arrives.
 12. My attempt is never lost. Whoever erases or moves it, I can see its original, with the same `drawn` and `off`.
 13. Clearing a letter never touches another letter's ink, however they overlap.
+14. No single erasure takes more than 10,020 of my room.
 
 ## Other rules
 - `INVITATION` is a phrase of 16 to 200 characters. If it's set to anything else, even to nothing, the service says why and doesn't start. The phrase appears in no reply or log, and changing it affects no account or token.
@@ -46,6 +47,7 @@
 - A master adds any member by name, without asking them. An apprentice who leaves loses all access, and their ink stays. The master can't leave, and sheets and accounts can't be deleted.
 - Coordinates and offsets are within ±1,000,000, so ink that's moved beyond that has to be moved back to be erased. A pen's width or an eraser's radius is 1 to 100,000. An id is 1 to 64 letters, digits, `-` or `_`.
 - An upload has at most 1 MiB and 1,000 edits. One that needs over a second of CPU time gets 422, and has to be split. A line has at most 10,000 points, and a stroke can be cut into 200 pieces, counting everyone's cuts. A correction has at most 100 marks, 20 spans and a note of 2,000 characters. An `again`'s note has the same limit.
+- The 2,000 pieces that an erasure may add are counted as they are for room: stroke by stroke, so one that loses pieces makes up for none.
 - A member starts at most 10,000 sheets. A sheet has at most 200 people and 1,000 corrections. Someone who has used any of their own room still counts, once, after leaving, and so can always be added again.
 - A sheet's apprentices share room for 500,000 points. Each also has 20,000 of their own there, for all their tablets together, and the master has 500,000. An upload, an edit or a mark counts as 20 more, a new piece as 5, and a correction counts its stroke's points again. Each of an attempt's `parts` counts as 1, and so does each character of an `again`'s note.
 - An upload uses the shared room first, and takes only what doesn't fit from its sender's own. If the two together are too little, it gets `sheet_full` and uses nothing. A repeat uses nothing. A full sheet's corrections can still be closed.

@@ -66,7 +66,9 @@ A list takes `?limit=` and `?from=`, which is the last page's `next`. A refusal 
 
 A repeat does nothing. So after no reply or a 5xx, either of which may have saved the upload, send it again unchanged. Do the same after a 408 or a 429, and after logging in on a 401.
 
-Any other 4xx saves nothing, and leaves the number free. Split an upload that gets 413 or 422, keeping its `seen`, and number the later ones after its parts. An erasure can get `too_many_pieces` because of cuts that its tablet never saw. Nothing is saved then either, so send the upload again without that edit.
+Any other 4xx saves nothing, and leaves the number free. Split an upload that gets 413 or 422, keeping its `seen`, and number the later ones after its parts.
+
+An erasure gets 409 `too_many_pieces` if it would add more than 2,000 pieces in all, or leave a stroke in more than 200, whoever sends it. That can be because of cuts that its tablet never saw. Nothing is saved then either, so send the upload again without that edit, and use a `clear` or shorter drags in its place. The 2,000 are for each edit, so no erasure takes more than 10,020 of room.
 
 | `type` | Fields (? is optional) | What it does |
 |-|-|-|
@@ -147,7 +149,7 @@ Proved of an upload that's taken (`accept` in src/uploads.stet):
 - If it has only moves, each piece, mark and original in the download before it is in the download after it, moved just as far as its letter. Each awaiting correction still awaits, with the same measurements (src/moving.stet).
 - Each `again` is saved with its note, and answers all of its correction's attempts up to the upload's `seen`. No other attempt is answered, and no answer is taken back.
 - Sending its number again changes nothing, and is accepted exactly when the upload has the same hash as the first time. That different edits have different hashes is only tested.
-- It never overdraws its sender's room, and takes from their own only once the shared room is gone. If it has only draws, moves, clears and replies, it takes exactly what they cost. What an erasure or a correction costs is only tested.
+- It never overdraws its sender's room, and takes from their own only once the shared room is gone. If it has only draws, moves, clears and replies, it takes exactly what they cost. No erasure takes more than 10,020. Just what an erasure or a correction costs is only tested.
 
 These trust the tablet to report `seen` and `layers` truly, and to show a download as described above.
 
@@ -182,5 +184,5 @@ Only tested:
 - That an upload is saved whole through crashes, disk faults and races.
 - That outsiders learn nothing from the other routes.
 - The rest of a download, such as its people, a correction's `attempts` and `replies`, and the `drawn` of a correction's own spans. The pages of a list.
-- The limits on size, such as a member's 10,000 sheets and a sheet's 200 people. test/run.stet sends the longest strokes and uploads to the built server, downloads a sheet that 200 people have filled, and answers 189,000 attempts at one correction. test/clearing.stet clears 1,000 letters in one upload, and a letter of 490,000 points.
+- The limits on size, such as a member's 10,000 sheets and a sheet's 200 people. test/run.stet sends the longest strokes and uploads to the built server, downloads a sheet that 200 people have filled, and answers 189,000 attempts at one correction. test/clearing.stet clears 1,000 letters in one upload, and a letter of 490,000 points, and has an erasure through as many refused.
 - That wholly erased strokes and a letter's past moves add little to the work of each draw, erasure, clear or correction (src/effort.tests).

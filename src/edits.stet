@@ -279,6 +279,8 @@ fn move_letter(edit state: State, editor: Editor, moved: Move) {
 // works and leaves them whole. Returns how many pieces it added.
 fn erase_ink(edit state: State, shown: Screen, editor: Editor, erasure: Erase) -> Int {
   claim if succeeds { editor.was_fair(old state, state) }
+  claim if succeeds { 0 <= result <= 2_000 }
+  claim if fails e { e.code == "too_many_pieces" }
 
   // It changes only strokes that its tablet had, on a layer that was showing.
   claim every key: (SheetId, Text) {
@@ -345,6 +347,10 @@ fn erase_ink(edit state: State, shown: Screen, editor: Editor, erasure: Erase) -
     }
 
     added += max(left.pieces.size - stroke.ink.pieces.size, 0)
+    if added > room.max_pieces_per_erasure {
+      fail error.conflict("that erasure adds too many pieces", code: "too_many_pieces")
+    }
+
     state.strokes.put(editor.who.key(id), Stroke { ..stroke, ink: left })
   }
 

@@ -15,6 +15,10 @@ pub const per_item = 20
 // What an erasure takes for each piece that it adds.
 pub const per_piece = 5
 
+// Others' strokes decide how many pieces an erasure adds, so this keeps them from spending its
+// sender's room.
+pub const max_pieces_per_erasure = 2_000
+
 // Each correction shows its stroke's pieces again, so these two bound that product.
 pub const max_pieces_per_stroke = 200
 pub const max_corrections = 1_000

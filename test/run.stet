@@ -44,9 +44,20 @@ pub fn upload(
   edits: [Text],
   tablet: Str = "t",
 ) {
-  sender = "\"tablet\":\"{tablet}\",\"number\":{number},\"seen\":{seen}"
-  body = "\{{sender},\"edits\":[{edits.join(",")}]\}"
+  body = upload_json(number, seen, edits, tablet)
   _ = api.post("/sheets/{sheet}/uploads", :bytes("application/json", body.bytes))
+}
+
+pub fn upload_json(number: Int, seen: Int, edits: [Text], tablet: Str = "t") -> Text {
+  sender = "\"tablet\":\"{tablet}\",\"number\":{number},\"seen\":{seen}"
+  "\{{sender},\"edits\":[{edits.join(",")}]\}"
+}
+
+// Returns the code of the refusal, or "" if the upload is taken.
+pub fn try_upload(api: web.Client, sheet: Str, body: Str) -> Text {
+  request = web.Request { method: "POST", body: :bytes("application/json", body.bytes) }
+  :response(reply) = api.send("/sheets/{sheet}/uploads", request) else panic("there's no reply")
+  if reply.status == 204 { "" } else { json.parse(reply.body).at("error").text() }
 }
 
 pub fn get(api: web.Client, path: Url) -> Text {
@@ -80,7 +91,7 @@ pub fn again(correction: Str, note: Str = "") -> Text {
   json.object().put("type", "again").put("correction", correction).put("note", note).finish()
 }
 
-fn erase(points: List<(Int, Int)>, radius: Int = 50) -> Text {
+pub fn erase(points: List<(Int, Int)>, radius: Int = 50) -> Text {
   layers: List<Text> = ["practice", "model", "corrections"]
   json.object()
     .put("type", "erase")
