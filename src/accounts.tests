@@ -1,7 +1,7 @@
 import json
 import server/scenarios { Reply, anonymous, as_user, checkpoint, start }
 import ./main { with_server }
-import ./scenes
+import ./scenes { Device, draw, lesson_with_spans, password_change }
 
 with scenarios
 
@@ -116,5 +116,43 @@ test "the phrase is in no reply, log or file" {
     expect not since.log_lines().is_empty() and since.places_reached(phrase) == []
     expect not since.output().contains(phrase)
     expect scenarios.count_writes_containing(phrase) == 0
+  })
+}
+
+const old_password = "hasan password"
+const new_password = "a new long password"
+
+fn log_in_with(password: Str) -> Reply {
+  anonymous().post("/login", json.object().put("name", "hasan").put("password", password).finish())
+}
+
+fn refusal(reply: Reply) -> Text { "{reply.status()} {reply.text_at("error")}" }
+
+test "a new password shuts out a lost tablet, and leaves the sheet as it was" {
+  with_server(() => {
+    (lost, ayse, _) = lesson_with_spans()
+    desk = Device { ..lost, client: scenes.log_in("hasan") }
+    before = lost.peek()
+    expect refusal(password_change(desk.client, "a wrong guess", new_password).send())
+      == "403 bad_password"
+    expect refusal(password_change(desk.client, old_password, "short").send()) == "400 bad_password"
+    expect lost.peek() == before and desk.peek() == before
+
+    changed = password_change(desk.client, old_password, new_password).send()
+    var hasan = Device { ..lost, client: as_user("hasan").with_login(changed) }
+    for _ in 0..2 {
+      for earlier in [lost, desk] {
+        expect earlier.client.get(earlier.sheet).status() == 401
+        expect earlier.post(earlier.next_upload([draw("ba", [(0, 0)])])).status() == 401
+        expect earlier.close("c1").status() == 401
+      }
+
+      expect log_in_with(old_password).status() == 401 and log_in_with(new_password).status() == 200
+      expect hasan.peek() == before and ayse.peek().revision == before.revision
+      scenarios.kill()
+      start([])
+    }
+
+    hasan.send([draw("ba", [(0, 0)])])
   })
 }

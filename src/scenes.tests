@@ -18,6 +18,11 @@ fn enter(path: Str, name: Str) -> TestClient {
   as_user(name).with_login(anonymous().post(path, "name={name}&password={name}+password", :form))
 }
 
+pub fn password_change(member: TestClient, was: Str, now: Str) -> Call {
+  body = json.object().put("old_password", was).put("new_password", now).finish()
+  member.new_request("POST", "/password", body)
+}
+
 // Returns the new sheet's path.
 pub fn start_sheet(master: TestClient, apprentices: [Text], title: Str = "Alif") -> Text {
   id = master.post("/sheets", json.object().put("title", title).finish()).text_at("id")
