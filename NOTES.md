@@ -18,6 +18,7 @@
 12. My attempt is never lost. Whoever erases or moves it, I can see its original, with the same `drawn` and `off`.
 13. Clearing a letter never touches another letter's ink, however they overlap.
 14. No single erasure takes more than 10,020 of my room.
+15. Once I've changed my password, no earlier token of mine reads or changes anything.
 
 ## Other rules
 - `INVITATION` is a phrase of 16 to 200 characters. If it's set to anything else, even to nothing, the service says why and doesn't start. The phrase appears in no reply or log, and changing it affects no account or token.

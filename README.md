@@ -48,6 +48,7 @@ call $hasan $sheet/corrections/c1/close '{}'
 | Route | What it does |
 |-|-|
 | `POST /join`, `POST /login` | Take a `name` and a `password`, and return a `token`. `POST /logout` ends it. If `INVITATION` is set, joining also takes that `invitation`, or gets 403 `not_invited` |
+| `POST /password` | Takes the caller's `old_password` and a `new_password`, and returns a new `token`. It needs no invitation |
 | `POST /sheets` | Starts a sheet with a `title`. The caller is its master |
 | `GET /sheets` | The caller's sheets, newest first. Each has `waiting`, such as `{"master": 2, "apprentice": 5}`, which counts its open corrections by `turn` |
 | `POST /sheets/:sheet/apprentices` | The master adds a member by `name` |
@@ -59,6 +60,14 @@ call $hasan $sheet/corrections/c1/close '{}'
 | `POST /sheets/:sheet/corrections/:id/close` | The master closes one, which raises the sheet's `revision` by 1 if it was open |
 
 A list takes `?limit=` and `?from=`, which is the last page's `next`. A refusal has an `error` code and a `message`, and its `field` names the edit at fault.
+
+### A lost tablet
+
+Log in elsewhere and send `POST /password`. From then on the old password and all of your earlier tokens get 401, so your other tablets have to log in again. Your sheets, room and upload numbers stay.
+
+A wrong `old_password` gets 403 `bad_password`, and repeated guesses wait or get 429. A `new_password` that joining would refuse gets the same 400 `bad_password`. Neither changes anything. If no reply comes, try logging in with the new password.
+
+**A forgotten password can't be reset.**
 
 ### Uploads
 

@@ -1,4 +1,4 @@
-// Signing up, and logging in and out.
+// Signing up, logging in and out, and changing a password.
 import error
 import settings
 import server/account
@@ -15,6 +15,7 @@ pub fn add_routes(edit router: http.Router<Text>) {
   router.with(members.slow, group => {
     group.write("POST /join", join)
     group.write("POST /login", log_in)
+    group.write("POST /password", change_password)
   })
 }
 
@@ -43,4 +44,11 @@ fn log_in(_: Anyone<NoLimit>, request: Request) -> Response {
 
 fn log_out(caller: SignedIn<Text>, request: Request) -> Response {
   members.log_out(request, caller, database)
+}
+
+// This ends all of the caller's tokens, and the library adds a new one to the reply.
+fn change_password(caller: SignedIn<Text>, request: Request) -> Response {
+  was = account.password_in(request, "old_password")
+  now = account.password_in(request, "new_password")
+  members.new_password(request, caller, was, now, database, (_, member) => member.to_response())
 }

@@ -1,5 +1,6 @@
 import json
-import server/scenarios { Reply, anonymous, as_user, checkpoint, start }
+import tasks
+import server/scenarios { Reply, TestClient, anonymous, as_user, checkpoint, start }
 import ./main { with_server }
 import ./scenes { Device, draw, lesson_with_spans, password_change }
 
@@ -154,5 +155,33 @@ test "a new password shuts out a lost tablet, and leaves the sheet as it was" {
     }
 
     hasan.send([draw("ba", [(0, 0)])])
+  })
+}
+
+test "a new password needs no invitation" {
+  with_invitation(() => {
+    hasan = as_user("hasan").with_login(join_with("hasan", phrase))
+    expect password_change(hasan, old_password, new_password).send().status() == 200
+  })
+}
+
+test "whatever fails while a password changes, no token from the old one outlasts it" {
+  with_server(() => {
+    (lost, desk) = (scenes.sign_up("hasan"), scenes.log_in("hasan"))
+    calls = [
+      password_change(desk, old_password, new_password),
+      anonymous().new_request("POST", "/login", "name=hasan&password=hasan+password", :form),
+    ]
+
+    replies = simulate(() => tasks.map(calls, call => call.send()))
+    has_changed = log_in_with(new_password).status() == 200
+    expect has_changed or replies[0].end is not :status(200)
+    expect log_in_with(old_password).status() == if has_changed { 401 } else { 200 }
+
+    var earlier: List<TestClient> = [lost, desk]
+    if replies[1].end is :status(200) { earlier.push(as_user("hasan").with_login(replies[1])) }
+    for client in earlier {
+      expect client.get("/sheets").status() == if has_changed { 401 } else { 200 }
+    }
   })
 }

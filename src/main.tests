@@ -1,20 +1,27 @@
 // Tests that find every route by themselves. Each feature's own scenes are beside its module.
 import server/access_test { Customer }
 import server/request_search
-import server/scenarios { anonymous }
+import server/scenarios { TestClient, anonymous, as_user }
 import server/two_worlds
 import ./drawing { Span }
 import ./edits { Correct, Mark }
 import ./ink { Stretch }
 import ./scenes {
-  Device, again, attempt, clear, correct, draw, erase, move, seat, sign_up, start_sheet,
+  Device, again, attempt, clear, correct, draw, erase, move, password_change, seat, sign_up,
+  start_sheet,
 }
 
 pub fn with_server(scene: fn()) { scenarios.run(main, scene) }
 
+// Signs up, and then changes the password to itself, so that these tests can send that again.
+fn sign_up_and_renew(name: Str) -> TestClient {
+  changed = password_change(sign_up(name), "{name} password", "{name} password").send()
+  as_user(name).with_login(changed)
+}
+
 // A customer is one class: a master, an apprentice, and another who is about to be dismissed.
 fn set_up_customer(name: Str) -> Customer {
-  (master, apprentice, leaver) = (sign_up(name), sign_up("{name}-2"), sign_up("{name}-3"))
+  (master, apprentice, leaver) = (sign_up_and_renew(name), sign_up("{name}-2"), sign_up("{name}-3"))
   sheet = start_sheet(master, ["{name}-2"], title: name)
   var tablet = Device { client: apprentice, sheet }
 
@@ -57,6 +64,7 @@ test "each route keeps one class's sheets from another" with scenarios {
 }
 
 test "no sequence of requests breaks a rule" (seed: request_search.Seed) with scenarios {
+  set_time_limit(120s)
   request_search.run(with_server, seed, set_up_customer)
 }
 
@@ -76,7 +84,7 @@ test "an apprentice who was dismissed can't tell what's been done on the sheet s
     with scenarios {
   set_time_limit(5m)
   two_worlds.run(with_server, worlds => {
-    (hasan, ayse) = (sign_up("hasan"), sign_up("ayse"))
+    (hasan, ayse) = (sign_up("hasan"), sign_up_and_renew("ayse"))
     sheet = start_sheet(hasan, [])
     ayse_id = seat(hasan, sheet, "ayse").text_at("id")
     var hers = Device { client: ayse, sheet }
