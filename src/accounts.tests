@@ -1,6 +1,6 @@
 import json
 import tasks
-import server/scenarios { Reply, TestClient, anonymous, as_user, checkpoint, start }
+import server/scenarios { Call, Reply, TestClient, anonymous, as_user, checkpoint, start }
 import ./main { with_server }
 import ./scenes { Device, draw, lesson_with_spans, password_change }
 
@@ -182,6 +182,37 @@ test "whatever fails while a password changes, no token from the old one outlast
     if replies[1].end is :status(200) { earlier.push(as_user("hasan").with_login(replies[1])) }
     for client in earlier {
       expect client.get("/sheets").status() == if has_changed { 401 } else { 200 }
+    }
+  })
+}
+
+test "an earlier token gets 401 on every route, even if its request began before the change" {
+  with_server(() => {
+    (lost, _, _) = lesson_with_spans()
+    desk = scenes.log_in("hasan")
+    finder = lost.client.with_slow_body(3s)
+    sheet_id = lost.peek().id
+    var held = List<Call>()
+    for (method, pattern) in scenarios.served_routes() {
+      if pattern is "/join" | "/login" | "/healthz" { continue }
+      path = pattern.replace(":sheet", sheet_id).replace(":id", "c1")
+      body = match pattern.cut_last('/').1 else "" {
+        "password" => password_change(finder, old_password, "the finder's own").body
+        "sheets" => `{"title":"Vav"}`
+        "apprentices" => `{"name":"ayse"}`
+        "uploads" => json.encode(lost.next_upload([draw("ba", [(0, 0)])]))
+        else => `{"held":"open"}`
+      }
+
+      held.push(finder.new_request(method, path.replace(":member", lost.peek().people[1].id), body))
+    }
+
+    change = password_change(desk.with_slow_body(1s), old_password, new_password)
+    replies = tasks.map([change] + held, call => call.send())
+    expect replies[0].status() == 200
+    for index, call in held {
+      expect (call.method, call.path, replies[index + 1].status()) == (call.method, call.path, 401)
+      expect call.send().status() == 401
     }
   })
 }

@@ -38,7 +38,12 @@ fn add_routes(edit router: http.Router<Text>) {
 }
 
 fn sign_in(request: http.SignInRequest) -> auth.SignIn<Text> {
-  members.identify_caller(request, database.members())
+  caller = members.identify_caller(request, database.members())
+
+  // A lost tablet could hold back a request's body until after a change of password. So a good
+  // token is checked again once the body is in, which is what `:down` asks for here. An upload too
+  // large to wait for is checked again as it's saved, like any write.
+  if caller is :known(_) and request.with_body() is none { :down } else { caller }
 }
 
 // HOSTS lists the names that the server answers to, and DATA is the folder for its data.
