@@ -1,6 +1,7 @@
 // Signing up, logging in and out, and changing a password.
 import error
 import settings
+import unicode
 import server/account
 import server/http { Anyone, NoLimit, Request, Response, SignedIn }
 import server/members
@@ -50,5 +51,28 @@ fn log_out(caller: SignedIn<Text>, request: Request) -> Response {
 fn change_password(caller: SignedIn<Text>, request: Request) -> Response {
   was = account.password_in(request, "old_password")
   now = account.password_in(request, "new_password")
+  check_is_not_name(caller, request)
   members.new_password(request, caller, was, now, database, (_, member) => member.to_response())
+}
+
+// Joining refuses this, but the library's change of password doesn't.
+fn check_is_not_name(caller: SignedIn<Text>, request: Request) {
+  // It can't be read as text if it has a NUL, and then it's no name.
+  typed = account.text_in(request, "new_password") catch error.Error { status: 400, .. } { return }
+  if caseless(typed) == caseless(error.found(database.members().get(caller.id)).name) {
+    fail error.bad_request(
+      "the password can't be the name that you sign in with",
+      code: "bad_password",
+    )
+  }
+}
+
+// This compares as joining does. Unlike `unicode.name_key`, it makes I, ı, İ and i all one letter.
+fn caseless(text: Str) -> Text {
+  var folded = ""
+  for c in unicode.nfc(unicode.trim(text)).chars {
+    folded.push_char(unicode.lower_char(unicode.upper_char(c)))
+  }
+
+  folded.replace("ß", "ss")
 }

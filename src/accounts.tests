@@ -216,3 +216,31 @@ test "an earlier token gets 401 on every route, even if its request began before
     }
   })
 }
+
+test "a new password is refused just as it would be on joining" {
+  with_server(() => {
+    name = "İsmail Hakkı Straße"
+    join_as = json.object().put("name", name).put("password", old_password).finish()
+    member = as_user("ismail").with_login(anonymous().post("/join", join_as))
+    refused: List<Text> = [
+      "",
+      "şşşşşşş",
+      "x".repeat(4_097),
+      "iloveyou",
+      "a\0bcdefghij",
+      name,
+      " ismail hakkı strasse ",
+      "I\u{307}SMAIL HAKKı STRASSE",
+    ]
+
+    for password in refused {
+      login = json.object().put("name", name).put("password", password).finish()
+      joined = anonymous().post("/join", login)
+      changed = password_change(member, old_password, password).send()
+      expect refusal(joined) == "400 bad_password" and refusal(changed) == "400 bad_password"
+      expect changed.body == joined.body
+    }
+
+    expect password_change(member, old_password, "{name}\0").send().status() == 200
+  })
+}
