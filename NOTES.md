@@ -24,6 +24,8 @@
 - `INVITATION` is a phrase of 16 to 200 characters. If it's set to anything else, even to nothing, the service says why and doesn't start. The phrase appears in no reply or log, and changing it affects no account or token.
 - While it's set, a sign-up without exactly that `invitation` gets 403 `not_invited`, whatever its name and password. While it isn't, any `invitation` is ignored. Logging in needs none.
 - Wrong invitations aren't limited. Each gets 403, however many came before.
+- Each token gets 8 wrong guesses at `old_password`, and then one a minute. A member's tokens together get 10, and then one every 30 s. So one lost tablet can't keep its owner from changing the password, though two could. A restart resets the counts.
+- A `new_password` is judged before the `old_password`, and may be the same as it.
 - The sheet is shared, so apprentices may erase and move each other's ink.
 - A letter is the strokes that are uploaded under one letter id. It moves as a whole, so the pieces of a cut stroke can't be moved apart.
 - A sheet has no edge. Marks go wherever their letter goes, even out of sight, and it can be moved back.

@@ -189,6 +189,7 @@ Only tested:
 - The guess at where an attempt's spans lie, against exact arithmetic.
 - That data from before there were turns opens, with its attempts measured, its uploads still known and its letters ready to clear (test/upgrade.stet).
 - That tablets which follow "Showing a download" agree with the service, against a model of four that go offline, lose uploads and replies, and get downloads late.
+- That a new password ends every earlier token on every route, even in a request that was held open, and through crashes and a racing login. That guesses are slowed, and which passwords are refused.
 - That each route passes on the real caller and what they sent.
 - That an upload is saved whole through crashes, disk faults and races.
 - That outsiders learn nothing from the other routes.

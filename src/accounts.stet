@@ -5,6 +5,8 @@ import unicode
 import server/account
 import server/http { Anyone, NoLimit, Request, Response, SignedIn }
 import server/members
+import server/rate
+import server/rules
 import server/verbs { Verbs }
 import ./invitation { Invitation }
 import ./state { database }
@@ -47,12 +49,39 @@ fn log_out(caller: SignedIn<Text>, request: Request) -> Response {
   members.log_out(request, caller, database)
 }
 
+// The library allows a member 10 wrong guesses at `old_password`, and then one every 30 s. Each
+// token gets fewer, or a lost tablet could use them all up and so never be shut out.
+const guesses = rate.Rate { name: "password guesses", n: 1, per: 1m, burst: 8 }
+
 // This ends all of the caller's tokens, and the library adds a new one to the reply.
 fn change_password(caller: SignedIn<Text>, request: Request) -> Response {
   was = account.password_in(request, "old_password")
   now = account.password_in(request, "new_password")
   check_is_not_name(caller, request)
-  members.new_password(request, caller, was, now, database, (_, member) => member.to_response())
+
+  session = session_of(caller)
+  guess = rate.try_charge(guesses, session, 1) else fail rate.over_limit_error(guesses, session)
+  reply = members.new_password(
+    request,
+    caller,
+    was,
+    now,
+    database,
+    (_, member) => member.to_response(),
+  ) catch e {
+    // A bad new password is refused before the old one is tried.
+    if e.status == 400 { rate.refund(guesses, take guess) } else { rate.commit(take guess) }
+    fail e
+  }
+
+  rate.commit(take guess)
+  reply
+}
+
+fn session_of(caller: SignedIn<Text>) -> Text {
+  sessions = database.members().list_sessions(rules.caller(caller))
+  sessions.first_where(it => it.is_current)?.id
+    else fail error.new(401, "the session has ended", code: "bad_key")
 }
 
 // Joining refuses this, but the library's change of password doesn't.

@@ -244,3 +244,32 @@ test "a new password is refused just as it would be on joining" {
     expect password_change(member, old_password, "{name}\0").send().status() == 200
   })
 }
+
+test "a finder's guesses are slowed, and never keep the owner from changing the password" {
+  set_time_limit(120s)
+  with_server(() => {
+    (lost, desk) = (scenes.sign_up("hasan"), scenes.log_in("hasan"))
+    var tried = 0
+    for _ in 0..150 {
+      reply = refusal(password_change(lost, "a wrong guess", "the finder's own").send())
+      expect reply is "403 bad_password" | "429 too_many"
+      if reply == "403 bad_password" { tried += 1 }
+      scenarios.wait(2s)
+    }
+
+    expect 8 <= tried <= 14
+    while password_change(lost, "a wrong guess", "the finder's own").send().status() == 403 {}
+    expect password_change(desk, old_password, new_password).send().status() == 200
+  })
+}
+
+test "a refused new password doesn't count as a guess" {
+  with_server(() => {
+    hasan = scenes.sign_up("hasan")
+    for _ in 0..20 {
+      expect password_change(hasan, old_password, "short").send().status() == 400
+    }
+
+    expect password_change(hasan, old_password, new_password).send().status() == 200
+  })
+}
