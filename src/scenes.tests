@@ -72,6 +72,17 @@ pub fn Device.try_send(edit self, changes: Edits) -> Reply {
 
 pub fn Device.send(edit self, changes: Edits) { expect @try_send(changes).status() == 204 }
 
+// After a refusal, a tablet drops some of the refused edits. Returns which of its `unsaved` edits,
+// from the refused ones on, README.md then has it send.
+pub fn still_to_send(unsaved: [Edit], dropped: [Int]) -> List<Int> {
+  var kept = List<Int>()
+  for index in 0..unsaved.size {
+    if not dropped.has(index) { kept.push(index) }
+  }
+
+  kept
+}
+
 // Uses up a multiple of 20 quickly, by erasures that take no ink.
 pub fn Device.waste_room(edit self, amount: Size) {
   for items in List.filled(amount / 20, erase([(0, 0)], layers: [])).chunks(1_000) {

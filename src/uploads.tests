@@ -84,6 +84,29 @@ test "an upload that others' offline cuts put over the limit is taken without th
   })
 }
 
+test "an eraser spares a letter that was moved out of its way, even if the move is refused" {
+  with_server(() => {
+    var (_, ayse, omer) = start_lesson()
+    omer.send([draw("alif", [(0, 0), (0, 900)])])
+    _ = ayse.download()
+    unsaved = [
+      move("alif", (5000, 0)),
+      draw("alif", [(0, 0), (0, 900)], letter: "hers"),
+      erase([(0, 450)], [:practice]),
+    ]
+
+    refusal = ayse.try_send(copy unsaved[..2])
+    expect refusal.status() == 409 and refusal.text_at("error") == "id_taken"
+
+    drops_move = each(false, true)
+    dropped: List<Int> = if drops_move { [0, 1] } else { [1] }
+    for index in scenes.still_to_send(unsaved, dropped) { ayse.send([unsaved[index]]) }
+
+    x = if drops_move { 0 } else { 5000 }
+    expect ayse.ink_on(:practice) == [[(x, 0), (x, 900)]]
+  })
+}
+
 test "a download tells a tablet that its unanswered move was taken, and since overruled" {
   with_server(() => {
     var (_, ayse, omer) = start_lesson()
