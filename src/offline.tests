@@ -1,9 +1,10 @@
 // Compares the service with a plain model of tablets that go offline. The model has no revisions
 // and no geometry. Each tablet has its own picture of the sheet, works out there what an edit does,
-// and later does just that to the shared picture. Uploads and their replies get lost, and downloads
-// arrive late. The tablets cope with that as README.md tells them to.
+// and later does just that to the shared picture. Uploads and their replies get lost, uploads are
+// refused, and downloads arrive late. The tablets cope with that as README.md tells them to.
 //
 // Every stroke runs down three cells of a grid, and an eraser rubs out cells of one row.
+import error
 import ./access
 import ./attempts
 import ./dots { Measure }
@@ -11,6 +12,7 @@ import ./drawing { Id, Layer, Span, Turn }
 import ./edits { Again, Clear, Correct, Draw, Edit, Erase, Mark, Move }
 import ./ink { Stretch }
 import ./polyline { Points }
+import ./scenes
 import ./sheets { PageWanted }
 import ./state { Seat, Sheet, State }
 import ./uploads { Upload }
@@ -38,6 +40,8 @@ type Action =
   | clear(pick: u8, hidden: Layer?)
   | upload
   | upload_losing(Loss)
+  // whether the tablet then drops each of its edits, in rotation
+  | upload_refused(drops: [Bool; 3])
   | download
   | slow_download
 
@@ -64,6 +68,7 @@ type Effect =
   | moved(Text, (Int, Int))
   | rubbed(List<(Text, Int)>)
 
+// An effect on a bar whose drawing was dropped does nothing.
 fn Picture.apply(edit self, effect: Effect) {
   match effect {
     :added(id, bar) => {
@@ -71,6 +76,7 @@ fn Picture.apply(edit self, effect: Effect) {
       @bars[id] = bar
     }
     :corrected(id, target, mark) => {
+      if not @bars.has(target) { return }
       @corrected[id] = target
       @bars["{id}.0"] = mark
     }
@@ -85,7 +91,9 @@ fn Picture.apply(edit self, effect: Effect) {
       }
     }
     :moved(letter, place) => @letters[letter] = place
-    :rubbed(cells) => for (id, cell) in cells { @bars[id].has_ink[cell] = false }
+    :rubbed(cells) => for (id, cell) in cells {
+      if @bars.has(id) { @bars[id].has_ink[cell] = false }
+    }
   }
 }
 
@@ -177,24 +185,25 @@ fn Picture.act(self, is_master: Bool, action: Action, id: Id) -> (Edit, Effect)?
 
       (:clear(Clear { letter, layers }), :rubbed(cells))
     }
-    :upload | :upload_losing(_) | :download | :slow_download => none
+    :upload | :upload_losing(_) | :upload_refused(_) | :download | :slow_download => none
   }
 }
 
 data Queued { seen: Int, change: Edit, effect: Effect }
 
 // The tablet doesn't know `is_taken`, which keeps a repeat from changing the shared picture.
-data Sent { upload: Upload, effects: List<Effect>, is_taken: Bool = false }
+data Sent { upload: Upload, edits: List<Queued>, is_taken: Bool = false }
 
-data Download { picture: Picture, revision: Int, last_upload: Int }
+data Download { picture: Picture = Picture {}, revision: Int = 0, last_upload: Int = 0 }
 
 data ModelTablet {
   picture: Picture = Picture {},
-  seen: Int = 0,
+  shown: Download = Download {},
   queue: List<Queued> = [],
   sent: List<Sent> = [],
   answered: Int = 0,
   on_its_way: Download? = none,
+  has_dropped: Bool = false,
 }
 
 fn ModelTablet.number_queue(edit self, who: Who) {
@@ -207,7 +216,7 @@ fn ModelTablet.number_queue(edit self, who: Who) {
       edits: changes,
     }
 
-    @sent.push(Sent { upload, effects: batch.map(queued => queued.effect) })
+    @sent.push(Sent { upload, edits: copy batch })
   }
 
   @queue.clear()
@@ -217,10 +226,24 @@ fn ModelTablet.number_queue(edit self, who: Who) {
 fn ModelTablet.upload(edit self, who: Who, edit state: State, edit shared: Picture, loss: Loss?) {
   @number_queue(who)
   while @answered < @sent.size and loss is not some(:request) {
+    var draft = copy state
+    uploads.accept(
+      edit draft,
+      access.admit(state, "sheet", who.member),
+      @sent[@answered].upload,
+    ) catch e {
+      // An edit can depend on one that was dropped, and then has to go too.
+      expect @has_dropped and e.code == "unknown_id"
+      at_fault = error.field_of(e).trim_prefix("edits[").trim_suffix("]").to_int()
+        else panic("it names an edit")
+      @drop(who, [at_fault])
+      continue
+    }
+
+    state = draft
     edit sent = @sent[@answered]
-    uploads.accept(edit state, access.admit(state, "sheet", who.member), sent.upload)
     if not sent.is_taken {
-      for effect in sent.effects { shared.apply(effect) }
+      for queued in sent.edits { shared.apply(queued.effect) }
     }
 
     sent.is_taken = true
@@ -231,6 +254,23 @@ fn ModelTablet.upload(edit self, who: Who, edit state: State, edit shared: Pictu
   expect_same(state, shared)
 }
 
+// Its next new upload is refused, whatever the reason, so the service saves nothing of it.
+fn ModelTablet.be_refused(edit self, who: Who, drops: [Bool; 3]) {
+  @number_queue(who)
+  if @sent.get(@answered)?.is_taken == true { @answered += 1 }
+  count = @sent.get(@answered)?.edits.size else return
+  @drop(who, List.filled_by(count, i => i).filter(i => drops[i % 3]))
+}
+
+// Drops these edits of the refused upload, and numbers what's left afresh.
+fn ModelTablet.drop(edit self, who: Who, dropped: [Int]) {
+  unsaved = @sent.split_off(@answered).flat_map(sent => sent.edits)
+  @queue = scenes.still_to_send(unsaved.map(queued => queued.change), dropped).map(i => unsaved[i])
+  @has_dropped = true
+  @number_queue(who)
+  @show(@shown)
+}
+
 fn fetch(who: Who, state: State, shared: Picture) -> Download {
   view = views.show_sheet(state, access.admit(state, "sheet", who.member))
   last_upload = view.last_uploads.get(who.name) else 0
@@ -239,11 +279,11 @@ fn fetch(who: Who, state: State, shared: Picture) -> Download {
 
 // Lays over the download all of the tablet's work that isn't in it.
 fn ModelTablet.show(edit self, download: Download) {
-  if download.revision < @seen { return }
+  if download.revision < @shown.revision { return }
   @picture = download.picture
-  @seen = download.revision
+  @shown = download
   for sent in @sent[download.last_upload..] {
-    for effect in sent.effects { @picture.apply(effect) }
+    for queued in sent.edits { @picture.apply(queued.effect) }
   }
 
   for queued in @queue { @picture.apply(queued.effect) }
@@ -348,6 +388,7 @@ fn play(steps: [(Who, Action)]) -> Picture {
     match action {
       :upload => tablet.upload(who, edit state, edit shared, none)
       :upload_losing(loss) => tablet.upload(who, edit state, edit shared, loss)
+      :upload_refused(drops) => tablet.be_refused(who, drops)
       :download => tablet.show(fetch(who, state, shared))
 
       // The tablet gets the one that it asked for last time, and asks for another.
@@ -358,7 +399,7 @@ fn play(steps: [(Who, Action)]) -> Picture {
       else => {
         (change, effect) = tablet.picture.act(who is :master, action, "e{number}") else continue
         tablet.picture.apply(effect)
-        tablet.queue.push(Queued { seen: tablet.seen, change, effect })
+        tablet.queue.push(Queued { seen: tablet.shown.revision, change, effect })
       }
     }
   }
@@ -390,6 +431,25 @@ test "however tablets go offline, a reply answers just the attempts in the maste
 ) {
   shared = play(first_attempt + steps + [(:master, :again(0))])
   expect shared.attempts[0].is_answered
+}
+
+type Session = List<Action> where 10 <= it.size <= 30
+
+// One tablet does all the work here, so that its edits often build on those that are refused.
+test "whichever uploads are refused, the other edits land where their user saw them" (
+  session: Session,
+  others: (Action, Action),
+) {
+  who = each(Who.master, :ayse)
+  var steps = List<(Who, Action)>()
+  for index, action in session {
+    steps.push((who, action))
+    if index % 5 == 4 {
+      steps.extend([(:omer, others.0), (:omer, others.1), (:omer, :upload)])
+    }
+  }
+
+  _ = play(steps)
 }
 
 // Generated steps seldom line up like this.
