@@ -30,7 +30,9 @@
 - A letter is the strokes that are uploaded under one letter id. It moves as a whole, so the pieces of a cut stroke can't be moved apart.
 - A sheet has no edge. Marks go wherever their letter goes, even out of sight, and it can be moved back.
 - A span lies on one stroke.
-- Using `last_uploads` is the tablet's duty. One that doesn't may erase in the wrong place, and the service can't tell.
+- Using `last_uploads`, and keeping the rule for a refused `move`, are the tablet's duty. One that doesn't may erase in the wrong place, and the service can't tell.
+- If a tablet drops the only `draw` of a letter, its `move` of that letter gets `unknown_id`, and has to be dropped with every later edit.
+- If a tablet drops a refused erasure or `clear`, its later erasures may still take the ink that its user had wiped with it.
 - An eraser takes the places where the middle of a stroke is within its radius. Grazing a stroke's edge doesn't cut it, and a lone point goes whole or not at all. A cut is rounded to the nearest millionth of the way between two points, and half a millionth rounds toward the stroke's end.
 - Erasures that meet exactly leave nothing between them, and no piece is dropped for being short. A cut that an older build saved keeps its rounding, so it can still leave a speck, which another erasure removes.
 - An apprentice's eraser or `clear` passes over the master's ink without an error, even if she clears a model letter. The master may erase, clear or move anything.

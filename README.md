@@ -77,6 +77,8 @@ A repeat does nothing. So after no reply or a 5xx, either of which may have save
 
 Any other 4xx saves nothing, and leaves the number free. Split an upload that gets 413 or 422, keeping its `seen`, and number the later ones after its parts.
 
+**A tablet either sends a refused `move` again, in its place in the order, or drops it with every edit that it made afterward.** That goes for every `move` in a refused upload, whichever edit was at fault, and for the edits in later uploads too. They were aimed at where the move put the letter, and the service can't tell, so without it they'd land on other ink. Send an upload only once the one before it has got 204, so that none is on its way when it's dropped.
+
 An erasure gets 409 `too_many_pieces` if it would add more than 2,000 pieces in all, or leave a stroke in more than 200, whoever sends it. That can be because of cuts that its tablet never saw. Nothing is saved then either, so send the upload again without that edit, and use a `clear` or shorter drags in its place. The 2,000 are for each edit, so no erasure takes more than 10,020 of room.
 
 | `type` | Fields (? is optional) | What it does |
@@ -160,7 +162,7 @@ Proved of an upload that's taken (`accept` in src/uploads.stet):
 - Sending its number again changes nothing, and is accepted exactly when the upload has the same hash as the first time. That different edits have different hashes is only tested.
 - It never overdraws its sender's room, and takes from their own only once the shared room is gone. If it has only draws, moves, clears and replies, it takes exactly what they cost. No erasure takes more than 10,020. Just what an erasure or a correction costs is only tested.
 
-These trust the tablet to report `seen` and `layers` truly, and to show a download as described above.
+These trust the tablet to report `seen` and `layers` truly, and to show a download and treat a refused `move` as described above.
 
 Proved of what's accepted:
 - A draw, a move, a clear, a correction or a reply passes its own checks exactly when it's valid (src/effects.stet). That means that its sender may make it, its tablet has seen what it refers to, its new id is free, and its parts fit the stroke and the spans. A correction also has to be within the sheet's 1,000. A clear only needs its tablet to have seen its letter.
@@ -188,7 +190,7 @@ Only tested:
 - That the list of attempts has all of its correction's and no others, in order, and goes by that correction's spans and replies.
 - The guess at where an attempt's spans lie, against exact arithmetic.
 - That data from before there were turns opens, with its attempts measured, its uploads still known and its letters ready to clear (test/upgrade.stet).
-- That tablets which follow "Showing a download" agree with the service, against a model of four that go offline, lose uploads and replies, and get downloads late.
+- That tablets which follow "Showing a download" and the rule for a refused `move` agree with the service, against a model of four that go offline, lose uploads and replies, have any upload refused, and get downloads late.
 - That a new password ends every earlier token on every route, even in a request that was held open, and through crashes and a racing login. That guesses are slowed, and which passwords are refused.
 - That each route passes on the real caller and what they sent.
 - That an upload is saved whole through crashes, disk faults and races.

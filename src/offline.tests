@@ -429,7 +429,8 @@ const first_attempt: List<(Who, Action)> = [
 test "however tablets go offline, a reply answers just the attempts in the master's own picture" (
   steps: Steps,
 ) {
-  shared = play(first_attempt + steps + [(:master, :again(0))])
+  // He uploads first, so that the reply doesn't follow a move that has to be dropped.
+  shared = play(first_attempt + steps + [(:master, :upload), (:master, :again(0))])
   expect shared.attempts[0].is_answered
 }
 

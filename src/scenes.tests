@@ -76,8 +76,8 @@ pub fn Device.send(edit self, changes: Edits) { expect @try_send(changes).status
 // from the refused ones on, README.md then has it send.
 pub fn still_to_send(unsaved: [Edit], dropped: [Int]) -> List<Int> {
   var kept = List<Int>()
-  for index in 0..unsaved.size {
-    if not dropped.has(index) { kept.push(index) }
+  for index, change in unsaved {
+    if not dropped.has(index) { kept.push(index) } else if change is :move(_) { break }
   }
 
   kept
