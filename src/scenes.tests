@@ -176,3 +176,19 @@ pub fn attempt(id: Id, at: Id, points: Points, parts: List<Stretch>? = none) -> 
 }
 
 pub fn again(correction: Id, note: Note = "") -> Edit { :again(Again { correction, note }) }
+
+pub data Backup { files: Map<Text, List<u8>> }
+
+// Stops the service, copies its data and starts it again.
+pub fn back_up() -> Backup {
+  scenarios.send_sigterm()
+  files = scenarios.main_host().edit_disk(disk => copy disk.files)
+  scenarios.start([])
+  Backup { files }
+}
+
+pub fn Backup.restore(self) {
+  scenarios.send_sigterm()
+  scenarios.main_host().edit_disk(disk => { disk.files = @files })
+  scenarios.start([])
+}
