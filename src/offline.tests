@@ -1,7 +1,8 @@
 // Compares the service with a plain model of tablets that go offline. The model has no revisions
 // and no geometry. Each tablet has its own picture of the sheet, works out there what an edit does,
 // and later does just that to the shared picture. Uploads and their replies get lost, uploads are
-// refused, and downloads arrive late. The tablets cope with that as README.md tells them to.
+// refused, downloads arrive late, and backups are put back. The tablets cope with that as README.md
+// tells them to.
 //
 // Every stroke runs down three cells of a grid, and an eraser rubs out cells of one row.
 import error
@@ -189,14 +190,61 @@ fn Picture.act(self, is_master: Bool, action: Action, id: Id) -> (Edit, Effect)?
   }
 }
 
-data Queued { seen: Int, change: Edit, effect: Effect }
+// An upload that the service took. No two get the same `serial`, even after a restore.
+data Taken { tablet: Text, number: Int, serial: Int }
 
-// The tablet doesn't know `is_taken`, which keeps a repeat from changing the shared picture.
-data Sent { upload: Upload, edits: List<Queued>, is_taken: Bool = false }
+// Which download an edit was made on. The tablet doesn't know its `history`.
+data Basis { revision: Int = 0, history: List<Taken> = [] }
 
-data Download { picture: Picture = Picture {}, revision: Int = 0, last_upload: Int = 0 }
+data Queued { basis: Basis, change: Edit, effect: Effect }
+
+data Sent { upload: Upload, edits: List<Queued> }
+
+data Download {
+  picture: Picture = Picture {},
+  basis: Basis = Basis {},
+  last_uploads: Map<Text, Int> = Map(),
+}
+
+// The real state, beside what the model expects of it.
+data Service {
+  state: State,
+  shared: Picture = Picture {},
+  history: List<Taken> = [],
+  serial: Int = 0,
+  was_restored: Bool = false,
+}
+
+fn Service.holds(self, upload: Upload) -> Bool {
+  @history.any(taken => taken.tablet == upload.tablet and taken.number == upload.number)
+}
+
+fn Service.receive(edit self, who: Who, sent: Sent) {
+  seen = sent.edits[0].basis.history
+  is_lost = @history.first_items(seen.size) != seen
+  var draft = copy @state
+  uploads.accept(edit draft, access.admit(@state, "sheet", who.member), sent.upload) catch e {
+    expect (e.code == "unknown_revision") == is_lost
+    fail e
+  }
+
+  expect not is_lost
+  @state = draft
+  if @holds(sent.upload) { return }
+  for queued in sent.edits { @shared.apply(queued.effect) }
+  @serial += 1
+  @history.push(Taken { tablet: sent.upload.tablet, number: sent.upload.number, serial: @serial })
+}
+
+fn Service.fetch(self, who: Who) -> Download {
+  view = views.show_sheet(@state, access.admit(@state, "sheet", who.member))
+  basis = Basis { revision: view.revision, history: @history }
+  Download { picture: @shared, basis, last_uploads: view.last_uploads }
+}
 
 data ModelTablet {
+  who: Who,
+  name: Id,
   picture: Picture = Picture {},
   shown: Download = Download {},
   queue: List<Queued> = [],
@@ -206,13 +254,13 @@ data ModelTablet {
   has_dropped: Bool = false,
 }
 
-fn ModelTablet.number_queue(edit self, who: Who) {
-  for batch in (copy @queue).chunks_by(queued => queued.seen) {
+fn ModelTablet.number_queue(edit self) {
+  for batch in (copy @queue).chunks_by(queued => queued.basis) {
     changes = batch.map(queued => queued.change)
     upload = Upload {
-      tablet: who.name,
+      tablet: @name,
       number: @sent.size + 1,
-      seen: batch[0].seen,
+      seen: batch[0].basis.revision,
       edits: changes,
     }
 
@@ -223,66 +271,65 @@ fn ModelTablet.number_queue(edit self, who: Who) {
 }
 
 // Sends each upload that has had no reply, and stops at a loss.
-fn ModelTablet.upload(edit self, who: Who, edit state: State, edit shared: Picture, loss: Loss?) {
-  @number_queue(who)
+fn ModelTablet.upload(edit self, edit service: Service, loss: Loss?) {
+  @number_queue()
   while @answered < @sent.size and loss is not some(:request) {
-    var draft = copy state
-    uploads.accept(
-      edit draft,
-      access.admit(state, "sheet", who.member),
-      @sent[@answered].upload,
-    ) catch e {
+    service.receive(@who, @sent[@answered]) catch e {
+      if e.code == "unknown_revision" or e.code == "out_of_order" {
+        expect service.was_restored
+        @start_afresh(edit service)
+        break
+      }
+
       // An edit can depend on one that was dropped, and then has to go too.
       expect @has_dropped and e.code == "unknown_id"
       at_fault = error.field_of(e).trim_prefix("edits[").trim_suffix("]").to_int()
         else panic("it names an edit")
-      @drop(who, [at_fault])
+      @drop([at_fault])
       continue
     }
 
-    state = draft
-    edit sent = @sent[@answered]
-    if not sent.is_taken {
-      for queued in sent.edits { shared.apply(queued.effect) }
-    }
-
-    sent.is_taken = true
     if loss is some(:reply) { break }
     @answered += 1
   }
 
-  expect_same(state, shared)
+  expect_same(service.state, service.shared)
 }
 
 // Its next new upload is refused, whatever the reason, so the service saves nothing of it.
-fn ModelTablet.be_refused(edit self, who: Who, drops: [Bool; 3]) {
-  @number_queue(who)
-  if @sent.get(@answered)?.is_taken == true { @answered += 1 }
+fn ModelTablet.be_refused(edit self, service: Service, drops: [Bool; 3]) {
+  @number_queue()
+  if @sent.get(@answered) is some(next) and service.holds(next.upload) { @answered += 1 }
   count = @sent.get(@answered)?.edits.size else return
-  @drop(who, List.filled_by(count, i => i).filter(i => drops[i % 3]))
+  @drop(List.filled_by(count, i => i).filter(i => drops[i % 3]))
 }
 
 // Drops these edits of the refused upload, and numbers what's left afresh.
-fn ModelTablet.drop(edit self, who: Who, dropped: [Int]) {
+fn ModelTablet.drop(edit self, dropped: [Int]) {
   unsaved = @sent.split_off(@answered).flat_map(sent => sent.edits)
   @queue = scenes.still_to_send(unsaved.map(queued => queued.change), dropped).map(i => unsaved[i])
   @has_dropped = true
-  @number_queue(who)
+  @number_queue()
   @show(@shown)
 }
 
-fn fetch(who: Who, state: State, shared: Picture) -> Download {
-  view = views.show_sheet(state, access.admit(state, "sheet", who.member))
-  last_upload = view.last_uploads.get(who.name) else 0
-  Download { picture: shared, revision: view.revision, last_upload }
+// What it does once it finds that a backup was put back.
+fn ModelTablet.start_afresh(edit self, edit service: Service) {
+  for sent in @sent {
+    service.receive(@who, sent) catch _ { break }
+  }
+
+  self = ModelTablet { who: @who, name: "{@name}-", on_its_way: @on_its_way }
+  @show(service.fetch(@who))
 }
 
 // Lays over the download all of the tablet's work that isn't in it.
 fn ModelTablet.show(edit self, download: Download) {
-  if download.revision < @shown.revision { return }
+  if download.basis.revision < @shown.basis.revision { return }
   @picture = download.picture
   @shown = download
-  for sent in @sent[download.last_upload..] {
+  for sent in @sent {
+    if sent.upload.number <= (download.last_uploads.get(@name) else 0) { continue }
     for queued in sent.edits { @picture.apply(queued.effect) }
   }
 
@@ -375,37 +422,54 @@ const opening: List<(Who, Action)> = [
   (:omer, :download),
 ]
 
-// Compares the two after each upload, and returns the picture that they end with.
-fn play(steps: [(Who, Action)]) -> Picture {
-  var state = State {}, shared = Picture {}, tablets = Who.all.map(_ => ModelTablet {})
+data Class { service: Service, tablets: List<ModelTablet>, steps_taken: Int = 0 }
+
+fn Class.new() -> Class {
+  var state = State {}
   state.sheets.insert("sheet", Sheet { title: "Alif", master: "hasan" })
   for who in Who.all {
     state.seats.put(("sheet", who.member), Seat { name: who.member })
   }
 
-  for number, (who, action) in opening + steps {
-    edit tablet = tablets[Int(who)]
+  Class {
+    service: Service { state },
+    tablets: Who.all.map(who => ModelTablet { who, name: who.name }),
+  }
+}
+
+// Compares the two after each upload.
+fn Class.run(edit self, steps: [(Who, Action)]) {
+  for (who, action) in steps {
+    id = "e{@steps_taken}"
+    @steps_taken += 1
+    edit tablet = @tablets[Int(who)]
     match action {
-      :upload => tablet.upload(who, edit state, edit shared, none)
-      :upload_losing(loss) => tablet.upload(who, edit state, edit shared, loss)
-      :upload_refused(drops) => tablet.be_refused(who, drops)
-      :download => tablet.show(fetch(who, state, shared))
+      :upload => tablet.upload(edit @service, none)
+      :upload_losing(loss) => tablet.upload(edit @service, loss)
+      :upload_refused(drops) => tablet.be_refused(@service, drops)
+      :download => tablet.show(@service.fetch(who))
 
       // The tablet gets the one that it asked for last time, and asks for another.
       :slow_download => {
         if tablet.on_its_way.take() is some(late) { tablet.show(late) }
-        tablet.on_its_way = fetch(who, state, shared)
+        tablet.on_its_way = @service.fetch(who)
       }
       else => {
-        (change, effect) = tablet.picture.act(who is :master, action, "e{number}") else continue
+        (change, effect) = tablet.picture.act(who is :master, action, id) else continue
         tablet.picture.apply(effect)
-        tablet.queue.push(Queued { seen: tablet.shown.revision, change, effect })
+        tablet.queue.push(Queued { basis: tablet.shown.basis, change, effect })
       }
     }
   }
+}
 
-  for who in Who.all { tablets[Int(who)].upload(who, edit state, edit shared, none) }
-  shared
+const everyone_uploads: List<(Who, Action)> = Who.all.map(who => (who, Action.upload))
+
+// Returns the picture that they end with.
+fn play(steps: [(Who, Action)]) -> Picture {
+  var class = Class()
+  class.run(opening + steps + everyone_uploads)
+  class.service.shared
 }
 
 test "however tablets go offline, the sheet is what their edits made of their own pictures" (
@@ -451,6 +515,25 @@ test "whichever uploads are refused, the other edits land where their user saw t
   }
 
   _ = play(steps)
+}
+
+type Spell = List<(Who, Action)> where 10 <= it.size <= 30
+type Spells = List<Spell> where 1 <= it.size <= 2
+
+test "whatever a restore loses, just the uploads made on it are unknown, and the rest land as seen" (
+  kept: Spell,
+  lost: Spells,
+  after: Spell,
+) {
+  var class = Class()
+  class.run(opening + kept)
+  backup = copy class.service
+  for spell in lost {
+    class.run(spell + everyone_uploads + [(:ayse, :download), (:master, :slow_download)])
+    class.service = Service { ..copy backup, serial: class.service.serial, was_restored: true }
+  }
+
+  class.run(after + everyone_uploads + after + everyone_uploads)
 }
 
 // Generated steps seldom line up like this.
