@@ -2,6 +2,9 @@
 
 ## Open questions about the spec
 - Must ink stay that's shorter than a millionth of the way between two points? The ticket says "however short", but a position has 6 decimal places. So a millionth always stays, and less may go with the erasures beside it. That's under one unit unless the two points are over 1,000,000 apart.
+- Must a changed password outlast a restore? Rule 15 names no exception, but accounts are in the same data, so an older backup brings back the old password and its tokens. README.md says to change it again.
+- Must a seal stay good in a later copy that a build without seals saved? It does unless that build erased ink of the seal's revision meanwhile. Nothing then shows what its tablet saw, so rule 16 wins, and it's refused.
+- May a restore be undone? A seal covers a download, and not a tablet's own uploads since. If the tablet sent other edits under one number in the two histories, the service can't tell. Taking a new name after a restore avoids that.
 
 ## Rules that must always hold
 1. My eraser removes only ink that I could see, at the place where I saw it. It takes all of that which I may erase, and the ink never comes back. The same goes for my `clear`, wherever its letter is by now.
@@ -19,6 +22,7 @@
 13. Clearing a letter never touches another letter's ink, however they overlap.
 14. No single erasure takes more than 10,020 of my room.
 15. Once I've changed my password, no earlier token of mine reads or changes anything.
+16. An upload that carries a seal never erases ink that I couldn't see, even after a restore.
 
 ## Other rules
 - `INVITATION` is a phrase of 16 to 200 characters. If it's set to anything else, even to nothing, the service says why and doesn't start. The phrase appears in no reply or log, and changing it affects no account or token.
@@ -30,6 +34,8 @@
 - A letter is the strokes that are uploaded under one letter id. It moves as a whole, so the pieces of a cut stroke can't be moved apart.
 - A sheet has no edge. Marks go wherever their letter goes, even out of sight, and it can be moved back.
 - A span lies on one stroke.
+- A lost revision stays lost even if the same work is done again, and its seal is good again in a copy that has it. Any text that isn't the seal gets `unknown_revision`, before `number_reused` or `out_of_order`. A repeat has to have the same seal, or none if it had none.
+- Revisions from before there were seals are told apart only by their strokes, ink, moves and corrections.
 - Using `last_uploads`, and keeping the rule for a refused `move`, are the tablet's duty. One that doesn't may erase in the wrong place, and the service can't tell.
 - If a tablet drops the only `draw` of a letter, its `move` of that letter gets `unknown_id`, and has to be dropped with every later edit.
 - If a tablet drops a refused erasure or `clear`, its later erasures may still take the ink that its user had wiped with it.

@@ -9,7 +9,9 @@ An HTTP service where apprentices and a master share a sheet of pen strokes. Tab
 
 It listens on `HOST`:`PORT` (127.0.0.1:8080), and saves its data in the folder `DATA` (data/). Sheets are also held in memory. The fullest one downloads as about 140 MB, so give the service at least 1 GB. If too many such downloads overlap, some get 429, 503 or 507, and have to be tried again.
 
-Its first start on data from before corrections had a `turn` saves whose turn each is, so it fails if the disk or the memory is full. Back up first, since the older build won't open the data afterward.
+Its first start on data from before there were turns or seals saves those, so it may fail if the disk or the memory is full. Back up first, since the older build won't open the data afterward.
+
+To back up, stop the service and copy `DATA`. **Stop the service before putting a backup back,** too, and replace the whole folder. Then tell the members: their tablets have to follow "After a restore", and **a password that was changed since the backup has to be changed again,** since the old one and its tokens come back.
 
 **Set `INVITATION` before strangers can reach the service.** It's a secret phrase of 16 to 200 characters, which each new member has to send. Without it anyone may sign up, hold up the studio's uploads and fill its memory. Wrong tries aren't limited, so choose a phrase that can't be guessed. Setting or changing it leaves the accounts that exist.
 
@@ -54,7 +56,7 @@ call $hasan $sheet/corrections/c1/close '{}'
 | `POST /sheets/:sheet/apprentices` | The master adds a member by `name` |
 | `DELETE /sheets/:sheet/apprentices/:member` | The master dismisses an apprentice, or they leave |
 | `POST /sheets/:sheet/uploads` | Takes a tablet's edits, and replies 204 |
-| `GET /sheets/:sheet` | The `revision`, the caller's `last_uploads` and `room`, `people`, `letters`, `layers`, and the corrections `awaiting` an attempt |
+| `GET /sheets/:sheet` | The `revision` and its `seal`, the caller's `last_uploads` and `room`, `people`, `letters`, `layers`, and the corrections `awaiting` an attempt |
 | `GET /sheets/:sheet/corrections`, `…/corrections/:id` | Corrections, including closed ones |
 | `GET /sheets/:sheet/corrections/:id/attempts` | Every attempt at one, erased or not, in order of arrival |
 | `POST /sheets/:sheet/corrections/:id/close` | The master closes one, which raises the sheet's `revision` by 1 if it was open |
@@ -72,6 +74,8 @@ A wrong `old_password` gets 403 `bad_password`, and repeated guesses wait or get
 ### Uploads
 
 `tablet` names the device, and no two of a member's devices may share a name. `number` counts its uploads to this sheet from 1. `seen` is the `revision` that the tablet had **downloaded** when the edits were made, so start a new upload after each download. Each edit is read against that revision and the tablet's own earlier edits.
+
+Send that download's `seal` too, which is a text of 1 to 64 characters. If a restore lost that revision, or the seal isn't that revision's, the upload gets 409 `unknown_revision`. Otherwise a seal stays good for ever. It's optional, but **a tablet that sends no seal isn't protected:** after a restore, its eraser may take ink that it never showed.
 
 A repeat does nothing. So after no reply or a 5xx, either of which may have saved the upload, send it again unchanged. Do the same after a 408 or a 429, and after logging in on a 401.
 
@@ -111,9 +115,17 @@ A download's `last_uploads`, such as `{"ipad": 2}`, gives the number of the last
    - Shift a stroke or a mark by as far as its letter has moved since it was drawn. Send its points unchanged.
    - Lay an erasure over as the parts of strokes that it took when it was made, and don't run the eraser again.
    - Lay a `clear` over as the strokes and marks that it wiped when it was made, by leaving out all their pieces. Don't clear the letter again, since any that the download has newly brought to it stay.
-3. Ignore a download whose `revision` is lower than the one that it shows.
+3. Ignore a download whose `revision` is lower than the one that it shows, except after a restore.
 
 Don't go by which uploads were answered. One whose reply was lost may be in the download, with someone else's move after it, and one that was answered while the download was on its way may not be.
+
+### After a restore
+
+A backup has been put back if a tablet that keeps these rules gets `unknown_revision` or `out_of_order`, or asks for a new download and gets a lower `revision` than it showed when it asked. Then, for that sheet, it has to:
+
+1. Send again each upload that it has kept, unchanged and in order, even those that got 204. Stop at the first that's refused.
+2. Drop that one and every later edit. Never send them with another `seen` or `seal`, or with no seal, since they were aimed at a sheet that's gone. Its user can make them again.
+3. Take a new `tablet` name, whose uploads count from 1, and start from a new download, whatever its `revision`.
 
 ### Corrections
 
@@ -135,7 +147,7 @@ An attempt is `answered` once the master sends `again` for its correction with a
 
 ## What's proved, and what's tested
 
-The proofs are about requests that don't panic, or run out of time or memory, so even a valid upload can get 413 or 422. They assume that the store works as documented, and that the data hasn't been put back to an older copy since a tablet downloaded it.
+The proofs are about requests that don't panic, or run out of time or memory, so even a valid upload can get 413 or 422. They assume that the store works as documented. For an upload with no seal, they assume that the data hasn't been put back to an older copy since its tablet downloaded it.
 
 Proved of every route, and also checked at each save (src/state.stet):
 - An apprentice never adds to, erases or reshapes the master's ink, and never moves a model letter. Moving a practice letter does move the marks on it.
@@ -146,6 +158,7 @@ Proved of every route, and also checked at each save (src/state.stet):
 - An upload that was taken is never forgotten, and is recorded only for its sender.
 - Nobody uses up another's own room, and own room is never refilled.
 - Closing a correction brings a new revision. That it rises by just 1 is only tested.
+- Each new revision has a seal, and no seal is ever changed or removed.
 - Only the master replies. A reply is never changed or removed, and answers no attempt that arrives after it.
 - The saved record of whose turn it is stays right whenever a correction is made, attempted, replied to or closed. Adding those records up as `waiting`, and making them for older data, are only tested.
 
@@ -159,6 +172,7 @@ Proved of an upload that's taken (`accept` in src/uploads.stet):
 - Each of its strokes, corrections and marks is saved as it was sent, against where the tablet showed the letter. It adds no other ink. Each letter ends where its last move put it.
 - If it has only moves, each piece, mark and original in the download before it is in the download after it, moved just as far as its letter. Each awaiting correction still awaits, with the same measurements (src/moving.stet).
 - Each `again` is saved with its note, and answers all of its correction's attempts up to the upload's `seen`. No other attempt is answered, and no answer is taken back.
+- If it has a seal, that's the one saved for its `seen`. A new upload with any other gets `unknown_revision`. That a restore never leads to the same seal for a different revision is only tested.
 - Sending its number again changes nothing, and is accepted exactly when the upload has the same hash as the first time. That different edits have different hashes is only tested.
 - It never overdraws its sender's room, and takes from their own only once the shared room is gone. If it has only draws, moves, clears and replies, it takes exactly what they cost. No erasure takes more than 10,020. Just what an erasure or a correction costs is only tested.
 
@@ -166,7 +180,7 @@ These trust the tablet to report `seen` and `layers` truly, and to show a downlo
 
 Proved of what's accepted:
 - A draw, a move, a clear, a correction or a reply passes its own checks exactly when it's valid (src/effects.stet). That means that its sender may make it, its tablet has seen what it refers to, its new id is free, and its parts fit the stroke and the spans. A correction also has to be within the sheet's 1,000. A clear only needs its tablet to have seen its letter.
-- A tablet's next upload is taken if it's all valid moves and its sender has room. That other valid uploads are taken is only tested.
+- A tablet's next upload is taken if it's all valid moves, any seal is right, and its sender has room. That other valid uploads are taken is only tested.
 - An upload of draws, moves, clears and replies that fits its sender's room is never refused as `sheet_full`. For one with an erasure or a correction, that's only tested.
 
 Proved of a download (src/faithful.stet), before it's written as JSON:
@@ -174,6 +188,7 @@ Proved of a download (src/faithful.stet), before it's written as JSON:
 - Anyone on the sheet can fetch any of its corrections by id. Each comes with every point of its original stroke, however much was erased, and with the pieces and marks that are left. Its `ink` agrees with those pieces.
 - Each span has the part and target that the master gave. Its `now` is measured on just the ink that's left of it, with the stroke's own pen.
 - A correction's `turn` is as described above, going by all of its attempts, with or without ink.
+- `seal` is the one saved for its `revision`.
 - `last_uploads` has the highest number taken from each of the caller's tablets, and `room` is what the caller has left.
 - Someone who isn't on a sheet gets the same 404 from its four GET routes, whatever it holds and whether or not it exists (src/privacy.stet). That says nothing of timing.
 
@@ -189,8 +204,8 @@ Only tested:
 - That everyone on a sheet can download it and list its corrections. The proofs say what a download holds, and not that it's given.
 - That the list of attempts has all of its correction's and no others, in order, and goes by that correction's spans and replies.
 - The guess at where an attempt's spans lie, against exact arithmetic.
-- That data from before there were turns opens, with its attempts measured, its uploads still known and its letters ready to clear (test/upgrade.stet).
-- That tablets which follow "Showing a download" and the rule for a refused `move` agree with the service, against a model of four that go offline, lose uploads and replies, have any upload refused, and get downloads late.
+- That data from before there were turns opens, with its attempts measured, its uploads still known, its letters ready to clear and its seal the same after a restore (test/upgrade.stet).
+- That tablets which follow "Showing a download", "After a restore" and the rule for a refused `move` agree with the service, against a model of four that go offline, lose uploads and replies, have any upload refused, get downloads late, and see a backup put back.
 - That a new password ends every earlier token on every route, even in a request that was held open, and through crashes and a racing login. That guesses are slowed, and which passwords are refused.
 - That each route passes on the real caller and what they sent.
 - That an upload is saved whole through crashes, disk faults and races.

@@ -16,7 +16,7 @@ const wipe = erase([(0, 0), (0, 3000)])
 fn send(edit state: State, changes: Edits) {
   seen = state.sheet_of("sheet").revision
   upload = Upload { tablet: "tablet", number: seen + 1, seen, edits: changes }
-  uploads.accept(edit state, access.admit(state, "sheet", "hasan"), upload)
+  uploads.accept(edit state, access.admit(state, "sheet", "hasan"), upload, "seal{seen}")
 }
 
 fn sheet_with_alif() -> State {

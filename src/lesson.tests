@@ -127,7 +127,7 @@ fn refusal(reply: Reply) -> Text { "{reply.status()} {reply.text_at("error")}" }
 fn Lesson.be_refused(edit self) {
   before = (@hasan.peek(), @ayse.download(), @ayse.attempts("c1"))
   expect refusal(@ayse.try_send([again("c1")])) == "403 master_only"
-  var new_tablet = Device { ..@hasan, name: "new", seen: 0, sent: 0 }
+  var new_tablet = Device { ..@hasan, name: "new", seen: 0, seal: none, sent: 0 }
   expect refusal(new_tablet.try_send([again("c1")])) == "409 unknown_id"
 
   plain = Draw {

@@ -15,6 +15,7 @@ import ./attempts
 import ./corrections
 import ./invitation
 import ./moving
+import ./old_seals
 import ./privacy
 import ./sheets
 import ./state { database }
@@ -59,6 +60,7 @@ fn main() {
   http_config.validate(host)
   with saved_state.Store = database.open(), settings.Given = settings.give(required_invitation) {
     waiting.catch_up()
+    old_seals.catch_up()
     cores.each(config.core_count(port), _ => {
       http.serve(
         host,

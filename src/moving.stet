@@ -12,6 +12,7 @@ pub fn moves_carry_everything(
   edit state: State,
   who: Participant,
   upload: Upload,
+  new_seal: Str,
 ) -> ProofOnly<Bool> {
   claim result
 
@@ -20,7 +21,7 @@ pub fn moves_carry_everything(
 
   spec arrival = Arrival { before: state, who, upload }
   before = views.show_sheet(state, who)
-  uploads.accept(edit state, who, upload) catch _ { return proof_only(true) }
+  uploads.accept(edit state, who, upload, new_seal) catch _ { return proof_only(true) }
   after = views.show_sheet(state, who)
 
   // Each stroke is still shown, which leaves only where it is.

@@ -194,7 +194,7 @@ fn Picture.act(self, is_master: Bool, action: Action, id: Id) -> (Edit, Effect)?
 data Taken { tablet: Text, number: Int, serial: Int }
 
 // Which download an edit was made on. The tablet doesn't know its `history`.
-data Basis { revision: Int = 0, history: List<Taken> = [] }
+data Basis { revision: Int = 0, seal: Text? = none, history: List<Taken> = [] }
 
 data Queued { basis: Basis, change: Edit, effect: Effect }
 
@@ -223,7 +223,12 @@ fn Service.receive(edit self, who: Who, sent: Sent) {
   seen = sent.edits[0].basis.history
   is_lost = @history.first_items(seen.size) != seen
   var draft = copy @state
-  uploads.accept(edit draft, access.admit(@state, "sheet", who.member), sent.upload) catch e {
+  uploads.accept(
+    edit draft,
+    access.admit(@state, "sheet", who.member),
+    sent.upload,
+    "seal{@serial}",
+  ) catch e {
     expect (e.code == "unknown_revision") == is_lost
     fail e
   }
@@ -238,7 +243,7 @@ fn Service.receive(edit self, who: Who, sent: Sent) {
 
 fn Service.fetch(self, who: Who) -> Download {
   view = views.show_sheet(@state, access.admit(@state, "sheet", who.member))
-  basis = Basis { revision: view.revision, history: @history }
+  basis = Basis { revision: view.revision, seal: view.seal, history: @history }
   Download { picture: @shared, basis, last_uploads: view.last_uploads }
 }
 
@@ -261,6 +266,7 @@ fn ModelTablet.number_queue(edit self) {
       tablet: @name,
       number: @sent.size + 1,
       seen: batch[0].basis.revision,
+      seal: batch[0].basis.seal,
       edits: changes,
     }
 

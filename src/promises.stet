@@ -26,6 +26,17 @@ pub spec fn Arrival.is_next(self) -> Bool {
       == @before.receipts.count_under((@who.sheet, @who.member, @upload.tablet)) + 1
 }
 
+// If it has a seal, that's the seal of the revision that it says it has seen.
+pub spec fn Arrival.has_true_seal(self) -> Bool {
+  if @upload.seal is some(seal) {
+    if @upload.seen == 0 {
+      seal == @who.sheet
+    } else {
+      @before.seals.row((@who.sheet, @upload.seen)) == seal
+    }
+  }
+}
+
 // All the room that its sender has.
 pub spec fn Arrival.room(self) -> Int {
   room.shared_left(@before, @who) + room.own_left(@before, @who)

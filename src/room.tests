@@ -21,7 +21,7 @@ fn send(edit state: State, member: Str, changes: Edits) -> Text? {
   seen = state.sheet_of("sheet").revision
   upload = Upload { tablet: "tablet{seen}", number: 1, seen, edits: changes }
   var draft = copy state
-  uploads.accept(edit draft, access.admit(state, "sheet", member), upload) catch e {
+  uploads.accept(edit draft, access.admit(state, "sheet", member), upload, "seal{seen}") catch e {
     return "{e.code}"
   }
 

@@ -40,6 +40,7 @@ pub data Device {
   sheet: Text,
   name: Id = "tablet",
   seen: Revision = 0,
+  seal: Text? = none,
   sent: Size = 0,
 }
 
@@ -51,11 +52,12 @@ pub fn Device.peek(self) -> SheetView {
 pub fn Device.download(edit self) -> SheetView {
   view = @peek()
   @seen = view.revision
+  @seal = view.seal
   view
 }
 
 pub fn Device.next_upload(self, changes: Edits) -> Upload {
-  Upload { tablet: @name, number: @sent + 1, seen: @seen, edits: changes }
+  Upload { tablet: @name, number: @sent + 1, seen: @seen, seal: @seal, edits: changes }
 }
 
 pub fn Device.upload_request(self, upload: Upload) -> Call {

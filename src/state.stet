@@ -79,6 +79,8 @@ pub data State {
   receipts: store.Table<(SheetId, MemberId, Text, Int), Receipt> = store.Table(),
   // An apprentice has a row once they've used any of their own room, and it outlasts their seat.
   own_room_used: store.Table<(SheetId, MemberId), Int> = store.Table(),
+  // By sheet and revision. A restore lets a revision's number be used again, but never its seal.
+  seals: store.Table<(SheetId, Int), Text> = store.Table(),
 }
 
 pub State is store.Tables
@@ -100,6 +102,7 @@ pub State is saved_state.Stored {
       masters_turn,
       receipts,
       own_room_used,
+      seals,
     } = after
 
     user = tx.user_id
@@ -284,11 +287,27 @@ pub State is saved_state.Stored {
 
     kept_own_room = tx.keeps_rule("own room is used by its owner, and never refilled", own_room)
     proved require kept_own_room
+
+    seals_stay = seals.all_old_rows(before.seals, _ => false)
+    kept_seals_stay = tx.keeps_rule("a seal is kept for good", seals_stay)
+    proved require kept_seals_stay
+
+    sealed = sheets.all_changes(before.sheets, (sheet, _, _) => {
+      seals.has((sheet, new_revision(before, after, sheet) else return true))
+    })
+
+    kept_sealed = tx.keeps_rule("each new revision has a seal", sealed)
+    proved require kept_sealed
   }
 }
 
 pub fn State.sheet_of(self, id: Str) -> Sheet {
   @sheets.get(id) else panic("a sheet is never removed")
+}
+
+// Revision 0 is the same blank sheet in every copy of the data, so the sheet's id serves for it.
+pub fn State.seal_of(self, sheet: Str, revision: Int) -> Text? {
+  if revision == 0 { sheet } else { @seals.get((sheet, revision)) }
 }
 
 // Reads the row in place, since a sheet's view asks for each stroke and a letter's row may be long.

@@ -64,6 +64,7 @@ fn is_allowed_from(before: State, user_id: Str, make_edit: fn(edit State)) -> Bo
 
 fn set_revision(edit state: State, revision: Revision) {
   _ = state.sheets.update("sheet", sheet => { sheet.revision = revision })
+  state.seals.put(("sheet", revision), "seal")
 }
 
 // The same for an edit that adds work, which is given the stamp of the sheet's next revision.
@@ -376,5 +377,20 @@ test "the master's own room is used by him, and never refilled" {
   (user_id, amount, is_fair) = each(("hasan", 1, true), ("hasan", -1, false), ("ayse", 1, false))
   expect is_fair == is_allowed(user_id, state => {
     _ = state.sheets.update("sheet", sheet => { sheet.used_by_master += amount })
+  })
+}
+
+test "a seal is kept for good" {
+  var sealed = lesson()
+  sealed.seals.insert(("sheet", 1), "first")
+  expect is_allowed_from(sealed, "hasan", state => set_revision(edit state, 2))
+  expect not is_allowed_from(sealed, "hasan", state => state.seals.put(("sheet", 1), "other"))
+  expect not is_allowed_from(sealed, "hasan", state => state.seals.remove(("sheet", 1)))
+}
+
+test "each new revision has a seal" {
+  expect not is_allowed("hasan", state => {
+    set_revision(edit state, 2)
+    state.seals.remove(("sheet", 2))
   })
 }

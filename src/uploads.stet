@@ -24,21 +24,30 @@ pub type Edits = List<Edit> where 1 <= it.size <= 1_000
 pub type UploadNumber = Int where 1 <= it
 
 // Each tablet numbers its uploads to a sheet from 1. `seen` is the revision of the sheet that it
-// had downloaded when it made these edits.
-pub data Upload { tablet: Id, number: UploadNumber, seen: Revision, edits: Edits }
+// had downloaded when it made these edits, and `seal` came with that download. A none is left
+// out of the JSON, so an upload from before there were seals keeps its digest.
+pub data Upload {
+  tablet: Id,
+  number: UploadNumber,
+  seen: Revision,
+  seal: Text? = none,
+  edits: Edits,
+}
+
 pub Upload is Json
 
 // The reply has no revision, since a tablet that took it for `seen` would claim to have seen other
 // people's work that it never downloaded.
 fn post_upload(caller: SignedIn<Text>, request: Request, sheet: Str, upload: Upload) -> Response {
   database.write(request, caller, (state, tx) => {
-    accept(edit state, access.admit(state, sheet, tx.user_id), upload)
+    accept(edit state, access.admit(state, sheet, tx.user_id), upload, tx.new_id())
     http.empty(204)
   })
 }
 
-// If this fails, the caller has to discard `state`, as the store does.
-pub fn accept(edit state: State, who: Participant, upload: Upload) {
+// `new_seal` is for the revision that the upload brings, and must never have been used. If this
+// fails, the caller has to discard `state`, as the store does.
+pub fn accept(edit state: State, who: Participant, upload: Upload, new_seal: Str) {
   spec receipt_key = (who.sheet, who.member, upload.tablet, upload.number)
 
   // A tablet is told that its upload is saved only if that's the one saved under its number, and
@@ -51,8 +60,18 @@ pub fn accept(edit state: State, who: Participant, upload: Upload) {
   spec is_taken = succeeds and not (old state).receipts.has(receipt_key)
   spec arrival = Arrival { before: old state, who, upload }
 
+  // It's never read against another revision than the one that its seal came with.
+  claim if not arrival.has_true_seal() and (old state).receipts.row(receipt_key) != own_receipt {
+    fails e and e.code == "unknown_revision"
+  }
+
+  claim if is_taken {
+    state.sheets.row(who.sheet) is some(now)
+      and state.seals.row((who.sheet, now.revision)) == new_seal
+  }
+
   // Valid moves are accepted, put each letter where they say, and change no stroke or correction.
-  claim if arrival.is_next() and arrival.has_valid_moves() { succeeds }
+  claim if arrival.is_next() and arrival.has_true_seal() and arrival.has_valid_moves() { succeeds }
   claim if is_taken { arrival.has_moved(state, upload.edits.size) }
   claim if succeeds and arrival.only_moves() { edits.keeps_ink(old state, state) }
 
@@ -91,8 +110,14 @@ pub fn accept(edit state: State, who: Participant, upload: Upload) {
 
   key = (who.sheet, who.member, upload.tablet, upload.number)
   receipt = receipt_for(upload)
-  if state.receipts.get(key) is some(first) {
-    if first == receipt { return }
+  if state.receipts.get(key) == receipt { return }
+
+  // This comes before the number, which a restore may have put out of order too.
+  if upload.seal is some(seal) and state.seal_of(who.sheet, upload.seen) != seal {
+    fail error.conflict("the sheet has no revision with that seal", code: "unknown_revision")
+  }
+
+  if state.receipts.has(key) {
     fail error.conflict("this tablet sent other edits under that number", code: "number_reused")
   }
 
@@ -108,6 +133,7 @@ pub fn accept(edit state: State, who: Participant, upload: Upload) {
     upload.edits.filter_map(change => who.key(try change.correction())),
   )
   state.receipts.insert(key, receipt)
+  state.seals.insert((who.sheet, state.sheet_of(who.sheet).revision), new_seal)
   proof promises.replies_answer_what_was_seen(arrival, state)
 }
 

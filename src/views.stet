@@ -33,6 +33,7 @@ pub data SheetView {
   id: SheetId,
   title: Text,
   revision: Int,
+  seal: Text,
   last_uploads: Map<Text, Int>,  // for each of the caller's tablets
   room: Room,                    // what the caller can still use
   people: List<Person>,
@@ -93,6 +94,7 @@ pub fn show_sheet(state: State, who: Participant) -> SheetView {
   claim are_layers(result.layers, state, who.sheet)
   claim are_awaiting(result.awaiting, state, who.sheet)
   claim state.sheets.row(who.sheet)?.revision == result.revision
+  claim state.seal_of(who.sheet, result.revision) == result.seal
 
   sheet = state.sheet_of(who.sheet)
   people = state.seats.all().under(who.sheet).to_list().map((((_, id), seat)) => {
@@ -103,6 +105,7 @@ pub fn show_sheet(state: State, who: Participant) -> SheetView {
     id: who.sheet,
     title: sheet.title,
     revision: sheet.revision,
+    seal: state.seal_of(who.sheet, sheet.revision) else panic("each revision has a seal"),
     last_uploads: last_uploads(state, who),
     room: room.left_for(state, who),
     people,

@@ -4,6 +4,7 @@
 import exec
 import io
 import json
+import web
 import ./run { again, attempt, clear, download, draw, enter, get, upload }
 
 const old_files = embed "before-turns/"
@@ -29,12 +30,25 @@ fn measured(drawn: Str, off: Str) -> Text {
   template.replace("D", drawn).replace("O", off)
 }
 
-fn main() {
+fn start_on_old_files() -> exec.Child {
   io.make_folders("data")
+  for name in io.list_names("data") { io.remove("data/{name}") }
   for (name, bytes) in old_files { io.save("data/{name}", bytes) }
-  server = run.start()
-  (hasan, ayse) =
-    (enter("/login", "hasan", "hasan password"), enter("/login", "ayse", "ayse password"))
+  run.start()
+}
+
+fn log_in(name: Str) -> web.Client { enter("/login", name, "{name} password") }
+
+// Sends a new stroke from a new tablet, and returns the code of any refusal.
+fn draw_on(api: web.Client, sheet: Str, downloaded: Str, id: Str) -> Text {
+  shown = json.parse(downloaded)
+  unsealed = run.upload_json(1, shown.at("revision").int(), [draw(id, id, [(0, 0)])], tablet: id)
+  run.try_upload(api, sheet, "\{\"seal\":{shown.at("seal").json()},{unsealed[1..]}")
+}
+
+fn main() {
+  var server = start_on_old_files()
+  (hasan, ayse) = (log_in("hasan"), log_in("ayse"))
   sheets = get(ayse, "/sheets")
   check_has(sheets, [`"waiting":{"master":1,"apprentice":0}`])
 
@@ -64,5 +78,19 @@ fn main() {
   upload(ayse, sheet, 3, 3, [clear("z")], tablet: "tablet")
   attempts_left = get(ayse, "/sheets/{sheet}/corrections/c1/attempts")
   check_has(attempts_left, [`"id":"b"`, `"ink":"whole"`, `"id":"z"`, `"ink":"erased"`])
+
+  // The old files are put back. Their own revision keeps its seal, and the later ones are lost.
+  if draw_on(ayse, sheet, before, "first") != "" { panic("the old revision's seal is refused") }
+  later = download(ayse, sheet)
+  _ = exec.stop(server, :term, 10s)
+  server = start_on_old_files()
+  returned = log_in("ayse")
+  for i in 0..4 {
+    if draw_on(returned, sheet, before, "again{i}") != "" { panic("the restore changed its seal") }
+    if draw_on(returned, sheet, later, "lost") != "unknown_revision" {
+      panic("a lost seal is good")
+    }
+  }
+
   _ = exec.stop(server, :term, 10s)
 }
