@@ -3,7 +3,7 @@
 part of views
 
 // Each stroke that has ink is on its own layer, where its letter is now, and nothing else is.
-spec fn are_layers(layers: [LayerView], state: State, sheet: Str) -> Bool {
+pub spec fn are_layers(layers: [LayerView], state: State, sheet: Str) -> Bool {
   layers.size == Layer.all.size
     and (every index, layer in layers { Int(layer.name) == index and layer.is_true(state, sheet) })
     and every id: Text {

@@ -24,14 +24,7 @@ pub fn moves_carry_everything(
   uploads.accept(edit state, who, upload, new_seal) catch _ { return proof_only(true) }
   after = views.show_sheet(state, who)
 
-  // Each stroke is still shown, which leaves only where it is.
-  prove every index, layer in before.layers {
-    every was in layer.strokes {
-      any now in after.layers[index].strokes { now.id == was.id }
-    }
-  }
-
-  prove carries_layers(arrival, before, after)
+  proof layers_follow(arrival, state, before, after)
   prove every was in before.awaiting {
     any now in after.awaiting { shift_of(arrival, was.letter).moves_correction(was, now) }
   } by {
@@ -41,6 +34,21 @@ pub fn moves_carry_everything(
   }
 
   proof_only(carries_layers(arrival, before, after) and carries_awaiting(arrival, before, after))
+}
+
+proof fn layers_follow(arrival: Arrival, state: State, before: SheetView, after: SheetView) {
+  require edits.keeps_ink(arrival.before, state),
+    arrival.has_moved(state, arrival.upload.edits.size)
+  require views.are_layers(before.layers, arrival.before, arrival.who.sheet)
+  require views.are_layers(after.layers, state, arrival.who.sheet)
+  claim carries_layers(arrival, before, after)
+
+  // Each stroke is still shown, which leaves only where it is.
+  prove every index, layer in before.layers {
+    every was in layer.strokes {
+      any now in after.layers[index].strokes { now.id == was.id }
+    }
+  }
 }
 
 // This holds of a closed correction too.
