@@ -7,7 +7,7 @@ An HTTP service where apprentices and a master share a sheet of pen strokes. Tab
     stet build
     tmp/main
 
-It listens on `HOST`:`PORT` (127.0.0.1:8080), and saves its data in the folder `DATA` (data/). Sheets are also held in memory. The fullest one downloads as about 140 MB, so give the service at least 1 GB. If too many such downloads overlap, some get 429, 503 or 507, and have to be tried again.
+It listens on `HOST`:`PORT` (127.0.0.1:8080), and saves its data in the folder `DATA` (data/). Sheets are also held in memory. The fullest one downloads as about 160 MB, so give the service at least 1 GB. If too many such downloads overlap, some get 429, 500, 503 or 507, and have to be tried again.
 
 Its first start on data from before there were turns or seals saves those, so it may fail if the disk or the memory is full. Back up first, since the older build won't open the data afterward.
 

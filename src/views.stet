@@ -14,7 +14,7 @@ import ./sheets { Person }
 import ./state { database, SheetId, State }
 
 pub fn add_routes(edit router: http.Router<Text>) {
-  // The fullest sheet is 140 MB of JSON, and takes nearly all of the usual 256 MiB to write.
+  // The fullest sheet is 160 MB of JSON, and takes nearly all of the usual 256 MiB to write.
   router.with(http.Options { memory: 512 << 20 }, group => {
     group.read("GET /sheets/:sheet", get_sheet)
   })
