@@ -57,6 +57,9 @@ fn main() {
   check_has(before, [`"room":{"shared":499893,"own":20000}`, `"replies":[],"turn":"master"`])
   check_has(download(hasan, sheet), [`"room":{"shared":0,"own":499958}`])
 
+  // Every later build has to work out this same seal, since tablets hold it.
+  check_has(before, [`"seal":"f3359887383032fa4d843e07a7d8eebe"`])
+
   attempts = get(ayse, "/sheets/{sheet}/corrections/c1/attempts")
   check_has(attempts, [
     `"id":"b"`,
