@@ -79,7 +79,7 @@ Send that download's `seal` too, which is a text of 1 to 64 characters. If a res
 
 A repeat does nothing. So after no reply or a 5xx, either of which may have saved the upload, send it again unchanged. Do the same after a 408 or a 429, and after logging in on a 401.
 
-Any other 4xx saves nothing, and leaves the number free. Split an upload that gets 413 or 422, keeping its `seen`, and number the later ones after its parts.
+Any other 4xx saves nothing, and leaves the number free. Split an upload that gets 413 or 422, keeping its `seen` and `seal`, and number the later ones after its parts.
 
 **A tablet either sends a refused `move` again, in its place in the order, or drops it with every edit that it made afterward.** That goes for every `move` in a refused upload, whichever edit was at fault, and for the edits in later uploads too. They were aimed at where the move put the letter, and the service can't tell, so without it they'd land on other ink. Send an upload only once the one before it has got 204, so that none is on its way when it's dropped.
 
@@ -110,7 +110,7 @@ A sheet's apprentices share room for 500,000 points, and each has 20,000 more of
 
 A download's `last_uploads`, such as `{"ipad": 2}`, gives the number of the last upload that it holds from each of the caller's tablets. A tablet that isn't listed has none in it. For its next edits to land where its user sees them, a tablet has to:
 
-1. Keep each upload until a download holds it, even after its 204. Stop showing an edit that was refused and won't be sent again.
+1. Keep each upload until a download holds it, even after its 204. Stop showing an edit that it has dropped.
 2. Start from the download, and lay over it, in order, just its uploads with a higher number and then its unsent edits.
    - Shift a stroke or a mark by as far as its letter has moved since it was drawn. Send its points unchanged.
    - Lay an erasure over as the parts of strokes that it took when it was made, and don't run the eraser again.
