@@ -1,11 +1,5 @@
 # Notes
 
-## Open questions about the spec
-- Must ink stay that's shorter than a millionth of the way between two points? The ticket says "however short", but a position has 6 decimal places. So a millionth always stays, and less may go with the erasures beside it. That's under one unit unless the two points are over 1,000,000 apart.
-- Must a changed password outlast a restore? Rule 15 names no exception, but accounts are in the same data, so an older backup brings back the old password and its tokens. README.md says to change it again.
-- Must a seal stay good in a later copy that a build without seals saved? It does unless that build erased ink of the seal's revision meanwhile. Nothing then shows what its tablet saw, so rule 16 wins, and it's refused.
-- May a restore be undone? A seal covers a download, and not a tablet's own uploads since. If the tablet sent other edits under one number in the two histories, the service can't tell. Taking a new name after a restore avoids that.
-
 ## Rules that must always hold
 1. My eraser removes only ink that I could see, at the place where I saw it. It takes all of that which I may erase, and the ink never comes back. The same goes for my `clear`, wherever its letter is by now.
 2. An apprentice never erases or clears the master's marks.
@@ -21,7 +15,7 @@
 12. My attempt is never lost. Whoever erases or moves it, I can see its original, with the same `drawn` and `off`.
 13. Clearing a letter never touches another letter's ink, however they overlap.
 14. No single erasure takes more than 10,020 of my room.
-15. Once I've changed my password, no earlier token of mine reads or changes anything.
+15. Once I've changed my password, no earlier token of mine reads or changes anything, unless a backup from before the change is put back.
 16. An upload that carries a seal never erases ink that I couldn't see, even after a restore.
 
 ## Other rules

@@ -101,6 +101,7 @@ An erasure gets 409 `too_many_pieces` if it would add more than 2,000 pieces in 
 - The tablet chooses ids, which have to be unique on the sheet. UUIDs will do.
 - A part runs `from` one position `to` another along the stroke's original points: 0 is the first point, and 2.5 is halfway between the third and the fourth.
 - Round a position to 6 decimal places, and a `target` to 2. More are refused.
+- Ink that's shorter than a millionth of the way between two points may go with the erasures beside it.
 
 ### Room
 
@@ -126,6 +127,8 @@ A backup has been put back if a tablet that keeps these rules gets `unknown_revi
 1. Send again each upload that it has kept, unchanged and in order, even those that got 204. Stop at the first that's refused.
 2. Drop that one and every later edit. Never send them with another `seen` or `seal`, or with no seal, since they were aimed at a sheet that's gone. Its user can make them again.
 3. Take a new `tablet` name, whose uploads count from 1, and start from a new download, whatever its `revision`.
+
+Seals have two limits. A seal covers a download, and not the tablet's own later uploads, which is why it takes a new name. And a seal is refused in a copy of the data where a build without seals has since erased ink of its revision.
 
 ### Corrections
 
