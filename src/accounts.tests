@@ -273,3 +273,32 @@ test "a refused new password doesn't count as a guess" {
     expect password_change(hasan, old_password, new_password).send().status() == 200
   })
 }
+
+test "logging out ends one token, and a new password ends them all even if it's the same" {
+  with_server(() => {
+    (first, second, third) =
+      (scenes.sign_up("hasan"), scenes.log_in("hasan"), scenes.log_in("hasan"))
+    _ = first.post("/logout", "")
+    expect [first, second, third].map(it => it.get("/sheets").status()) == [401, 200, 200]
+
+    // The new password is judged before the old one.
+    expect refusal(password_change(second, "a wrong guess", "short").send()) == "400 bad_password"
+
+    renewed =
+      as_user("hasan").with_login(password_change(second, old_password, old_password).send())
+    expect [renewed, second, third].map(it => it.get("/sheets").status()) == [200, 401, 401]
+  })
+}
+
+test "a restore brings back the password and the tokens of its backup" {
+  with_server(() => {
+    earlier = scenes.sign_up("hasan")
+    backup = scenes.back_up()
+    later = as_user("hasan").with_login(password_change(earlier, old_password, new_password).send())
+    expect [earlier, later].map(it => it.get("/sheets").status()) == [401, 200]
+
+    backup.restore()
+    expect [earlier, later].map(it => it.get("/sheets").status()) == [200, 401]
+    expect log_in_with(old_password).status() == 200 and log_in_with(new_password).status() == 401
+  })
+}

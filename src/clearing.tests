@@ -1,4 +1,5 @@
 // Clearing a letter that another one crosses.
+import json
 import server/scenarios { kill, start }
 import ./dots { Measure }
 import ./drawing { Layer, Span }
@@ -207,5 +208,18 @@ test "a stroke that can be cut no more can still be cleared" {
     before = ayse.peek().room.shared
     ayse.send([clear("line")])
     expect all_ink(ayse) == [] and ayse.peek().room.shared == before - 40
+  })
+}
+
+test "ink that's been moved beyond an eraser's reach can still be cleared" {
+  with_server(() => {
+    var (_, ayse, _) = start_lesson()
+    ayse.send([draw("s", [(900_000, 0), (900_000, 900)]), move("s", (1_000_000, 0))])
+    expect ayse.ink_on(:practice) == [[(1_900_000, 0), (1_900_000, 900)]]
+
+    erasure = json.encode(ayse.next_upload([erase([(0, 450)])])).replace("[0,450]", "[1900000,450]")
+    expect ayse.client.post("{ayse.sheet}/uploads", erasure).status() == 400
+    ayse.send([clear("s", [:practice])])
+    expect all_ink(ayse) == []
   })
 }

@@ -1,6 +1,6 @@
 import server/scenarios { anonymous }
 import ./main { with_server }
-import ./scenes { Device, draw, seat, sign_up, start_lesson, start_sheet }
+import ./scenes { Device, draw, erase, lesson_with_spans, seat, sign_up, start_lesson, start_sheet }
 
 with scenarios
 
@@ -26,6 +26,17 @@ test "a member lists the sheets that they're on, newest first" {
     expect rest.int_at("sheets.size") == 1 and rest.json_at("next") == "null"
     expect rest.text_at("sheets.0.title") == "Alif"
       and rest.text_at("sheets.0.role") == "apprentice"
+  })
+}
+
+test "each list takes a limit of 1 to 200" {
+  with_server(() => {
+    (hasan, _, _) = lesson_with_spans()
+    for list in ["/sheets", "{hasan.sheet}/corrections", "{hasan.sheet}/corrections/c1/attempts"] {
+      for (limit, status) in [(0, 400), (1, 200), (200, 200), (201, 400)] {
+        expect hasan.client.get("{list}?limit={limit}").status() == status
+      }
+    }
   })
 }
 
@@ -55,6 +66,27 @@ test "an apprentice leaves or is dismissed, and the master stays" {
     expect hasan.delete(omer_seat).status() == 204
     expect hasan.delete(omer_seat).status() == 404
     expect omer.get("/sheets").int_at("sheets.size") == 0
+  })
+}
+
+test "a leaver's ink keeps its author, and his tablet goes on from where it was if he returns" {
+  with_server(() => {
+    var (hasan, _, omer) = start_lesson()
+    omer.name = "t"
+    omer.send([draw("s", [(0, 0), (0, 900)])])
+    before = hasan.peek()
+    author = before.layers[0].strokes[0].author
+    expect before.people.any(it => it.id == author and it.name == "omer")
+
+    expect hasan.client.delete(hasan.seat_of("omer")).status() == 204
+    after = hasan.peek()
+    expect after.revision == 1 and after.seal == before.seal and after.layers == before.layers
+    expect not after.people.any(it => it.id == author)
+
+    expect seat(hasan.client, hasan.sheet, "omer").status() == 201
+    expect omer.client.get(omer.sheet).json_at("last_uploads") == `{"t":1}`
+    omer.send([erase([(0, 900)], [:practice])])
+    expect omer.ink_on(:practice) == [[(0, 0), (0, 800)]]
   })
 }
 

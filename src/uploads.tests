@@ -174,6 +174,37 @@ test "a tablet can't skip a number, or use one for other edits" {
   })
 }
 
+test "a repeat has to have the seal that it had the first time" {
+  with_server(() => {
+    var (_, ayse, _) = start_lesson()
+    ayse.send([draw("s", [(0, 0), (0, 900)])])
+    expect ayse.download().revision == 1
+    upload = ayse.next_upload([move("s", (100, 0))])
+    expect ayse.post(upload).status() == 204
+    moved = ayse.peek()
+    expect moved.revision == 2
+
+    expect ayse.post(upload).status() == 204 and ayse.peek() == moved
+    for (seal, code) in [(none, "number_reused"), (some(moved.seal), "unknown_revision")] {
+      reply = ayse.post(Upload { ..copy upload, seal })
+      expect reply.status() == 409 and reply.text_at("error") == code and ayse.peek() == moved
+    }
+  })
+}
+
+test "a wrong seal is refused before a wrong number, and a revision that's still to come after it" {
+  with_server(() => {
+    var (_, ayse, _) = start_lesson()
+    ayse.send([draw("alif", [(0, 0)])])
+    ahead = Upload { ..ayse.next_upload([draw("ba", [(0, 0)])]), seen: 5 }
+    for (number, code) in [(1, "number_reused"), (2, "unknown_revision"), (3, "out_of_order")] {
+      expect ayse.post(Upload { ..copy ahead, number }).text_at("error") == code
+      expect ayse.post(Upload { ..copy ahead, number, seal: "lost" }).text_at("error")
+        == "unknown_revision"
+    }
+  })
+}
+
 test "whatever fails while tablets upload at once, each upload is saved whole and once" {
   with_server(() => {
     var (_, ayse, omer) = start_lesson()

@@ -119,6 +119,25 @@ test "a span has to run forward, and lie on its stroke" {
   })
 }
 
+test "a correction has up to 100 marks and 20 spans" {
+  with_server(() => {
+    var (hasan, ayse, _) = start_lesson()
+    ayse.send([draw("s", [(0, 0), (0, 900)])])
+    _ = hasan.download()
+    body = `{"tablet":"t","number":1,"seen":1,"edits":[{"type":"correct","id":"c","stroke":"s",`
+      + `"marks":[MARKS],"spans":[SPANS]}]}`
+
+    for (mark_count, span_count, status) in [(101, 20, 400), (100, 21, 400), (100, 20, 204)] {
+      marks = List.filled(mark_count, `{"pen_width":30,"points":[[0,0]]}`).join(",")
+      spans = List.filled(span_count, `{"part":{"from":0,"to":1},"target":7}`).join(",")
+      sent = body.replace("MARKS", marks).replace("SPANS", spans)
+      expect hasan.client.post("{hasan.sheet}/uploads", sent).status() == status
+    }
+
+    expect hasan.peek().room.own == 497_858
+  })
+}
+
 // Ayşe erases the two ends of a stroke that Hasan has corrected. Returns her tablet.
 fn erase_both_ends(left: Coordinate, right: Coordinate) -> Device {
   var (hasan, ayse, _) = start_lesson()
