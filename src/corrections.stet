@@ -67,10 +67,7 @@ fn close_correction(caller: SignedIn<Text>, request: Request, sheet: Str, id: St
       waiting.update(edit state, master.sheet, id)
 
       // A tablet can then tell that a download which still has it open is stale.
-      var revised = state.sheet_of(master.sheet)
-      revised.revision += 1
-      state.seals.insert((master.sheet, revised.revision), tx.new_id())
-      state.sheets.put(master.sheet, revised)
+      _ = state.add_revision(master.sheet, tx.new_id())
     }
 
     http.empty(204)

@@ -70,6 +70,7 @@ pub fn Room.use_up(edit self, amount: Int) {
 pub fn set_left(edit state: State, who: Participant, left: Room) {
   claim shared_left(state, who) == (if who.role is :master { 0 } else { left.shared })
   claim own_left(state, who) == left.own
+  claim if left.own <= own_left(old state, who) { is_fair(old state, state, who) }
 
   var sheet = state.sheet_of(who.sheet)
   if who.role is :master {

@@ -305,6 +305,22 @@ pub fn State.sheet_of(self, id: Str) -> Sheet {
   @sheets.get(id) else panic("a sheet is never removed")
 }
 
+// Raises the sheet's revision by 1, and returns it. `seal` must never have been used, so take it
+// from `tx.new_id()`.
+pub fn State.add_revision(edit self, id: Str, seal: Str) -> Revision {
+  claim (old @sheets).row(id) is some(was)
+    and result == was.revision + 1
+    and @sheets.row(id) == Sheet { ..was, revision: result }
+  claim @seals.row((id, result)) == seal
+
+  var sheet = @sheet_of(id)
+  sheet.revision += 1
+  revision = sheet.revision
+  @seals.insert((id, revision), seal)
+  @sheets.put(id, sheet)
+  revision
+}
+
 // Revision 0 is the same blank sheet in every copy of the data, so the sheet's id serves for it.
 pub fn State.seal_of(self, sheet: Str, revision: Int) -> Text? {
   if revision == 0 { sheet } else { @seals.get((sheet, revision)) }

@@ -45,79 +45,63 @@ fn post_upload(caller: SignedIn<Text>, request: Request, sheet: Str, upload: Upl
   })
 }
 
-// `new_seal` is for the revision that the upload brings, and must never have been used. If this
-// fails, the caller has to discard `state`, as the store does.
+// `new_seal` is for the revision that the upload brings. If this fails, the caller has to discard
+// `state`, as the store does.
 pub fn accept(edit state: State, who: Participant, upload: Upload, new_seal: Str) {
-  spec receipt_key = (who.sheet, who.member, upload.tablet, upload.number)
+  spec arrival = Arrival { before: old state, who, upload }
+  spec is_repeat = arrival.receipt_in(old state) == receipt_for(upload)
+  spec is_number_free = arrival.receipt_in(old state) is none
 
   // A tablet is told that its upload is saved only if that's the one saved under its number, and
   // is told so each time that it asks.
-  spec own_receipt = receipt_for(upload)
-  claim if succeeds { state.receipts.row(receipt_key) == own_receipt }
-  claim if (old state).receipts.row(receipt_key) == own_receipt { succeeds }
-  claim if (old state).receipts.has(receipt_key) { identical(state, old state) }
+  claim if succeeds { arrival.receipt_in(state) == receipt_for(upload) }
+  claim if is_repeat { succeeds }
+  claim if not is_number_free { identical(state, old state) }
 
-  spec is_taken = succeeds and not (old state).receipts.has(receipt_key)
-  spec arrival = Arrival { before: old state, who, upload }
-
-  // It's never read against another revision than the one that its seal came with.
-  claim if not arrival.has_true_seal() and (old state).receipts.row(receipt_key) != own_receipt {
+  // When a new upload is refused, and when it mustn't be.
+  claim if not is_repeat and not arrival.has_true_seal() {
     fails e and e.code == "unknown_revision"
   }
 
-  claim if is_taken {
-    state.sheets.row(who.sheet) is some(now)
-      and state.seals.row((who.sheet, now.revision)) == new_seal
-  }
-
-  // Valid moves are accepted, put each letter where they say, and change no stroke or correction.
+  claim if is_number_free and not arrival.has_real_seen() { fails }
+  claim if fails e and e.code == "sheet_full" { arrival.may_not_fit() }
   claim if arrival.is_next() and arrival.has_true_seal() and arrival.has_valid_moves() { succeeds }
-  claim if is_taken { arrival.has_moved(state, upload.edits.size) }
-  claim if succeeds and arrival.only_moves() { edits.keeps_ink(old state, state) }
 
-  // Its erasers and clears take all the ink that their user saw under them or in their letters, and
-  // may erase. They take no other.
-  claim if is_taken { arrival.has_cut(state, upload.edits.size) }
-  claim if succeeds { arrival.has_spared_other_letters(state) }
+  // What it does once it's taken.
+  spec is_taken = succeeds and is_number_free
+  claim if is_taken {
+    arrival.has_revised(state, new_seal) and arrival.has_been_fair(state)
+  }
 
-  // Its strokes, corrections and marks are all saved as they were sent, where its tablet showed
-  // them. It adds no other ink.
-  claim if is_taken { arrival.has_drawn(state, upload.edits.size) }
-  claim if is_taken { arrival.has_corrected(state, upload.edits.size) }
-  claim if is_taken { arrival.has_added_no_more(state, upload.edits.size) }
+  claim if is_taken {
+    arrival.has_applied(state) and arrival.has_answered_what_was_seen(state)
+  }
 
-  // Its replies are saved, and answer no attempt that its tablet hadn't downloaded.
-  claim if is_taken { arrival.has_replied(state, upload.edits.size) }
-  claim if is_taken { arrival.has_answered_what_was_seen(state) }
-
-  // Each correction whose turn it may have changed is counted afresh.
+  claim if is_taken { arrival.has_paid(state) }
   claim if is_taken { waiting.keeps_up(old state, state) }
-
-  // It's refused for room only if it doesn't fit, and uses just what it needs.
-  spec cost = arrival.cost(upload.edits.size)
-  claim if fails e and e.code == "sheet_full" and arrival.has_known_cost() { cost > arrival.room() }
-  claim if is_taken and arrival.has_known_cost() {
-    room.shared_left(state, who) + room.own_left(state, who) == arrival.room() - cost
-  }
-
-  claim if is_taken { arrival.has_used_shared_first(state) }
-
-  // Whatever others have drawn, an erasure can't spend much of its sender's room.
-  claim if is_taken and arrival.only_erases() {
-    room.shared_left(state, who) + room.own_left(state, who)
-      >= arrival.room_after_erasures(upload.edits.size)
-  }
 
   key = (who.sheet, who.member, upload.tablet, upload.number)
   receipt = receipt_for(upload)
   if state.receipts.get(key) == receipt { return }
 
-  // This comes before the number, which a restore may have put out of order too.
+  check_follows_on(state, who, upload)
+  apply_edits(edit state, who, upload, new_seal)
+  named = upload.edits.filter_map(change => who.key(try change.correction()))
+  waiting.update_all(edit state, named)
+  state.receipts.insert(key, receipt)
+  proof promises.replies_answer_what_was_seen(arrival, state)
+}
+
+fn receipt_for(upload: Upload) -> Receipt { Receipt { digest: sha256.sha256(json.encode(upload)) } }
+
+// A new upload has to be its tablet's next, and made on a revision that this sheet has.
+fn check_follows_on(state: State, who: Participant, upload: Upload) {
+  // The seal comes before the number, which a restore may have put out of order too.
   if upload.seal is some(seal) and state.seal_of(who.sheet, upload.seen) != seal {
     fail error.conflict("the sheet has no revision with that seal", code: "unknown_revision")
   }
 
-  if state.receipts.has(key) {
+  if state.receipts.has((who.sheet, who.member, upload.tablet, upload.number)) {
     fail error.conflict("this tablet sent other edits under that number", code: "number_reused")
   }
 
@@ -127,105 +111,47 @@ pub fn accept(edit state: State, who: Participant, upload: Upload, new_seal: Str
     fail error.conflict("this tablet's next upload is number {next}", code: "out_of_order")
   }
 
-  apply_edits(edit state, who, upload)
-  waiting.update_all(
-    edit state,
-    upload.edits.filter_map(change => who.key(try change.correction())),
-  )
-  state.receipts.insert(key, receipt)
-  state.seals.insert((who.sheet, state.sheet_of(who.sheet).revision), new_seal)
-  proof promises.replies_answer_what_was_seen(arrival, state)
-}
-
-fn receipt_for(upload: Upload) -> Receipt { Receipt { digest: sha256.sha256(json.encode(upload)) } }
-
-fn apply_edits(edit state: State, who: Participant, upload: Upload) {
-  claim if succeeds {
-    (old state).sheets.row(who.sheet) is some(was)
-      and state.sheets.row(who.sheet) is some(now)
-      and now.master == was.master
-      and now.revision == was.revision + 1
-      and upload.seen <= was.revision
-      and edits.are_fair(old state, state, who, now.revision)
-      and edits.attaches_strokes(old state, state, who.sheet)
-  }
-
-  spec arrival = Arrival { before: old state, who, upload }
-  claim if arrival.has_valid_moves() { succeeds }
-  claim if succeeds { arrival.has_moved(state, upload.edits.size) }
-  claim if succeeds and arrival.only_moves() { edits.keeps_ink(old state, state) }
-  claim if succeeds { arrival.has_cut(state, upload.edits.size) }
-  claim if succeeds { arrival.has_spared_other_letters(state) }
-  claim if succeeds { arrival.has_drawn(state, upload.edits.size) }
-  claim if succeeds { arrival.has_corrected(state, upload.edits.size) }
-  claim if succeeds { arrival.has_added_no_more(state, upload.edits.size) }
-  claim if succeeds { arrival.has_corrected_no_more(state, upload.edits.size) }
-  claim if succeeds { arrival.has_replied(state, upload.edits.size) }
-
-  spec cost = arrival.cost(upload.edits.size)
-  claim if fails e and e.code == "sheet_full" and arrival.has_known_cost() { cost > arrival.room() }
-  claim if succeeds and arrival.has_known_cost() {
-    room.shared_left(state, who) + room.own_left(state, who) == arrival.room() - cost
-  }
-
-  claim if succeeds and arrival.only_erases() {
-    room.shared_left(state, who) + room.own_left(state, who)
-      >= arrival.room_after_erasures(upload.edits.size)
-  }
-
-  claim if succeeds { arrival.has_used_shared_first(state) }
-  claim if succeeds { room.is_fair(old state, state, who) }
-
-  var sheet = state.sheet_of(who.sheet)
-  if upload.seen > sheet.revision {
+  // Without a seal, this is all that can be known of `seen`.
+  if upload.seen > state.sheet_of(who.sheet).revision {
     fail error.conflict("the sheet has no such revision yet", code: "unknown_revision")
   }
+}
+
+// Makes a new revision of the edits, and takes their room from the sender.
+fn apply_edits(edit state: State, who: Participant, upload: Upload, new_seal: Str) {
+  spec arrival = Arrival { before: old state, who, upload }
+  claim if arrival.has_valid_moves() { succeeds }
+  claim if fails e and e.code == "sheet_full" { arrival.may_not_fit() }
+  claim if succeeds {
+    arrival.has_revised(state, new_seal) and arrival.has_been_fair(state)
+  }
+
+  claim if succeeds { arrival.has_applied(state) }
+  claim if succeeds { arrival.has_paid(state) }
 
   var left = room.left_for(state, who)
   left.use_up(room.per_item)
-  sheet.revision += 1
+  revision = state.add_revision(who.sheet, new_seal)
   tablet = Tablet { member: who.member, name: upload.tablet }
   editor = Editor {
     who,
     sight: Sight { tablet, seen: upload.seen },
-    stamp: Stamp { tablet, revision: sheet.revision },
+    stamp: Stamp { tablet, revision },
   }
 
+  // Only an eraser looks at the screen, and filling it reads every stroke on the sheet. So an
+  // upload with no erasure starts from a blank one.
   has_erasure = upload.edits.any(change => change is :erase(_))
   var shown = if has_erasure { Screen(state, who.sheet, editor.sight) } else { Screen.empty() }
   for index, change in upload.edits {
-    invariant edits.are_fair(old state, state, who, editor.stamp.revision)
-    invariant edits.attaches_strokes(old state, state, who.sheet)
-    invariant if has_erasure { shown.shows(state, who.sheet, editor.sight) }
-    invariant every letter: Text {
-      editor.shown_offset(state, letter) == arrival.shown_offset(letter, index)
-    }
-
-    invariant if arrival.has_valid_moves() {
-      left.shared + left.own == arrival.room() - room.per_item * (1 + index)
-    }
-
-    invariant if arrival.has_known_cost() {
-      left.shared + left.own == arrival.room() - arrival.cost(index)
-    }
-
-    invariant if arrival.only_erases() {
-      left.shared + left.own >= arrival.room_after_erasures(index)
-    }
-
-    invariant left.own <= room.own_left(old state, who)
-
-    // Their own room is untouched while any shared room is left.
-    invariant left.shared == 0 or left.own == room.own_left(old state, who)
-
-    invariant arrival.has_cut(state, index)
-    invariant arrival.has_spared_other_letters(state)
-    invariant arrival.has_drawn(state, index)
-    invariant arrival.has_corrected(state, index)
-    invariant arrival.has_added_no_more(state, index)
-
-    // Each reply has its edit's index in its key, so a later one never replaces it.
+    invariant arrival.has_been_fair(state)
+    invariant arrival.has_moved_as_sent(state, index)
+    invariant arrival.has_erased(state, index)
+    invariant arrival.has_added(state, index)
     invariant arrival.has_replied(state, index)
+    invariant arrival.has_counted(left, index)
+    invariant arrival.has_followed_tablet(state, index)
+    invariant if has_erasure { shown.shows(state, who.sheet, editor.sight) }
 
     // If the edits so far don't fit, nor does the whole upload.
     proof promises.cost_grows(arrival, index + 1, upload.edits.size)
@@ -234,6 +160,5 @@ fn apply_edits(edit state: State, who: Participant, upload: Upload) {
     }
   }
 
-  state.sheets.put(who.sheet, sheet)
   room.set_left(edit state, who, left)
 }
