@@ -11,6 +11,7 @@ import ./ruler { Ruler }
 import ./sheets { PageWanted }
 import ./state { State, database }
 import ./views { InkLeft, Piece, SpanView }
+import ./waiting
 
 pub fn add_routes(edit router: http.Router<Text>) {
   router.read("GET /sheets/:sheet/corrections/:id/attempts", list_attempts)
@@ -77,7 +78,7 @@ fn show_attempt(state: State, exercise: Exercise, id: Str, attempt: Stroke) -> A
   claim result.id == id and result.shows(attempt, state.place_of(exercise.sheet, attempt.letter))
   claim are_measured(result.spans, attempt, exercise.spans)
   claim result.answered
-    == state.has_reply_to(exercise.sheet, exercise.correction, attempt.made.revision)
+    == waiting.has_reply_to(state, exercise.sheet, exercise.correction, attempt.made.revision)
 
   // The measurements don't go by where either letter is.
   claim result.spans == measure(attempt, exercise)
@@ -89,7 +90,9 @@ fn show_attempt(state: State, exercise: Exercise, id: Str, attempt: Stroke) -> A
     letter: attempt.letter,
     pen_width: attempt.pen_width,
     spans: measure(attempt, exercise),
-    answered: state.is_answered(exercise.sheet, exercise.correction, attempt.made.revision),
+    answered: waiting.is_answered(
+      state, exercise.sheet, exercise.correction, attempt.made.revision,
+    ),
     ink: views.ink_left(attempt.ink.pieces, attempt.line.whole()),
     pieces: attempt.ink.pieces.map(part => views.show_piece(attempt, part, offset)),
     original: attempt.placed(attempt.line.points, offset),

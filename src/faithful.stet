@@ -75,7 +75,7 @@ pub spec fn CorrectionView.is_true(self, state: State, sheet: Str) -> Bool {
     and @note == correction.note
     and @part == correction.part
     and @closed_at == correction.closed_at
-    and state.is_turn(sheet, @id, @turn)
+    and waiting.is_turn(state, sheet, @id, @turn)
     and known_spans(stroke, correction.spans) == @spans
     and are_spans(@spans, stroke, correction.spans)
     and are_placed(@original, stroke.line.points, stroke, offset)

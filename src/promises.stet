@@ -8,6 +8,7 @@ import ./state { Receipt, ReplyKey, SheetId, State }
 import ./uploads { Upload }
 import ./edits
 import ./room { Room }
+import ./waiting
 
 // An upload, who sent it, and the state that it arrived at.
 pub spec data Arrival { before: State, who: Participant, upload: Upload }
@@ -320,8 +321,8 @@ pub spec fn Arrival.has_answered_what_was_seen(self, after: State) -> Bool {
   every sheet: Text {
     every correction: Text {
       every revision: Int {
-        after.has_reply_to(sheet, correction, revision)
-          == (@before.has_reply_to(sheet, correction, revision)
+        waiting.has_reply_to(after, sheet, correction, revision)
+          == (waiting.has_reply_to(@before, sheet, correction, revision)
             or (revision <= @upload.seen and @replies_to(sheet, correction)))
       }
     }

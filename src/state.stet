@@ -1,7 +1,8 @@
 // The stored data, and the rules that every change to it has to pass.
 import server/saved_state { Tx }
 import server/store
-import ./drawing { Correction, Layer, Letter, MemberId, Offset, Reply, Revision, Stroke, Turn }
+import ./drawing { Correction, Layer, Letter, MemberId, Offset, Reply, Revision, Stroke }
+import ./waiting
 
 pub type SheetId = Text
 pub type Title = Text where 1 <= it.char_count() <= 200
@@ -247,19 +248,19 @@ pub State is saved_state.Stored {
 
     turns_counted = masters_turn.all_changes(
       before.masters_turn,
-      ((sheet, id), _, _) => after.is_turn_counted(sheet, id),
+      ((sheet, id), _, _) => waiting.is_turn_counted(after, sheet, id),
     )
       and corrections.all_changes(
         before.corrections,
-        ((sheet, id), _, _) => after.is_turn_counted(sheet, id),
+        ((sheet, id), _, _) => waiting.is_turn_counted(after, sheet, id),
       )
       and replies.all_changes(
         before.replies,
-        ((sheet, id, _, _), _, _) => after.is_turn_counted(sheet, id),
+        ((sheet, id, _, _), _, _) => waiting.is_turn_counted(after, sheet, id),
       )
       and strokes.all_changes(before.strokes, ((sheet, _), was, now) => {
         id = now?.attempt_at() else return true
-        was is not none or after.is_turn_counted(sheet, id)
+        was is not none or waiting.is_turn_counted(after, sheet, id)
       })
 
     kept_turns_counted = tx.keeps_rule("the count of turns keeps up", turns_counted)
@@ -349,65 +350,6 @@ pub fn State.is_attached(self, sheet: Str, stroke: Stroke) -> Bool {
   correction = @corrections.get((sheet, stroke.correction else return false)) else return false
   @strokes.read((sheet, correction.stroke), corrected => corrected.letter == stroke.letter)
     else false
-}
-
-// Whether the master has answered the attempts at a correction that arrived in `revision`.
-pub fn State.is_answered(self, sheet: Str, correction: Str, revision: Int) -> Bool {
-  claim result == @has_reply_to(sheet, correction, revision)
-
-  replies = @replies.all_by(it => it.seen).under((sheet, correction))
-  [furthest] = replies.reversed().limit(1).keys() else return false
-  @replies.read(furthest, reply => revision <= reply.seen) else panic("the index has it")
-}
-
-// Whether one of the correction's replies came from a tablet that had downloaded `revision`.
-pub spec fn State.has_reply_to(self, sheet: Str, correction: Str, revision: Int) -> Bool {
-  any key: ReplyKey {
-    key.0 == sheet
-      and key.1 == correction
-      and @replies.row(key) is some(reply)
-      and reply.seen >= revision
-  }
-}
-
-spec fn State.has_unanswered(self, sheet: Str, correction: Str) -> Bool {
-  any id: Text {
-    @strokes.row((sheet, id)) is some(stroke)
-      and stroke.layer is not :corrections
-      and stroke.correction == correction
-      and not @has_reply_to(sheet, correction, stroke.made.revision)
-  }
-}
-
-pub spec fn State.is_turn(self, sheet: Str, correction: Str, turn: Turn) -> Bool {
-  is_open = @corrections.row((sheet, correction)) is some(found) and found.closed_at is none
-  match turn {
-    :nobody => not is_open
-    :master => is_open and @has_unanswered(sheet, correction)
-    :apprentice => is_open and not @has_unanswered(sheet, correction)
-  }
-}
-
-pub fn State.turn_of(self, sheet: Str, correction: Str) -> Turn {
-  claim @is_turn(sheet, correction, result)
-
-  if @corrections.read((sheet, correction), it => it.closed_at is none) != true { return :nobody }
-
-  // A reply that answers the latest attempt answers all the others too.
-  attempts = @strokes.all_by(it => it.attempt).under((sheet, correction))
-  [latest] = attempts.reversed().limit(1).keys() else return :apprentice
-  revision = @strokes.read(latest, it => it.made.revision) else panic("the index has it")
-  if @is_answered(sheet, correction, revision) { :apprentice } else { :master }
-}
-
-pub spec fn State.has_true_count(self, sheet: Str, correction: Str) -> Bool {
-  (@masters_turn.row((sheet, correction)) is not none) == @is_turn(sheet, correction, :master)
-}
-
-pub fn State.is_turn_counted(self, sheet: Str, correction: Str) -> Bool {
-  claim result == @has_true_count(sheet, correction)
-
-  @masters_turn.has((sheet, correction)) == (@turn_of(sheet, correction) is :master)
 }
 
 fn State.revision_of(self, sheet: Str) -> Revision { @sheets.get(sheet)?.revision else 0 }

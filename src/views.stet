@@ -12,6 +12,7 @@ import ./polyline { Point }
 import ./room { Room }
 import ./sheets { Person }
 import ./state { database, SheetId, State }
+import ./waiting
 
 pub fn add_routes(edit router: http.Router<Text>) {
   // The fullest sheet is 160 MB of JSON, and takes nearly all of the usual 256 MiB to write.
@@ -260,7 +261,7 @@ pub fn show_correction(
     spans: show_spans(stroke, correction.spans),
     attempts,
     replies: state.replies.all().under(who.key(id)).values().map(reply => reply.note),
-    turn: state.turn_of(who.sheet, id),
+    turn: waiting.turn_of(state, who.sheet, id),
     closed_at: correction.closed_at,
   }
 }
