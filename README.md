@@ -152,7 +152,7 @@ An attempt is `answered` once the master sends `again` for its correction with a
 
 The proofs are about requests that don't panic, or run out of time or memory, so even a valid upload can get 413 or 422. They assume that the store works as documented. For an upload with no seal, they assume that the data hasn't been put back to an older copy since its tablet downloaded it.
 
-Proved of every route, and also checked at each save (src/state.stet):
+Proved of every route, and also checked at each save (src/state_rules.stet):
 - An apprentice never adds to, erases or reshapes the master's ink, and never moves a model letter. Moving a practice letter does move the marks on it.
 - Only the master makes or closes a correction, or changes who else is on the sheet. Only those on a sheet change it.
 - No stroke or correction is ever removed. A stroke can only lose ink. A correction starts open and can only be closed, once and for good.
