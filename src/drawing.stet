@@ -2,7 +2,7 @@
 import json { Json }
 import ./dots { Dots, PenWidth }
 import ./ink { Ink, Stretch }
-import ./polyline { Coordinate, Point, Polyline }
+import ./polyline { Coordinate, Point, Points, Polyline }
 
 pub type MemberId = Text
 
@@ -136,6 +136,19 @@ pub data Stroke {
   correction: Id? = none,        // the one that this is a mark of, or an attempt at
   edit_index: Int = 0,           // where its `draw` came in its upload, or 0 if that wasn't saved
   parts: List<Stretch>? = none,  // where an attempt's tablet said that its correction's spans lie
+}
+
+// A stroke as it's first drawn, with all of its ink.
+pub fn Stroke.new(
+  take made: Stamp,
+  layer: Layer,
+  take letter: Id,
+  drawn_at: Offset,
+  pen_width: PenWidth,
+  take points: Points,
+) -> Stroke {
+  line = Polyline(points)
+  Stroke { made, layer, letter, pen_width, drawn_at, ink: Ink(line.whole()), line }
 }
 
 pub fn Stroke.attempt_at(self) -> Id? {

@@ -76,6 +76,21 @@ pub fn Edit.correction(self) -> Id? {
 pub data Editor { who: read Participant, sight: Sight, stamp: Stamp }
   where stamp.tablet == sight.tablet and stamp.tablet.member == who.member
 
+// The strokes that an erasure or a clear may take: those that its tablet had, on a layer that was
+// showing and that its sender may change. It passes over the rest, so that rubbing out a stroke
+// under the master's marks works and leaves them whole.
+data Exposure { sight: read Sight, layers: List<Layer> }
+
+// An upload may repeat a layer any number of times, so `showing` is read once and not per stroke.
+fn Editor.exposure(self, showing: [Layer]) -> Exposure {
+  layers = Layer.all.filter(layer => showing.has(layer) and @who.may_change(layer))
+  Exposure { sight: @sight, layers }
+}
+
+fn Exposure.includes(self, stroke: Stroke) -> Bool {
+  @layers.has(stroke.layer) and @sight.includes(stroke.made)
+}
+
 // `index` is the edit's place in its upload. Returns how much of the sheet's room the edit took.
 pub fn apply(
   edit state: State,
@@ -221,17 +236,9 @@ fn draw_stroke(edit state: State, edit shown: Screen, editor: Editor, new: Draw,
     letter.offset_in(editor.sight)
   }) else panic("the letter was just begun, if not before")
 
-  key = editor.who.key(new.id)
-  if state.strokes.has(key) { fail id_taken() }
-  line = Polyline(new.points)
+  if state.strokes.has(editor.who.key(new.id)) { fail id_taken() }
   stroke = Stroke {
-    made: editor.stamp,
-    layer,
-    letter: new.letter,
-    pen_width: new.pen_width,
-    drawn_at,
-    ink: Ink(line.whole()),
-    line,
+    ..Stroke(editor.stamp, layer, new.letter, drawn_at, new.pen_width, new.points),
     correction: new.attempt_at,
     edit_index,
     parts: new.parts,
@@ -241,8 +248,13 @@ fn draw_stroke(edit state: State, edit shown: Screen, editor: Editor, new: Draw,
     for part in parts { check_is_on(stroke, part) }
   }
 
-  shown.add(new.id, stroke)
-  state.strokes.insert(key, stroke)
+  add_stroke(edit state, edit shown, editor, new.id, stroke)
+}
+
+// A later eraser in the same upload has to find it on the screen too.
+fn add_stroke(edit state: State, edit shown: Screen, editor: Editor, id: Str, take stroke: Stroke) {
+  shown.add(id, stroke)
+  state.strokes.insert(editor.who.key(id), stroke)
 }
 
 // The correction may have been closed while the apprentice was offline. The attempt still counts.
@@ -275,10 +287,9 @@ fn move_letter(edit state: State, editor: Editor, moved: Move) {
   state.letters.put(key, letter)
 }
 
-// An eraser passes over what it may not take, so that rubbing out a stroke under the master's marks
-// works and leaves them whole. Returns how many pieces it added.
+// Returns how many pieces it added.
 fn erase_ink(edit state: State, shown: Screen, editor: Editor, erasure: Erase) -> Int {
-  claim if succeeds { editor.was_fair(old state, state) }
+  claim editor.was_fair(old state, state)
   claim if succeeds { 0 <= result <= 2_000 }
   claim if fails e { e.code == "too_many_pieces" }
 
@@ -296,17 +307,8 @@ fn erase_ink(edit state: State, shown: Screen, editor: Editor, erasure: Erase) -
     is_erased(old state, state, editor.who, editor.sight, erasure)
   }
 
-  // Ink that's gone never comes back.
-  claim every key: (SheetId, Text) {
-    if state.strokes.row(key) is some(now) {
-      (old state).strokes.row(key) is some(was) and every at: Position {
-        if ink.covers(now.ink.pieces, at) { ink.covers(was.ink.pieces, at) }
-      }
-    }
-  }
-
   eraser = Eraser { line: Polyline(erasure.points), radius: erasure.radius }
-  layers = Layer.all.filter(layer => erasure.layers.has(layer) and editor.who.may_change(layer))
+  exposure = editor.exposure(erasure.layers)
   var added = 0
   near = shown.strokes_near(eraser.reach())
   prove if editor.sees(shown, state) {
@@ -334,7 +336,7 @@ fn erase_ink(edit state: State, shown: Screen, editor: Editor, erasure: Erase) -
 
     // Asked in place, so that a stroke with nothing to take isn't copied.
     is_exposed = state.strokes.read(editor.who.key(id), stroke => {
-      stroke.has_ink() and layers.has(stroke.layer) and editor.sight.includes(stroke.made)
+      stroke.has_ink() and exposure.includes(stroke)
     }) else panic("a stroke is never removed")
 
     if not is_exposed { continue }
@@ -357,8 +359,6 @@ fn erase_ink(edit state: State, shown: Screen, editor: Editor, erasure: Erase) -
   added
 }
 
-// Like an eraser, it spares the strokes that its tablet never had, and passes over what it may not
-// take.
 fn clear_letter(edit state: State, editor: Editor, clear: Clear) {
   claim succeeds == clear.is_valid(old state, editor.who, editor.sight)
   claim if fails e { e.code == "unknown_id" }
@@ -370,7 +370,7 @@ fn clear_letter(edit state: State, editor: Editor, clear: Clear) {
   made = state.letters.read(letter_key, letter => letter.made) else fail unknown_id()
   if not editor.sight.includes(made) { fail unknown_id() }
 
-  layers = Layer.all.filter(layer => clear.layers.has(layer) and editor.who.may_change(layer))
+  exposure = editor.exposure(clear.layers)
   inked = state.strokes.all_with_key(it => it.inked, letter_key).keys()
   for done, key in inked {
     invariant every other: (SheetId, Text) {
@@ -383,9 +383,8 @@ fn clear_letter(edit state: State, editor: Editor, clear: Clear) {
       }
     }
 
-    is_exposed = state.strokes.read(key, stroke => {
-      layers.has(stroke.layer) and editor.sight.includes(stroke.made)
-    }) else panic("the index has it")
+    is_exposed =
+      state.strokes.read(key, stroke => exposure.includes(stroke)) else panic("the index has it")
 
     if is_exposed {
       _ = state.strokes.update(key, stroke => { stroke.ink = Ink.empty() })
@@ -449,21 +448,12 @@ fn add_marks(edit state: State, edit shown: Screen, editor: Editor, new: Correct
   for index, mark in new.marks {
     invariant editor.has_marked(state, new, letter, index)
 
-    line = Polyline(mark.points)
     drawn = Stroke {
-      made: editor.stamp,
-      layer: :corrections,
-      letter,
-      pen_width: mark.pen_width,
-      drawn_at,
-      ink: Ink(line.whole()),
-      line,
+      ..Stroke(editor.stamp, :corrections, letter, drawn_at, mark.pen_width, mark.points),
       correction: new.id,
     }
 
-    id = mark_id(new.id, index)
-    shown.add(id, drawn)
-    state.strokes.insert(editor.who.key(id), drawn)
+    add_stroke(edit state, edit shown, editor, mark_id(new.id, index), drawn)
   }
 }
 

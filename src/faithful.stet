@@ -64,9 +64,13 @@ spec fn are_awaiting(awaiting: [CorrectionView], state: State, sheet: Str) -> Bo
     }
 }
 
-// It has all of the original, however much has been erased, and measures the ink that's left.
 pub spec fn CorrectionView.is_true(self, state: State, sheet: Str) -> Bool {
-  correction = state.corrections.row((sheet, @id)) else return false
+  state.corrections.row((sheet, @id)) is some(correction) and @shows(correction, state, sheet)
+}
+
+// It has all of the original, however much has been erased, and measures the ink that's left. The
+// measurements come from the stroke and the correction alone, which a move doesn't change.
+spec fn CorrectionView.shows(self, correction: Correction, state: State, sheet: Str) -> Bool {
   stroke = state.strokes.row((sheet, correction.stroke)) else return false
   offset = state.place_of(sheet, stroke.letter)
   @stroke == correction.stroke

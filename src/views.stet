@@ -151,7 +151,7 @@ fn show_layers(state: State, who: Participant) -> List<LayerView> {
     }
 
     stroke = row.value()
-    if stroke.ink.pieces.is_empty() { continue }
+    if not stroke.has_ink() { continue }
     offset = state.offset_of(who.sheet, stroke.letter)
     layers[Int(stroke.layer)].strokes.push(show_stroke(row.key().1, stroke, offset))
   }
@@ -206,20 +206,7 @@ pub fn show_correction(
   id: Str,
   correction: Correction,
 ) -> CorrectionView {
-  spec corrected = state.stroke_of(who.sheet, correction.stroke)
-  spec shift = corrected.shift(state.offset_of(who.sheet, corrected.letter))
-
-  // The measurements come from the stroke and the correction alone, which a move doesn't change.
-  claim result.spans == show_spans(corrected, correction.spans)
-
-  // The original is all there, however much has been erased.
-  claim result.original.size == corrected.line.points.size
-  claim every i, point in corrected.line.points {
-    result.original[i] == (point.0 + shift.0, point.1 + shift.1)
-  }
-
-  claim result.id == id
-  claim if state.corrections.row((who.sheet, id)) == correction { result.is_true(state, who.sheet) }
+  claim result.id == id and result.shows(correction, state, who.sheet)
 
   stroke = state.stroke_of(who.sheet, correction.stroke)
   offset = state.offset_of(who.sheet, stroke.letter)
@@ -239,7 +226,7 @@ pub fn show_correction(
     }
 
     (linked_id, linked) = (row.key().1, row.value())
-    if linked.ink.pieces.is_empty() { continue }
+    if not linked.has_ink() { continue }
     if linked.layer is :corrections {
       marks.push(show_stroke(linked_id, linked, offset))
     } else {
