@@ -28,7 +28,10 @@ pub fn moves_carry_everything(
   prove every was in before.awaiting {
     any now in after.awaiting { shift_of(arrival, was.letter).moves_correction(was, now) }
   } by {
+    prove was.is_true(arrival.before, who.sheet)
+    prove any now in after.awaiting { now.id == was.id }
     if after.awaiting.first_where(each => each.id == was.id) is some(now) {
+      prove now.is_true(state, who.sheet)
       correction_follows(arrival, state, was, now)
     }
   }

@@ -69,14 +69,9 @@ pub fn accept(edit state: State, who: Participant, upload: Upload, new_seal: Str
 
   // What it does once it's taken.
   spec is_taken = succeeds and is_number_free
-  claim if is_taken {
-    arrival.has_revised(state, new_seal) and arrival.has_been_fair(state)
-  }
-
-  claim if is_taken {
-    arrival.has_applied(state) and arrival.has_answered_what_was_seen(state)
-  }
-
+  claim if is_taken { arrival.has_revised(state, new_seal) }
+  claim if is_taken { arrival.has_applied(state) }
+  claim if is_taken { arrival.has_answered_what_was_seen(state) }
   claim if is_taken { arrival.has_paid(state) }
   claim if is_taken { waiting.keeps_up(old state, state) }
 
@@ -122,10 +117,8 @@ fn apply_edits(edit state: State, who: Participant, upload: Upload, new_seal: St
   spec arrival = Arrival { before: old state, who, upload }
   claim if arrival.has_valid_moves() { succeeds }
   claim if fails e and e.code == "sheet_full" { arrival.may_not_fit() }
-  claim if succeeds {
-    arrival.has_revised(state, new_seal) and arrival.has_been_fair(state)
-  }
-
+  claim if succeeds { arrival.has_revised(state, new_seal) }
+  claim if succeeds { arrival.has_been_fair(state) }
   claim if succeeds { arrival.has_applied(state) }
   claim if succeeds { arrival.has_paid(state) }
 
