@@ -2,7 +2,7 @@ import json
 import tasks
 import server/scenarios { Call, Reply, TestClient, anonymous, as_user, checkpoint, start }
 import ./main { with_server }
-import ./scenes { Device, draw, lesson_with_spans, password_change }
+import ./scenes { Device, draw, lesson_with_spans, password_change, refusal }
 
 with scenarios
 
@@ -20,14 +20,10 @@ fn join_with_json(name: Str, invitation: Str) -> Reply {
 
 fn join_with(name: Str, invitation: Str) -> Reply { join_with_json(name, json.quote(invitation)) }
 
-fn is_not_invited(reply: Reply) -> Bool {
-  reply.status() == 403 and reply.text_at("error") == "not_invited"
-}
-
 test "only the exact invitation gets an account, or tells that a name is taken" {
   with_invitation(() => {
     login = "name=ayse&password=ayse+password"
-    expect is_not_invited(anonymous().post("/join", login, :form))
+    expect refusal(anonymous().post("/join", login, :form)) == "403 not_invited"
     near_misses: List<Text> = [
       "Reed pen and soot ink",
       "",
@@ -36,13 +32,16 @@ test "only the exact invitation gets an account, or tells that a name is taken" 
       " {phrase}",
       "{phrase}\0",
     ]
-    for wrong in near_misses { expect is_not_invited(join_with("ayse", wrong)) }
+    for wrong in near_misses {
+      expect refusal(join_with("ayse", wrong)) == "403 not_invited"
+    }
+
     expect anonymous().post("/login", login, :form).status() == 401
 
     expect as_user("ayse").with_login(join_with("ayse", phrase)).get("/sheets").status() == 200
-    expect is_not_invited(join_with("ayse", "Reed pen and soot ink"))
+    expect refusal(join_with("ayse", "Reed pen and soot ink")) == "403 not_invited"
     again = join_with("ayse", phrase)
-    expect again.status() == 409 and again.text_at("error") == "taken"
+    expect refusal(again) == "409 taken"
 
     form = "name=omer&password=omer+password&invitation=reed+pen+and+soot+ink"
     expect anonymous().post("/join", form, :form).status() == 200
@@ -52,14 +51,15 @@ test "only the exact invitation gets an account, or tells that a name is taken" 
 test "a sign-up with no invitation that can be read isn't invited, whatever else is wrong" {
   with_invitation(() => {
     for odd in ["null", "true", "7", `{}`, `["reed pen and soot ink"]`] {
-      expect is_not_invited(join_with_json("ayse", odd))
+      expect refusal(join_with_json("ayse", odd)) == "403 not_invited"
     }
 
     for body in ["", "[]", `{"name":`, `{"name":"","password":"x"}`] {
-      expect is_not_invited(anonymous().post("/join", body))
+      expect refusal(anonymous().post("/join", body)) == "403 not_invited"
     }
 
-    expect is_not_invited(anonymous().post("/join", "name=ayse&password=ayse+password", :text))
+    expect refusal(anonymous().post("/join", "name=ayse&password=ayse+password", :text))
+      == "403 not_invited"
   })
 }
 
@@ -69,7 +69,7 @@ test "a new phrase ends the old one, and no account or token" {
     start(["INVITATION=a fresh phrase for spring"])
     expect ayse.get("/sheets").status() == 200
     expect scenes.log_in("ayse").get("/sheets").status() == 200
-    expect is_not_invited(join_with("omer", phrase))
+    expect refusal(join_with("omer", phrase)) == "403 not_invited"
     omer = as_user("omer").with_login(join_with("omer", "a fresh phrase for spring"))
     expect omer.get("/sheets").status() == 200
   })
@@ -126,8 +126,6 @@ const new_password = "a new long password"
 fn log_in_with(password: Str) -> Reply {
   anonymous().post("/login", json.object().put("name", "hasan").put("password", password).finish())
 }
-
-fn refusal(reply: Reply) -> Text { "{reply.status()} {reply.text_at("error")}" }
 
 test "a new password shuts out a lost tablet, and leaves the sheet as it was" {
   with_server(() => {

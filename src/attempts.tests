@@ -2,7 +2,9 @@ import server/scenarios
 import ./edits { Correct, Draw }
 import ./ink { Position }
 import ./main { with_server }
-import ./scenes { Device, again, attempt, correct, draw, erase, lesson_with_spans, move, stretch }
+import ./scenes {
+  Device, again, attempt, correct, draw, erase, lesson_with_spans, move, refusal, stretch,
+}
 
 with scenarios
 
@@ -125,9 +127,9 @@ test "an attempt has one part for each span, and each lies on its stroke" {
       parts,
     }
 
-    refusal = ayse.try_send([b, :draw(sent)])
-    expect refusal.status() == 400 and refusal.text_at("error") == code
-    expect refusal.text_at("field") == "edits[1]" and ayse.peek() == before
+    reply = ayse.try_send([b, :draw(sent)])
+    expect refusal(reply) == "400 {code}"
+    expect reply.text_at("field") == "edits[1]" and ayse.peek() == before
   })
 }
 

@@ -6,7 +6,7 @@ import ./drawing { Layer, Span }
 import ./edits { Correct, Draw, Edit, Erase }
 import ./main { with_server }
 import ./polyline { Point, Points }
-import ./scenes { Device, clear, correct, draw, erase, move, start_lesson, stretch }
+import ./scenes { Device, clear, correct, draw, erase, move, refusal, start_lesson, stretch }
 import ./views { LetterView }
 
 with scenarios
@@ -140,9 +140,9 @@ test "a clear of a letter that doesn't exist, or without layers, is refused and 
   with_server(() => {
     var (_, ayse, _) = crossed_letters()
     before = ayse.peek()
-    refusal = ayse.try_send([clear("be"), clear("cim")])
-    expect refusal.status() == 409 and refusal.text_at("error") == "unknown_id"
-    expect refusal.text_at("field") == "edits[1]"
+    reply = ayse.try_send([clear("be"), clear("cim")])
+    expect refusal(reply) == "409 unknown_id"
+    expect reply.text_at("field") == "edits[1]"
 
     no_layers = `{"tablet":"tablet","number":2,"seen":1,"edits":[{"type":"clear","letter":"be"}]}`
     expect ayse.client.post("{ayse.sheet}/uploads", no_layers).status() == 400

@@ -2,28 +2,19 @@
 // more work as that past grows. Work is counted in bytes allocated, which is the same on any
 // machine.
 import sim
-import ./access
+import ./bare { send }
 import ./drawing { Id }
 import ./edits { Edit }
 import ./polyline { Point, Points }
 import ./scenes { clear, correct, draw, erase, move }
-import ./state { Seat, Sheet, State }
-import ./uploads { Edits, Upload }
+import ./state { State }
 
 const upright: Points = List.filled_by<Point>(300, i => (0, i * 10))
 const wipe = erase([(0, 0), (0, 3000)])
 
-fn send(edit state: State, changes: Edits) {
-  seen = state.sheet_of("sheet").revision
-  upload = Upload { tablet: "tablet", number: seen + 1, seen, edits: changes }
-  uploads.accept(edit state, access.admit(state, "sheet", "hasan"), upload, "seal{seen}")
-}
-
 fn sheet_with_alif() -> State {
-  var state = State {}
-  state.sheets.insert("sheet", Sheet { title: "Alif", master: "hasan" })
-  state.seats.insert(("sheet", "hasan"), Seat { name: "hasan" })
-  send(edit state, [draw("alif", upright)])
+  var state = bare.new_state()
+  send(edit state, "hasan", [draw("alif", upright)])
   state
 }
 
@@ -44,7 +35,7 @@ fn effort_of(kind: Kind, state: State, opening: [Edit] = []) -> Int {
   [fewer, more] = [10, 20].map(count => {
     var draft = copy state
     changes = opening + List.filled_by<Edit>(count, i => edit_alif(kind, "new{i}"))
-    sim.bytes_allocated(() => send(edit draft, changes))
+    sim.bytes_allocated(() => send(edit draft, "hasan", changes))
   }) else panic("there are two")
 
   more - fewer
@@ -65,7 +56,7 @@ test "no edit takes more work for the strokes that were erased before it" {
   [short, long] = counts.map(count => {
     var state = sheet_with_alif()
     if is_same_upload { return effort_of(kind, state, opening: erased_tries(count)) }
-    send(edit state, erased_tries(count))
+    send(edit state, "hasan", erased_tries(count))
     effort_of(kind, state)
   }) else panic("there are two")
 
@@ -80,7 +71,7 @@ test "no other edit takes more work for the times that its letter was moved" {
   kind = each(Kind.all.filter(it => it is not :move))
   [short, long] = [1, 500].map(count => {
     var state = sheet_with_alif()
-    for _ in 0..count { send(edit state, [move("alif", (0, 0))]) }
+    for _ in 0..count { send(edit state, "hasan", [move("alif", (0, 0))]) }
     effort_of(kind, state)
   }) else panic("there are two")
 

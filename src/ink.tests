@@ -1,4 +1,4 @@
-fn stretch(from: Position, to: Position) -> Stretch { Stretch { from, to } }
+import ./scenes { stretch }
 
 const whole = Ink(stretch(0, 10))
 

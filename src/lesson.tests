@@ -1,11 +1,11 @@
 // One lesson, from the first attempt at a correction until after it's closed.
-import server/scenarios { Reply, kill, start }
+import server/scenarios { kill, start }
 import ./attempts { AttemptSpan }
 import ./dots { Dots, Measure }
 import ./edits { Draw, Erase }
 import ./ink { Stretch }
 import ./main { with_server }
-import ./scenes { Device, again, attempt, erase, lesson_with_spans, move, stretch }
+import ./scenes { Device, again, attempt, erase, lesson_with_spans, move, refusal, stretch }
 
 data Lesson { hasan: Device, ayse: Device, omer: Device }
 
@@ -121,8 +121,6 @@ fn Lesson.reply_late(edit self) {
   expect @ayse.attempts("c1") == listed and @ayse.correction("c1") == shown
   expect @ayse.waiting() == (0, 1)
 }
-
-fn refusal(reply: Reply) -> Text { "{reply.status()} {reply.text_at("error")}" }
 
 fn Lesson.be_refused(edit self) {
   before = (@hasan.peek(), @ayse.download(), @ayse.attempts("c1"))

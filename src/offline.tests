@@ -6,8 +6,8 @@
 //
 // Every stroke runs down three cells of a grid, and an eraser rubs out cells of one row.
 import error
-import ./access
 import ./attempts
+import ./bare
 import ./dots { Measure }
 import ./drawing { Id, Layer, Span, Turn }
 import ./edits { Again, Clear, Correct, Draw, Edit, Erase, Mark, Move }
@@ -15,7 +15,7 @@ import ./ink { Stretch }
 import ./polyline { Points }
 import ./scenes
 import ./sheets { PageWanted }
-import ./state { Seat, Sheet, State }
+import ./state { State }
 import ./uploads { Upload }
 import ./views { CorrectionView }
 import ./waiting { Waiting }
@@ -222,19 +222,12 @@ fn Service.holds(self, upload: Upload) -> Bool {
 fn Service.receive(edit self, who: Who, sent: Sent) {
   seen = sent.edits[0].basis.history
   is_lost = @history.first_items(seen.size) != seen
-  var draft = copy @state
-  uploads.accept(
-    edit draft,
-    access.admit(@state, "sheet", who.member),
-    sent.upload,
-    "seal{@serial}",
-  ) catch e {
+  bare.accept(edit @state, who.member, sent.upload, "seal{@serial}") catch e {
     expect (e.code == "unknown_revision") == is_lost
     fail e
   }
 
   expect not is_lost
-  @state = draft
   if @holds(sent.upload) { return }
   for queued in sent.edits { @shared.apply(queued.effect) }
   @serial += 1
@@ -242,7 +235,7 @@ fn Service.receive(edit self, who: Who, sent: Sent) {
 }
 
 fn Service.fetch(self, who: Who) -> Download {
-  view = views.show_sheet(@state, access.admit(@state, "sheet", who.member))
+  view = views.show_sheet(@state, bare.admit(@state, who.member))
   basis = Basis { revision: view.revision, seal: view.seal, history: @history }
   Download { picture: @shared, basis, last_uploads: view.last_uploads }
 }
@@ -343,7 +336,7 @@ fn ModelTablet.show(edit self, download: Download) {
 }
 
 fn expect_same(state: State, picture: Picture) {
-  view = views.show_sheet(state, access.admit(state, "sheet", "hasan"))
+  view = views.show_sheet(state, bare.admit(state, "hasan"))
   var shown = Set<(Text, Text, Int, Int)>(), expected = Set<(Text, Text, Int, Int)>()
   for layer in view.layers {
     for stroke in layer.strokes {
@@ -431,14 +424,8 @@ const opening: List<(Who, Action)> = [
 data Class { service: Service, tablets: List<ModelTablet>, steps_taken: Int = 0 }
 
 fn Class.new() -> Class {
-  var state = State {}
-  state.sheets.insert("sheet", Sheet { title: "Alif", master: "hasan" })
-  for who in Who.all {
-    state.seats.put(("sheet", who.member), Seat { name: who.member })
-  }
-
   Class {
-    service: Service { state },
+    service: Service { state: bare.new_state() },
     tablets: Who.all.map(who => ModelTablet { who, name: who.name }),
   }
 }

@@ -1,19 +1,11 @@
-import ./access
+import ./bare
 import ./edits { Edit }
 import ./scenes { correct, draw, erase, move }
-import ./state { Seat, Sheet }
-import ./uploads { Upload }
 
 // Each edit makes one revision, and none has a seal.
 fn old_data(changes: [Edit]) -> State {
-  var state = State {}
-  state.sheets.insert("sheet", Sheet { title: "Alif", master: "hasan" })
-  state.seats.insert(("sheet", "hasan"), Seat { name: "hasan" })
-  for seen, change in changes {
-    upload = Upload { tablet: "tablet", number: seen + 1, seen, edits: [change] }
-    uploads.accept(edit state, access.admit(state, "sheet", "hasan"), upload, "unused")
-  }
-
+  var state = bare.new_state()
+  for change in changes { bare.send(edit state, "hasan", [change]) }
   state.seals.clear()
   state
 }

@@ -1,9 +1,9 @@
 // What tablets get after a backup has been put back.
-import server/scenarios { Reply, kill, start }
+import server/scenarios { kill, start }
 import ./edits { Edit }
 import ./main { with_server }
 import ./polyline { Coordinate, Points }
-import ./scenes { Device, back_up, correct, draw, erase, lesson_with_spans, start_lesson }
+import ./scenes { Device, back_up, correct, draw, erase, lesson_with_spans, refusal, start_lesson }
 import ./uploads { Upload }
 
 with scenarios
@@ -11,10 +11,6 @@ with scenarios
 fn upright(x: Coordinate) -> Points { [(x, 0), (x, 900)] }
 
 const erasure: Edit = erase([(1000, 450)], [:practice], 500)
-
-fn is_unknown(reply: Reply) -> Bool {
-  reply.status() == 409 and reply.text_at("error") == "unknown_revision"
-}
 
 test "after a restore, a lost revision's seal is refused and every other stays good" {
   with_server(() => {
@@ -31,7 +27,7 @@ test "after a restore, a lost revision's seal is refused and every other stays g
     expect lost.revision == 2 and ayse.peek().revision == 2
     for _ in 0..2 {
       before = ayse.peek()
-      expect is_unknown(ayse.try_send([erasure])) and ayse.peek() == before
+      expect refusal(ayse.try_send([erasure])) == "409 unknown_revision" and ayse.peek() == before
       spare.send([erase([(9000, 0)])])
     }
 
@@ -68,7 +64,8 @@ test "a revision stays lost if the same work is done again, and returns with its
     later = back_up()
 
     earlier.restore()
-    expect work.send().status() == 204 and is_unknown(ayse.try_send([erasure]))
+    expect work.send().status() == 204
+      and refusal(ayse.try_send([erasure])) == "409 unknown_revision"
     later.restore()
     ayse.send([erasure])
   })
@@ -81,7 +78,7 @@ test "a tablet whose own upload was lost is told that its revision is unknown" {
     ayse.send([draw("a1", upright(0))])
     _ = ayse.download()
     backup.restore()
-    expect is_unknown(ayse.try_send([erasure]))
+    expect refusal(ayse.try_send([erasure])) == "409 unknown_revision"
   })
 }
 
@@ -101,7 +98,7 @@ test "a seal is good only with its own sheet and revision, and may be left out" 
       expect 1 <= own.size <= 64
       upload = Upload { ..ayse.next_upload([erasure]), seen }
       for seal in (seals + others).filter(it => it != own) {
-        expect is_unknown(ayse.post(Upload { ..copy upload, seal }))
+        expect refusal(ayse.post(Upload { ..copy upload, seal })) == "409 unknown_revision"
       }
 
       expect ayse.post(Upload { ..copy upload, seal: own }).status() == 204

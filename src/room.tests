@@ -1,53 +1,37 @@
 import tasks
-import server/scenarios { Reply }
-import ./access
+import server/scenarios
+import ./bare { send }
 import ./drawing { Id }
 import ./edits { Edit }
 import ./main { with_server }
 import ./polyline { Coordinate, Point }
-import ./scenes { Device, clear, correct, draw, erase, move, start_lesson }
-import ./state { Seat, Sheet }
-import ./uploads { Edits, Upload }
+import ./scenes { Device, clear, correct, draw, erase, move, refusal, start_lesson }
+import ./uploads { Edits }
 
 fn lesson(used_by_apprentices: Int = 0) -> State {
-  var state = State {}
-  state.sheets.insert("sheet", Sheet { title: "Alif", master: "hasan", used_by_apprentices })
-  for name in ["hasan", "ayse", "omer"] { state.seats.insert(("sheet", name), Seat { name }) }
+  var state = bare.new_state()
+  _ = state.sheets.update("sheet", sheet => { sheet.used_by_apprentices = used_by_apprentices })
   state
-}
-
-// Returns the code of the refusal, if there is one.
-fn send(edit state: State, member: Str, changes: Edits) -> Text? {
-  seen = state.sheet_of("sheet").revision
-  upload = Upload { tablet: "tablet{seen}", number: 1, seen, edits: changes }
-  var draft = copy state
-  uploads.accept(edit draft, access.admit(state, "sheet", member), upload, "seal{seen}") catch e {
-    return "{e.code}"
-  }
-
-  state = draft
-  none
 }
 
 test "apprentices who fill a sheet leave the master room to correct it" {
   var state = lesson(used_by_apprentices: 500_000 - 42)
   state.own_room_used.insert(("sheet", "ayse"), 20_000)
-  expect send(edit state, "ayse", [draw("alif", [(0, 0), (0, 1), (0, 2)])]) == "sheet_full"
-  expect send(edit state, "ayse", [draw("alif", [(0, 0), (0, 1)])]) is none
-  expect send(edit state, "hasan", [correct("long", "alif", [(0, 0)])]) is none
+  expect send(edit state, "ayse", [draw("alif", [(0, 0), (0, 1), (0, 2)])]) fails e
+    and e.code == "sheet_full"
+  send(edit state, "ayse", [draw("alif", [(0, 0), (0, 1)])])
+  send(edit state, "hasan", [correct("long", "alif", [(0, 0)])])
 }
 
-fn room_of(state: State, member: Str) -> Room {
-  left_for(state, access.admit(state, "sheet", member))
-}
+fn room_of(state: State, member: Str) -> Room { left_for(state, bare.admit(state, member)) }
 
 test "an apprentice has room of her own once the shared room is gone" {
   var state = lesson(used_by_apprentices: 500_000 - 10)
-  expect send(edit state, "ayse", [draw("alif", [(0, 0), (0, 900)])]) is none
+  send(edit state, "ayse", [draw("alif", [(0, 0), (0, 900)])])
   expect room_of(state, "ayse") == Room { shared: 0, own: 20_000 - 32 }
 
   // This is from another of her tablets.
-  expect send(edit state, "ayse", [erase([(0, 450)]), move("alif", (1, 1))]) is none
+  send(edit state, "ayse", [erase([(0, 450)]), move("alif", (1, 1))])
   expect room_of(state, "ayse") == Room { shared: 0, own: 20_000 - 32 - 65 }
   expect room_of(state, "omer") == Room { shared: 0, own: 20_000 }
   expect room_of(state, "hasan") == Room { shared: 0, own: 500_000 }
@@ -56,8 +40,9 @@ test "an apprentice has room of her own once the shared room is gone" {
 test "the master has 500,000, and none of the apprentices' room" {
   var state = lesson()
   _ = state.sheets.update("sheet", sheet => { sheet.used_by_master = 500_000 - 42 })
-  expect send(edit state, "hasan", [draw("alif", [(0, 0), (0, 1), (0, 2)])]) == "sheet_full"
-  expect send(edit state, "hasan", [draw("alif", [(0, 0), (0, 1)])]) is none
+  expect send(edit state, "hasan", [draw("alif", [(0, 0), (0, 1), (0, 2)])]) fails e
+    and e.code == "sheet_full"
+  send(edit state, "hasan", [draw("alif", [(0, 0), (0, 1)])])
   expect room_of(state, "ayse") == Room { shared: 500_000, own: 20_000 }
 }
 
@@ -73,17 +58,14 @@ test "each kind of edit is taken in just the room that it needs, and in no less"
 
   spare = each(0, -1)
   var state = lesson(used_by_apprentices: 500_000 - 42 - each(0, 10, 30))
-  expect send(edit state, "omer", [draw("alif", [(0, 0), (0, 900)])]) is none
+  send(edit state, "omer", [draw("alif", [(0, 0), (0, 900)])])
   shared = room_of(state, member).shared
-  set_left(edit state, access.admit(state, "sheet", member), Room {
-    shared,
-    own: cost + spare - shared,
-  })
+  set_left(edit state, bare.admit(state, member), Room { shared, own: cost + spare - shared })
 
   if spare < 0 {
-    expect send(edit state, member, [change]) == "sheet_full"
+    expect send(edit state, member, [change]) fails e and e.code == "sheet_full"
   } else {
-    expect send(edit state, member, [change]) is none
+    send(edit state, member, [change])
     expect room_of(state, member) == Room { shared: 0, own: 0 }
   }
 }
@@ -91,19 +73,20 @@ test "each kind of edit is taken in just the room that it needs, and in no less"
 test "a stroke can be cut into 200 pieces, and no more" {
   var state = lesson()
   cuts = List.filled_by<Edit>(199, i => erase([(0, (i + 1) * 1000)]))
-  expect send(edit state, "ayse", [draw("alif", [(0, 0), (0, 300_000)])]) is none
-  expect send(edit state, "ayse", cuts) is none
+  send(edit state, "ayse", [draw("alif", [(0, 0), (0, 300_000)])])
+  send(edit state, "ayse", cuts)
   expect state.sheet_of("sheet").used_by_apprentices == 42 + 20 + 199 * 25
-  expect send(edit state, "ayse", [erase([(0, 250_000)])]) == "too_many_pieces"
-  expect send(edit state, "ayse", [erase([(0, 0), (0, 300_000)])]) is none
+  expect send(edit state, "ayse", [erase([(0, 250_000)])]) fails e and e.code == "too_many_pieces"
+  send(edit state, "ayse", [erase([(0, 0), (0, 300_000)])])
 }
 
 test "a sheet takes 1,000 corrections, and no more" {
   var state = lesson()
-  expect send(edit state, "ayse", [draw("alif", [(0, 0)])]) is none
+  send(edit state, "ayse", [draw("alif", [(0, 0)])])
   corrections = List.filled_by<Edit>(1_000, i => correct("c{i}", "alif", [(0, 0)]))
-  expect send(edit state, "hasan", corrections) is none
-  expect send(edit state, "hasan", [correct("more", "alif", [(0, 0)])]) == "too_many_corrections"
+  send(edit state, "hasan", corrections)
+  expect send(edit state, "hasan", [correct("more", "alif", [(0, 0)])]) fails e
+    and e.code == "too_many_corrections"
 }
 
 // An upload of just this takes 40 more than `count`.
@@ -116,10 +99,6 @@ fn big(id: Id) -> Edit { stroke_of(id, 9_960) }
 fn shown_room(tablet: Device) -> (Int, Int) {
   reply = tablet.client.get(tablet.sheet)
   (reply.int_at("room.shared"), reply.int_at("room.own"))
-}
-
-fn is_full(reply: Reply) -> Bool {
-  reply.status() == 409 and reply.text_at("error") == "sheet_full"
 }
 
 test "a download has the room that its caller can still use" with scenarios {
@@ -143,7 +122,8 @@ test "an apprentice who takes all he can leaves another her own room, and gets n
     var (hasan, ayse, omer) = start_lesson()
     omer_seat = hasan.seat_of("omer")
     for i in 0..52 { omer.send([big("o{i}")]) }
-    expect shown_room(omer) == (0, 0) and is_full(omer.try_send([small("more")]))
+    expect shown_room(omer) == (0, 0)
+      and refusal(omer.try_send([small("more")])) == "409 sheet_full"
 
     upload = ayse.next_upload([small("alif")])
     for _ in 0..2 {
@@ -154,7 +134,8 @@ test "an apprentice who takes all he can leaves another her own room, and gets n
     expect scenes.seat(hasan.client, hasan.sheet, "omer").status() == 201
     scenarios.start([])
     var spare = Device { ..omer, name: "spare", sent: 0 }
-    expect shown_room(omer) == (0, 0) and is_full(spare.try_send([small("more")]))
+    expect shown_room(omer) == (0, 0)
+      and refusal(spare.try_send([small("more")])) == "409 sheet_full"
     expect shown_room(ayse) == (0, 19_958)
 
     elsewhere = Device { ..omer, sheet: scenes.start_sheet(hasan.client, ["omer"]) }
@@ -175,7 +156,8 @@ test "an upload takes from its sender's own room only what the shared room can't
     expect shown_room(ayse) == (0, 19_968) and shown_room(omer) == (0, 20_000)
     ayse.send([big("ba")])
     expect shown_room(ayse) == (0, 9_968)
-    expect is_full(ayse.try_send([big("ta")])) and shown_room(ayse) == (0, 9_968)
+    expect refusal(ayse.try_send([big("ta")])) == "409 sheet_full"
+      and shown_room(ayse) == (0, 9_968)
     ayse.send([stroke_of("ta", 9_928)])
     expect shown_room(ayse) == (0, 0)
   })
@@ -227,9 +209,9 @@ test "an erasure that would add 2,001 pieces is refused, and is taken as two" wi
     var (hasan, _, omer) = start_lesson()
     omer.send(zigzags + [draw("bar", [(0, 0), (0, 1000)])])
     before = hasan.download()
-    refusal = hasan.try_send([drag(-100, 20_000)])
-    expect refusal.status() == 409 and refusal.text_at("error") == "too_many_pieces"
-    expect refusal.text_at("field") == "edits[0]"
+    reply = hasan.try_send([drag(-100, 20_000)])
+    expect refusal(reply) == "409 too_many_pieces"
+    expect reply.text_at("field") == "edits[0]"
     expect hasan.peek() == before and shown_room(hasan) == (0, 500_000)
 
     hasan.send([drag(-100, 5_000), drag(5_000, 20_000)])
@@ -240,6 +222,6 @@ test "an erasure that would add 2,001 pieces is refused, and is taken as two" wi
 test "the limit on an erasure holds for an apprentice, and ink that it wipes makes up for nothing" {
   var state = lesson()
   wiped = [draw("a", [(0, 500)]), draw("zz", [(0, 500)])]
-  expect send(edit state, "omer", zigzags + [zigzag("bar", 1)] + wiped) is none
-  expect send(edit state, "ayse", [drag(-100, 20_000)]) == "too_many_pieces"
+  send(edit state, "omer", zigzags + [zigzag("bar", 1)] + wiped)
+  expect send(edit state, "ayse", [drag(-100, 20_000)]) fails e and e.code == "too_many_pieces"
 }

@@ -23,6 +23,9 @@ pub fn password_change(member: TestClient, was: Str, now: Str) -> Call {
   member.new_request("POST", "/password", body)
 }
 
+// The status and the code, such as "409 sheet_full".
+pub fn refusal(reply: Reply) -> Text { "{reply.status()} {reply.text_at("error")}" }
+
 // Returns the new sheet's path.
 pub fn start_sheet(master: TestClient, apprentices: [Text], title: Str = "Alif") -> Text {
   id = master.post("/sheets", json.object().put("title", title).finish()).text_at("id")

@@ -1,6 +1,8 @@
 import server/scenarios { anonymous }
 import ./main { with_server }
-import ./scenes { Device, draw, erase, lesson_with_spans, seat, sign_up, start_lesson, start_sheet }
+import ./scenes {
+  Device, draw, erase, lesson_with_spans, refusal, seat, sign_up, start_lesson, start_sheet,
+}
 
 with scenarios
 
@@ -122,8 +124,8 @@ test "someone who used their own room still counts toward the 200 after leaving,
 
     expect omer.client.delete(omer.seat_of("omer")).status() == 204
     expect hasan.peek().people.size == 199
-    refusal = seat(master, sheet, "newcomer")
-    expect refusal.status() == 409 and refusal.text_at("error") == "too_many_people"
+    reply = seat(master, sheet, "newcomer")
+    expect refusal(reply) == "409 too_many_people"
     expect seat(master, sheet, "omer").status() == 201
 
     expect ayse.client.delete(ayse.seat_of("ayse")).status() == 204
@@ -143,8 +145,8 @@ test "a member starts 10,000 sheets, and no more" {
       expect hasan.post("/sheets", `{"title":"Alif"}`).status() == 201
     }
 
-    refusal = hasan.post("/sheets", `{"title":"Alif"}`)
-    expect refusal.status() == 409 and refusal.text_at("error") == "too_many_sheets"
+    reply = hasan.post("/sheets", `{"title":"Alif"}`)
+    expect refusal(reply) == "409 too_many_sheets"
     expect ayse.post("/sheets", `{"title":"Alif"}`).status() == 201
   })
 }

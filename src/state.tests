@@ -1,6 +1,7 @@
 // These tests break each rule in `State.rules` on purpose. The routes never do, so nothing else
 // would notice if a rule were weakened or removed.
 
+import ./bare
 import ./drawing { Placement, Stamp, Tablet }
 import ./ink { Ink, Stretch }
 import ./polyline { Polyline }
@@ -36,9 +37,8 @@ const mark = Stroke { ..stroke_on(:corrections), letter: "practice", correction:
 
 // Each layer has a letter and a stroke that are named after it.
 fn lesson() -> State {
-  var state = State {}
-  state.sheets.insert("sheet", Sheet { title: "Alif", master: "hasan", revision: 1 })
-  for name in ["hasan", "ayse", "omer"] { state.seats.insert(("sheet", name), Seat { name }) }
+  var state = bare.new_state()
+  _ = state.sheets.update("sheet", sheet => { sheet.revision = 1 })
   for layer in Layer.all {
     placements: List<Placement> = [Placement { made: stamp, offset: (5, 5) }]
     state.letters.insert(("sheet", layer.name), Letter { made: stamp, layer, placements })

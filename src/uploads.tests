@@ -1,7 +1,7 @@
 import tasks
 import server/scenarios { day, kill, set_disk_fault, start, wait }
 import ./main { with_server }
-import ./scenes { Device, again, attempt, clear, correct, draw, erase, move, start_lesson }
+import ./scenes { Device, again, attempt, clear, correct, draw, erase, move, refusal, start_lesson }
 
 with scenarios
 
@@ -59,7 +59,7 @@ test "an upload that got a 5xx is unsettled until it's sent again" {
     upload = ayse.next_upload([draw("alif", [(0, 0)])])
     set_disk_fault(:error)
     reply = ayse.post(upload)
-    expect reply.status() == 503 and reply.text_at("error") == "unsure"
+    expect refusal(reply) == "503 unsure"
 
     set_disk_fault(:ok)
     kill()
@@ -77,8 +77,8 @@ test "an upload that others' offline cuts put over the limit is taken without th
     ayse.send(List.filled_by<Edit>(199, i => erase([((i + 1) * 1000, 0)])))
 
     alif = draw("alif", [(0, 500)])
-    refusal = omer.try_send([alif, erase([(250_000, 0)])])
-    expect refusal.text_at("error") == "too_many_pieces" and refusal.text_at("field") == "edits[1]"
+    reply = omer.try_send([alif, erase([(250_000, 0)])])
+    expect reply.text_at("error") == "too_many_pieces" and reply.text_at("field") == "edits[1]"
     omer.send([alif])
     expect omer.ink_on(:practice).size == 201
   })
@@ -95,8 +95,8 @@ test "an eraser spares a letter that was moved out of its way, even if the move 
       erase([(0, 450)], [:practice]),
     ]
 
-    refusal = ayse.try_send(copy unsaved[..2])
-    expect refusal.status() == 409 and refusal.text_at("error") == "id_taken"
+    reply = ayse.try_send(copy unsaved[..2])
+    expect refusal(reply) == "409 id_taken"
 
     drops_move = each(false, true)
     dropped: List<Int> = if drops_move { [0, 1] } else { [1] }
@@ -187,7 +187,7 @@ test "a repeat has to have the seal that it had the first time" {
     expect ayse.post(upload).status() == 204 and ayse.peek() == moved
     for (seal, code) in [(none, "number_reused"), (some(moved.seal), "unknown_revision")] {
       reply = ayse.post(Upload { ..copy upload, seal })
-      expect reply.status() == 409 and reply.text_at("error") == code and ayse.peek() == moved
+      expect refusal(reply) == "409 {code}" and ayse.peek() == moved
     }
   })
 }
