@@ -1,5 +1,7 @@
 import server/scenarios
+import ./drawing { Span }
 import ./main { with_server }
+import ./polyline { Coordinate }
 import ./scenes { Device, draw, erase, move, start_lesson }
 
 with scenarios
@@ -113,5 +115,42 @@ test "an eraser spares a hidden layer, and an apprentice's spares the master's" 
     expect ayse.ink_on(:model) == [] and ayse.ink_on(:practice) == [[(900, 0)]]
     hasan.send([erase([(900, 0)])])
     expect ayse.ink_on(:practice) == []
+  })
+}
+
+// Ayşe erases the two ends of a stroke that Hasan has corrected. Returns her tablet.
+fn erase_both_ends(left: Coordinate, right: Coordinate) -> Device {
+  var (hasan, ayse, _) = start_lesson()
+  ayse.send([draw("s", [(0, 0), (640, 0)])])
+  _ = hasan.download()
+  spans: List<Span> = [Span { part: Stretch { from: 0, to: 1 }, target: 7 }]
+  hasan.send([:correct(Correct { id: "c", stroke: "s", spans })])
+
+  [first, second] = each([left, right], [right, left]).map(x => erase([(x, 0)], [:practice], 300))
+    else panic("there are two")
+  is_one_upload = each(true, false)
+  if is_one_upload {
+    ayse.send([first, second])
+  } else {
+    ayse.send([first])
+    ayse.send([second])
+  }
+
+  ayse
+}
+
+test "two erasures that meet exactly leave no speck" {
+  with_server(() => {
+    further = each(0, 10, 20)
+    ayse = erase_both_ends(-253 + further, 347 + further)
+    expect ayse.ink_on(:practice) == []
+    expect ayse.correction("c").ink is :erased and ayse.correction("c").spans[0].now is none
+  })
+}
+
+test "two erasures that nearly meet leave the ink between them" {
+  with_server(() => {
+    ayse = erase_both_ends(-253, 348)
+    expect ayse.ink_on(:practice) == [[(47, 0), (48, 0)]] and ayse.correction("c").ink is :cut
   })
 }

@@ -205,66 +205,64 @@ test "a wrong seal is refused before a wrong number, and a revision that's still
   })
 }
 
+// Sends each tablet's next upload, all at once and while things fail. `check` is told which of them
+// got 204. Then the others are sent again, as their tablets would.
+fn race(sends: [(Device, Edits)], check: fn([Bool])) {
+  calls = sends.map(((tablet, changes)) => tablet.upload_request(tablet.next_upload(changes)))
+  replies = simulate(() => tasks.map(calls, call => call.send()))
+  were_taken = replies.map(reply => reply.end is :status(204))
+  check(were_taken)
+  for index, call in calls {
+    if not were_taken[index] { expect call.send().status() == 204 }
+  }
+}
+
 test "whatever fails while tablets upload at once, each upload is saved whole and once" {
   with_server(() => {
     var (_, ayse, omer) = start_lesson()
-    first = ayse.next_upload([draw("a1", [(1, 1)]), draw("a2", [(1, 2)])])
-    second = omer.next_upload([draw("o1", [(2, 1)]), draw("o2", [(2, 2)])])
-    sends = [(ayse, first, 1), (ayse, first, 1), (omer, second, 2)]
-    replies = simulate(() => tasks.map(sends, ((tablet, upload, _)) => tablet.post(upload)))
+    hers: Edits = [draw("a1", [(1, 1)]), draw("a2", [(1, 2)])]
+    his: Edits = [draw("o1", [(2, 1)]), draw("o2", [(2, 2)])]
+    race([(ayse, hers), (ayse, hers), (omer, his)], were_taken => {
+      saved = ayse.ink_on(:practice)
+      for index, x in [1, 1, 2] {
+        count = saved.count(piece => piece[0].0 == x)
+        expect count == 2 or (count == 0 and not were_taken[index])
+      }
+    })
 
-    saved = ayse.ink_on(:practice)
-    for index, (_, _, x) in sends {
-      count = saved.count(piece => piece[0].0 == x)
-      expect count == 2 or (count == 0 and replies[index].end is not :status(204))
-    }
-
-    for (tablet, upload, _) in sends { expect tablet.post(upload).status() == 204 }
+    // Both are repeats by now.
+    ayse.send(hers)
+    omer.send(his)
     expect ayse.ink_on(:practice).size == 4 and ayse.download().revision == 2
   })
 }
 
+// Ayşe and Ömer make these edits to her alif while Hasan corrects it. Returns her tablet.
+fn race_over_alif(hers: Edits, his: Edits) -> Device {
+  var (hasan, ayse, omer) = start_lesson()
+  ayse.send([draw("alif", [(0, 0), (0, 1000)])])
+  _ = (hasan.download(), omer.download())
+  race([(ayse, hers), (omer, his), (hasan, [correct("long", "alif", [(0, 0), (0, 700)])])], _ => {})
+  expect ayse.peek().revision == 4
+  ayse
+}
+
 test "whatever fails while tablets erase, move and correct one stroke at once, it ends the same" {
   with_server(() => {
-    var (hasan, ayse, omer) = start_lesson()
-    ayse.send([draw("alif", [(0, 0), (0, 1000)])])
-    _ = (hasan.download(), omer.download())
-    sends = [
-      (ayse, ayse.next_upload([move("alif", (500, 0)), erase([(500, 0)])])),
-      (omer, omer.next_upload([erase([(0, 500)])])),
-      (hasan, hasan.next_upload([correct("long", "alif", [(0, 0), (0, 700)])])),
-    ]
-
-    replies = simulate(() => tasks.map(sends, ((tablet, upload)) => tablet.post(upload)))
-    for index, (tablet, upload) in sends {
-      if replies[index].end is not :status(204) { expect tablet.post(upload).status() == 204 }
-    }
-
+    ayse = race_over_alif([move("alif", (500, 0)), erase([(500, 0)])], [erase([(0, 500)])])
     expect ayse.ink_on(:practice) == [[(500, 100), (500, 400)], [(500, 600), (500, 1000)]]
     expect ayse.ink_on(:corrections) == [[(500, 0), (500, 700)]]
-    expect ayse.correction("long").ink is :cut and ayse.download().revision == 4
+    expect ayse.correction("long").ink is :cut
   })
 }
 
 test "whatever fails while tablets clear, move and add to one letter at once, it ends the same" {
   with_server(() => {
-    var (hasan, ayse, omer) = start_lesson()
-    ayse.send([draw("alif", [(0, 0), (0, 1000)])])
-    _ = (hasan.download(), omer.download())
-    sends = [
-      (ayse, ayse.next_upload([clear("alif")])),
-      (omer, omer.next_upload([draw("dot", [(0, 50)], letter: "alif"), move("alif", (500, 0))])),
-      (hasan, hasan.next_upload([correct("long", "alif", [(0, 0), (0, 700)])])),
-    ]
-
-    replies = simulate(() => tasks.map(sends, ((tablet, upload)) => tablet.post(upload)))
-    for index, (tablet, upload) in sends {
-      if replies[index].end is not :status(204) { expect tablet.post(upload).status() == 204 }
-    }
-
+    dot = draw("dot", [(0, 50)], letter: "alif")
+    ayse = race_over_alif([clear("alif")], [dot, move("alif", (500, 0))])
     expect ayse.ink_on(:practice) == [[(500, 50)]]
     expect ayse.ink_on(:corrections) == [[(500, 0), (500, 700)]]
-    expect ayse.correction("long").ink is :erased and ayse.download().revision == 4
+    expect ayse.correction("long").ink is :erased
   })
 }
 
