@@ -214,5 +214,5 @@ Only tested:
 - That an upload is saved whole through crashes, disk faults and races.
 - That outsiders learn nothing from the other routes.
 - The rest of a download, such as its people, a correction's `attempts` and `replies`, and the `drawn` of a correction's own spans. The pages of a list.
-- The limits on size, such as a member's 10,000 sheets and a sheet's 200 people. test/run.stet sends the longest strokes and uploads to the built server, downloads a sheet that 200 people have filled, and answers 189,000 attempts at one correction. test/clearing.stet clears 1,000 letters in one upload, and a letter of 490,000 points, and has an erasure through as many refused.
+- The limits on size, such as a member's 10,000 sheets and a sheet's 200 people. The scripts in test/ send the largest strokes, uploads, erasures and clears to the built server, and download a sheet that 200 people have filled.
 - That wholly erased strokes and a letter's past moves add little to the work of each draw, erasure, clear or correction (src/effort.tests).

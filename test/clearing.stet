@@ -1,9 +1,8 @@
-// Expects the built server to take the largest clears within an upload's limit on CPU time, and to
-// refuse the erasures that add the most pieces.
-import exec
+// Expects the built server to take the largest clears within an upload's limit on CPU time.
 import json
 import web
-import ./run { clear, download, draw, erase, join, max_edits, row_of_points, start_sheet, upload }
+import ./edits { clear, draw, max_edits, row_of_points }
+import ./service { download, join, start_sheet, upload }
 
 // Beside her letters be and alif, Ayşe writes 1,500 more. Hasan clears 1,000 of them in one upload.
 fn clear_the_most_letters(hasan: web.Client, ayse: web.Client) {
@@ -46,27 +45,10 @@ fn clear_the_longest_letter(hasan: web.Client, ayse: web.Client) {
   if download(ayse, sheet).contains("pieces") { panic("ink is left") }
 }
 
-// Ayşe draws zigzags on one spot. Hasan's drag through them is refused, and his clear is taken.
-fn clear_zigzags(hasan: web.Client, ayse: web.Client, count: Size, points: Size) {
-  sheet = start_sheet(hasan)
-  zigzag = List.filled_by(points, i => (i * 100, i % 2 * 1000))
-  for i in 0..count {
-    upload(ayse, sheet, i + 1, 0, [draw("z{i}", "zigzags", zigzag)])
-  }
-
-  drag = erase([(-100, 500), (1_000_000, 500)], 10)
-  refusal = run.try_upload(hasan, sheet, run.upload_json(1, count, [drag]))
-  if refusal != "too_many_pieces" { panic("the drag got {refusal}") }
-  upload(hasan, sheet, 1, count, [clear("zigzags")])
-  if not download(hasan, sheet).contains(`"own":499960`) { panic("it should take 40") }
-}
-
 fn main() {
-  server = run.start()
+  server = service.start()
   (hasan, ayse) = (join("hasan"), join("ayse"))
   clear_the_most_letters(hasan, ayse)
   clear_the_longest_letter(hasan, ayse)
-  clear_zigzags(hasan, ayse, count: 500, points: 200)
-  clear_zigzags(hasan, ayse, count: 49, points: 10_000)
-  _ = exec.stop(server, :term, 10s)
+  service.stop(server)
 }

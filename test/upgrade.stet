@@ -5,16 +5,15 @@ import exec
 import io
 import json
 import web
-import ./run { again, attempt, clear, download, draw, enter, get, upload }
+import ./edits { Edit, again, clear, draw }
+import ./service { Upload, download, enter, get, try_upload, upload }
 
 const old_files = embed "before-turns/"
 
-fn old_upload() -> List<Text> {
-  [
-    attempt("c1", draw("z", "z", [(1000, 0), (1000, 120), (1000, 720)])),
-    attempt("c1", draw("b", "b", [(3000, 0), (3000, 500)])),
-  ]
-}
+const old_upload: List<Edit> = [
+  draw("z", "z", [(1000, 0), (1000, 120), (1000, 720)], attempt_at: "c1"),
+  draw("b", "b", [(3000, 0), (3000, 500)], attempt_at: "c1"),
+]
 
 // Panics unless the reply has each of these, in this order.
 fn check_has(reply: Str, parts: [Str]) {
@@ -34,7 +33,7 @@ fn start_on_old_files() -> exec.Child {
   io.make_folders("data")
   for name in io.list_names("data") { io.remove("data/{name}") }
   for (name, bytes) in old_files { io.save("data/{name}", bytes) }
-  run.start()
+  service.start()
 }
 
 fn log_in(name: Str) -> web.Client { enter("/login", name, "{name} password") }
@@ -42,8 +41,13 @@ fn log_in(name: Str) -> web.Client { enter("/login", name, "{name} password") }
 // Sends a new stroke from a new tablet, and returns the code of any refusal.
 fn draw_on(api: web.Client, sheet: Str, downloaded: Str, id: Str) -> Text {
   shown = json.parse(downloaded)
-  unsealed = run.upload_json(1, shown.at("revision").int(), [draw(id, id, [(0, 0)])], tablet: id)
-  run.try_upload(api, sheet, "\{\"seal\":{shown.at("seal").json()},{unsealed[1..]}")
+  try_upload(api, sheet, Upload {
+    tablet: id,
+    number: 1,
+    seen: shown.at("revision").int(),
+    seal: shown.at("seal").text(),
+    edits: [draw(id, id, [(0, 0)])],
+  })
 }
 
 fn main() {
@@ -72,7 +76,7 @@ fn main() {
     `"answered":false`,
   ])
 
-  upload(ayse, sheet, 2, 2, old_upload(), tablet: "tablet")
+  upload(ayse, sheet, 2, 2, old_upload, tablet: "tablet")
   if download(ayse, sheet) != before { panic("the repeat changed the sheet") }
 
   upload(hasan, sheet, 1, 3, [again("c1")])
@@ -85,7 +89,7 @@ fn main() {
   // The old files are put back. Their own revision keeps its seal, and the later ones are lost.
   if draw_on(ayse, sheet, before, "first") != "" { panic("the old revision's seal is refused") }
   later = download(ayse, sheet)
-  _ = exec.stop(server, :term, 10s)
+  service.stop(server)
   server = start_on_old_files()
   returned = log_in("ayse")
   for i in 0..4 {
@@ -95,5 +99,5 @@ fn main() {
     }
   }
 
-  _ = exec.stop(server, :term, 10s)
+  service.stop(server)
 }
