@@ -53,7 +53,7 @@ fn log_out(caller: SignedIn<Text>, request: Request) -> Response {
 // token gets fewer, or a lost tablet could use them all up and so never be shut out.
 const guesses = rate.Rate { name: "password guesses", n: 1, per: 1m, burst: 8 }
 
-// This ends all of the caller's tokens, and the library adds a new one to the reply.
+// This ends all of the caller's tokens, and the library adds a new one to the response.
 fn change_password(caller: SignedIn<Text>, request: Request) -> Response {
   was = account.password_in(request, "old_password")
   now = account.password_in(request, "new_password")

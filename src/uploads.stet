@@ -36,8 +36,8 @@ pub data Upload {
 
 pub Upload is Json
 
-// The reply has no revision, since a tablet that took it for `seen` would claim to have seen other
-// people's work that it never downloaded.
+// The response has no revision, since a tablet that took it for `seen` would claim to have seen
+// other people's work that it never downloaded.
 fn post_upload(caller: SignedIn<Text>, request: Request, sheet: Str, upload: Upload) -> Response {
   database.write(request, caller, (state, tx) => {
     accept(edit state, access.admit(state, sheet, tx.user_id), upload, tx.new_id())

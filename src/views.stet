@@ -183,7 +183,7 @@ fn show_awaiting(state: State, who: Participant) -> List<CorrectionView> {
   awaiting
 }
 
-// A tablet can't tell from its replies which of its uploads a download holds, since a reply may be
+// A tablet can't tell from the responses which of its uploads a download holds, since one may be
 // lost, or overtake the download. If it guessed, it could show a letter where we don't expect it.
 fn last_uploads(state: State, who: Participant) -> Map<Text, Int> {
   claim are_last_uploads(result, state, who)
