@@ -446,6 +446,7 @@ fn add_marks(edit state: State, edit shown: Screen, editor: Editor, new: Correct
   drawn_at = state.letters.read(editor.who.key(letter), found => found.offset_in(editor.sight))
     else panic("a letter is never removed")
   for index, mark in new.marks {
+    // A later mark never replaces an earlier one, since each has its own id.
     invariant editor.has_marked(state, new, letter, index)
 
     drawn = Stroke {

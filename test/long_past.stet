@@ -10,7 +10,7 @@ fn practice_on_one_spot(api: web.Client) {
   scrub = erase(List.filled_by(1_200, i => ((i % 60 - 30).abs() * 110 - 150, i * 3 - 300)), 150)
   for batch in 0..24 {
     tries = List.filled_by(25, i => draw("s{batch}-{i}", "s{batch}-{i}", slant))
-    upload(api, sheet, batch + 1, 0, tries + [scrub])
+    upload(api, sheet, batch + 1, 0, tries + [copy scrub])
   }
 
   tries = List.filled_by(60, i => if i % 2 == 0 { draw("t{i}", "t{i}", slant) } else { scrub })
